@@ -1,0 +1,127 @@
+// A line of a manual, as a pattern of plain text, gaps and placeholders. markup.stet reads and
+// writes the way that authors spell these.
+
+pub type Piece =
+  | text(Text)
+  | gap                // any text, or none
+  | placeholder(Text)  // one word, or several if the name ends in "..."
+
+pub data Pattern { pieces: List<Piece> }
+
+// The text that each placeholder stands for, by its name.
+pub type Values = Map<Text, Text>
+
+// The text that one use of a placeholder covers in a real line.
+pub data Sighting { name: Text, value: Text }
+
+pub fn is_phrase(name: Str) -> Bool { name.ends_with("...") }
+
+// Returns the name of each placeholder, once for each use.
+pub fn Pattern.names(self) -> List<Text> {
+  @pieces.filter_map(piece => if piece is :placeholder(name) { copy name } else { none })
+}
+
+// Returns the one line that fits, or none if there's a gap, or a placeholder that has no value.
+pub fn Pattern.fill(self, values: Values) -> Text? {
+  var line = ""
+  for piece in @pieces { line.add(try piece.known_text(values)) }
+
+  line
+}
+
+// Whether the line fits. Each use of a placeholder that has no value may stand for different text.
+pub fn Pattern.fits(self, line: Str, values: Values) -> Bool { fits_from(@pieces, line, 0, values) }
+
+// Returns what the placeholders cover in one of the ways that the line fits, from left to right.
+pub fn Pattern.sightings(self, line: Str, values: Values) -> List<Sighting>? {
+  starts = piece_starts(@pieces, line, 0, values)
+  if starts.last()?.last() != line.size { return none }
+
+  var found = List<Sighting>(), end = line.size
+  for at, piece in reverse @pieces {
+    start = starts[at].last_where(from => piece.covers(line, from, end, values))
+      else panic("a piece only ends where one of its starts leads")
+    if piece is :placeholder(name) { found.push(Sighting { name, value: line[start..end] }) }
+    end = start
+  }
+
+  found.reverse()
+  found
+}
+
+// Returns all that the first use of `name` covers, in any of the ways that the line fits.
+pub fn Pattern.possible_values(self, name: Str, line: Str, values: Values) -> List<Text> {
+  at = @pieces.find_where(piece => piece is :placeholder(used) and used == name) else return []
+  starts = piece_starts(@pieces, line, 0, values)
+  if starts.last()?.last() != line.size { return [] }
+
+  var found = List<Text>()
+  for end in starts[at + 1] {
+    if not fits_from(@pieces[at + 1..], line, end, values) { continue }
+    for start in starts[at] {
+      if @pieces[at].covers(line, start, end, values) { found.push(line[start..end]) }
+    }
+  }
+
+  found
+}
+
+fn Piece.known_text(self, values: Values) -> Str? {
+  match self {
+    :text(text) => text[..]
+    :gap => none
+    :placeholder(name) => (try values.get(name))[..]
+  }
+}
+
+fn Piece.covers(self, line: Str, start: Int, end: Int, values: Values) -> Bool {
+  part = line.slice(start, end) else return false
+  if @known_text(values) is some(text) { return part == text }
+  :placeholder(name) = self else return true
+
+  if part.is_empty() or part.trim() != part { return false }
+  is_phrase(name) or not part.bytes.any(byte => byte.is_space())
+}
+
+fn fits_from(pieces: [Piece], line: Str, start: Int, values: Values) -> Bool {
+  piece_starts(pieces, line, start, values).last()?.last() == line.size
+}
+
+// Returns the offsets at which each piece can start, in rising order, and then those at which the
+// last can end. It stops early at a piece that can't start anywhere. Following all the offsets at
+// once takes one pass for each piece, however many ways there are to fit the line.
+fn piece_starts(pieces: [Piece], line: Str, start: Int, values: Values) -> List<List<Int>> {
+  var starts: List<List<Int>> = [[start]]
+  for at, piece in pieces {
+    if starts[at].is_empty() { break }
+    starts.push(piece.ends(line, starts[at], values))
+  }
+
+  starts
+}
+
+fn Piece.ends(self, line: Str, starts: [Int], values: Values) -> List<Int> {
+  var ends = List<Int>()
+  if @known_text(values) is some(text) {
+    for start in starts {
+      if line.bytes[start..].starts_with(text) { ends.push(start + text.size) }
+    }
+  } else if self is :placeholder(name) {
+    var tried_to = 0
+    for start in starts {
+      if start < tried_to or start == line.size or line[start].is_space() { continue }
+
+      tried_to = start
+      while tried_to < line.size and (is_phrase(name) or not line[tried_to].is_space()) {
+        tried_to += 1
+        if line.is_boundary(tried_to) and not line[tried_to - 1].is_space() { ends.push(tried_to) }
+      }
+    }
+  } else {
+    for end in starts[0]..=line.size {
+      if line.is_boundary(end) { ends.push(end) }
+    }
+  }
+
+  ends
+}
