@@ -1,0 +1,114 @@
+// Finds the fenced blocks of a Markdown document, and where their bytes are.
+import system
+
+pub data Block {
+  line_number: Int,  // of the opening fence, counting from 1
+  margin: Text,      // what each line starts with, in a list or a quotation
+  fence: Text,
+  info: Text,                  // what follows the opening fence
+  line_ending: Text,           // that of the opening fence
+  start: Size,                 // the offset of the first byte after the opening fence's line
+  lines: List<List<u8>> = [],  // those between the fences, exactly as they're written
+  is_closed: Bool = false,
+}
+
+const byte_order_mark = "\u{feff}"
+const margin_bytes = ascii_set(" \t>")
+const digits = ascii_set("0123456789")
+
+pub fn find_blocks(document: [u8]) -> List<Block> {
+  var blocks = List<Block>(), is_inside = false, end = 0, line_number = 0
+  while end < document.size {
+    line = first_line(document[end..])
+    end += line.size
+    line_number += 1
+
+    if is_inside {
+      edit block = blocks[blocks.size - 1]
+      if block.is_left_by(line) {
+        is_inside = false
+      } else if block.is_closing_fence(block.content(line)) {
+        block.is_closed = true
+        is_inside = false
+      } else {
+        block.lines.push(line)
+      }
+
+      if is_inside or block.is_closed { continue }
+    }
+
+    if opened_block(line, line_number, end) is some(opened) {
+      blocks.push(opened)
+      is_inside = true
+    }
+  }
+
+  blocks
+}
+
+// The offset of the closing fence's line.
+pub fn Block.end(self) -> Int { @start + @lines.sum(line => line.size) }
+
+// The number in the document of the block's line at this index.
+pub fn Block.number_of(self, at: Int) -> Int { @line_number + 1 + at }
+
+// Returns a line without its margin and its line ending.
+pub fn Block.content(self, line: [u8]) -> Text {
+  text = system.decode_file_name(line)
+  text[text.common_prefix(@margin).size..].trim_suffix("\n").trim_suffix("\r")
+}
+
+// Returns the line that has this content.
+pub fn Block.line_for(self, content: Str) -> List<u8> {
+  margin = if content.is_empty() { @margin.trim_end() } else { @margin[..] }
+  system.raw_name_bytes("{margin}{content}{@line_ending}")
+}
+
+pub fn Block.is_closing_fence(self, content: Str) -> Bool {
+  marks = content.trim()
+  indent = content.size - content.trim_start().size
+  indent <= 3 and marks.starts_with(@fence) and marks.bytes.all(mark => mark == @fence[0])
+}
+
+// A block in a quotation ends with the quotation, even if it has no closing fence.
+fn Block.is_left_by(self, line: [u8]) -> Bool { not line.starts_with(@margin.trim_end()) }
+
+fn first_line(bytes: [u8]) -> [u8] {
+  if bytes.find('\n') is some(at) { bytes[..at + 1] } else { bytes }
+}
+
+fn opened_block(line: [u8], line_number: Int, start: Size) -> Block? {
+  text = system.decode_file_name(line)
+  (margin, rest) = split_margin(text.trim_prefix(byte_order_mark))
+  mark = try rest.get(0)
+  if mark is not '`' | '~' { return none }
+
+  size = rest.bytes.find_where(byte => byte != mark) else rest.size
+  info = rest[size..].trim()
+  if size < 3 or (mark == '`' and info.has('`')) { return none }
+
+  line_ending = if line.ends_with("\r\n") { "\r\n" } else { "\n" }
+  Block { line_number, margin, fence: rest[..size], info, line_ending, start }
+}
+
+// Splits off indentation, marks of quotation and list markers. Later lines have spaces in place of
+// a list marker.
+fn split_margin(line: Str) -> (Text, Str) {
+  var margin = "", rest = line
+  loop {
+    indent = rest.bytes.skip(0, margin_bytes)
+    margin.add(rest[..indent])
+    rest = rest[indent..]
+
+    marker = list_marker_size(rest) else return (margin, rest)
+    margin.add(" ".repeat(marker))
+    rest = rest[marker..]
+  }
+}
+
+fn list_marker_size(text: Str) -> Int? {
+  number = text.bytes.skip(0, digits)
+  mark = try text.get(number)
+  is_marker = if number == 0 { mark is '-' | '*' | '+' } else { mark is '.' | ')' }
+  if is_marker and text.get(number + 1) == ' ' { number + 1 } else { none }
+}
