@@ -1,0 +1,150 @@
+// Reads a block as an example: what to type, and the replies to expect. Lines are counted from the
+// block's first, which is 0.
+import ./blocks { Block }
+import ./markup
+import ./pattern { Pattern }
+import ./setup { BadSetup, Prompt, Setup, read_setup }
+
+pub data Example {
+  block: Block,
+  setup: Setup,
+  inputs: List<Input>,
+  replies: List<Reply>,  // the program's greeting, and then one for each input
+}
+
+pub data Input { prompt: Prompt, pattern: Pattern, at: Int }
+
+// `end` is the line after its last item. Blank lines from there on just separate the inputs.
+pub data Reply { items: List<Item> = [], end: Int }
+
+pub type ItemKind = line | gap | unordered
+
+// A line has one member and a gap has none. An unordered group's lines include its two markers.
+pub data Item { kind: ItemKind, members: List<Expected> = [], start: Int, end: Int }
+
+pub data Expected { pattern: Pattern, at: Int }
+
+pub data Mistake { line_number: Int, message: Text }
+
+// Returns none for a block that isn't an example.
+pub fn read_example(block: Block) -> Example? {
+  setup =
+    try (read_setup(block.info) catch BadSetup(bad) { fail fence_mistake(block, bad.message) })
+  if not block.is_closed { fail fence_mistake(block, "this fence is never closed") }
+
+  var inputs = List<Input>(), replies = List<Reply>(), reply_start = 0
+  for at, line in block.lines {
+    content = block.content(line)
+    prompt =
+      setup.prompt_starting(content, follows_input: at > 0 and at == reply_start) else continue
+
+    replies.push(read_reply(block, reply_start, at))
+    inputs.push(Input { prompt, pattern: markup.parse(content.strip_prefix(prompt) else ""), at })
+    reply_start = at + 1
+  }
+
+  replies.push(read_reply(block, reply_start, block.lines.size))
+  example = Example { block, setup, inputs, replies }
+  check_names(example)
+  example
+}
+
+// Returns the placeholders' names, once for each use.
+pub fn Reply.names(self) -> List<Text> {
+  @items.flat_map(item => item.members.flat_map(member => member.pattern.names()))
+}
+
+pub fn is_marker_line(content: Str) -> Bool {
+  [markup.gap_marker, markup.unordered_marker, markup.end_marker].has(content.trim())
+}
+
+fn read_reply(block: Block, start: Int, limit: Int) -> Reply {
+  var end = limit
+  while end > start and block.content(block.lines[end - 1]).is_blank() { end -= 1 }
+
+  var items = List<Item>(), at = start
+  while at < end {
+    item = read_item(block, at, end)
+    at = item.end
+    items.push(item)
+  }
+
+  Reply { items, end }
+}
+
+fn read_item(block: Block, start: Int, limit: Int) -> Item {
+  content = block.content(block.lines[start])
+  if content.trim() == markup.gap_marker { return Item { kind: :gap, start, end: start + 1 } }
+  if content.trim() == markup.unordered_marker { return read_group(block, start, limit) }
+  if content.trim() == markup.end_marker {
+    fail mistake(block, start, `this {{end}} has no {{unordered}}`)
+  }
+
+  Item { kind: :line, members: [read_expected(content, start)], start, end: start + 1 }
+}
+
+fn read_group(block: Block, start: Int, limit: Int) -> Item {
+  var members = List<Expected>()
+  for at in start + 1..limit {
+    content = block.content(block.lines[at])
+    if content.trim() == markup.end_marker {
+      return Item { kind: :unordered, members, start, end: at + 1 }
+    }
+
+    if is_marker_line(content) {
+      fail mistake(block, at, "{content.trim()} can't have a line among unordered ones")
+    }
+
+    members.push(read_expected(content, at))
+  }
+
+  fail mistake(block, start, `this {{unordered}} has no {{end}}`)
+}
+
+fn read_expected(content: Str, at: Int) -> Expected {
+  Expected { pattern: markup.parse(content.trim_end()), at }
+}
+
+fn check_names(example: Example) {
+  var shown = Set.of(example.replies[0].names())
+  for index, input in example.inputs {
+    if why_untypable(input.pattern, shown) is some(reason) {
+      fail mistake(example.block, input.at, reason)
+    }
+
+    shown.extend(example.replies[index + 1].names())
+  }
+
+  for name in shown {
+    if shown.has("{name}...") {
+      both = "{markup.placeholder(name)} and {markup.placeholder("{name}...")}"
+      fail fence_mistake(example.block, "a placeholder is spelled both as {both}")
+    }
+  }
+}
+
+fn why_untypable(input: Pattern, shown: Set<Text>) -> Text? {
+  for piece in input.pieces {
+    match piece {
+      :text(text) if text.bytes.any(byte => (byte < ' ' and byte != '\t') or byte == 0x7f) => {
+        return "an input can't have a control character"
+      }
+      :gap => return "an input can't have a gap"
+      :placeholder(name) if not shown.has(name) => {
+        return "no earlier reply shows {markup.placeholder(name)}; "
+          + `to type those braces, write {{"{{"}}`
+      }
+      else => {}
+    }
+  }
+
+  none
+}
+
+fn mistake(block: Block, at: Int, message: Str) -> Mistake {
+  Mistake { line_number: block.number_of(at), message }
+}
+
+fn fence_mistake(block: Block, message: Str) -> Mistake {
+  Mistake { line_number: block.line_number, message }
+}

@@ -1,0 +1,76 @@
+// Reads an opening fence, which says whether its block is an example, and how to run it.
+import shlex
+import time
+
+pub type Prompt = Text where not it.is_blank()
+
+pub data Setup {
+  command: Text = "",
+  prompts: List<Prompt> = [],
+  continuations: List<Prompt> = [],  // prompts that ask for the rest of an unfinished input
+  timeout: Duration? = none,
+}
+
+pub data BadSetup { message: Text }
+
+// Returns none for a block that isn't an example, or is to be skipped. An unknown word is ignored,
+// since it may be for the program that publishes the manual.
+pub fn read_setup(info: Str) -> Setup? {
+  preset = preset_for(info.words().first() else "")
+  if preset is none and not info.words().any(word => word.starts_with("run=")) { return none }
+
+  words = shlex.split(info) else fail BadSetup { message: "a quote in the fence isn't closed" }
+  if words.has("skip") { return none }
+
+  var setup = preset else Setup {}
+  for word in words {
+    (key, some(value)) = word.cut('=') else continue
+    match key {
+      "run" => setup.command = value
+      "prompt" => setup.prompts.push(read_prompt(value))
+      "more" => setup.continuations.push(read_prompt(value))
+      "timeout" => setup.timeout = read_timeout(value)
+      else => {}
+    }
+  }
+
+  if setup.command.is_blank() { fail BadSetup { message: "run= needs a command" } }
+  setup
+}
+
+pub fn Setup.all_prompts(self) -> List<Prompt> { @prompts + @continuations }
+
+// Returns the prompt that a line of the manual starts with, if it's an input. A continuation only
+// counts straight after another input, since replies often have lines such as "> text".
+pub fn Setup.prompt_starting(self, line: Str, follows_input: Bool) -> Prompt? {
+  prompts = if follows_input { @all_prompts() } else { copy @prompts }
+  shown = prompts.filter(prompt => line.starts_with(prompt) or line == prompt.trim_end())
+  copy shown.max_by(prompt => prompt.size)
+}
+
+// Returns the prompt that the last line on a terminal ends with.
+pub fn Setup.prompt_ending(self, line: Str) -> Prompt? {
+  shown = @all_prompts().filter(prompt => line.ends_with(prompt))
+  copy shown.max_by(prompt => prompt.size)
+}
+
+fn preset_for(language: Str) -> Setup? {
+  match language {
+    "console" | "shell-session" => Setup {
+      command: "bash --norc --noprofile --noediting",
+      prompts: ["$ "],
+      continuations: ["> "],
+    }
+    "pycon" => Setup { command: "python3 -q", prompts: [">>> "], continuations: ["... "] }
+    else => none
+  }
+}
+
+fn read_prompt(text: Str) -> Prompt {
+  Prompt.of(text) else fail BadSetup { message: "a prompt can't be blank" }
+}
+
+fn read_timeout(text: Str) -> Duration {
+  if time.parse_duration(text) is some(timeout) and timeout > 0s { return timeout }
+  fail BadSetup { message: "timeout= needs a time above zero, such as 30s" }
+}
