@@ -1,0 +1,108 @@
+// What a program did when a line was typed, and whether an example can go on from there.
+import unix
+import ./screen
+import ./setup { Prompt, Setup }
+
+pub data Response { lines: List<Text>, stop: Stop }
+
+// Why the response ended.
+pub type Stop = prompt(Prompt) | exited(Int) | killed(Int) | timed_out | flooded
+
+// How the typed line comes back at the start of the output.
+pub type Echo =
+  | absent  // nothing was typed
+  | by_terminal
+  | by_program(Text)  // the terminal is raw, so the line comes back if the program has an editor
+  | hidden            // as for a password
+
+// Why an example couldn't be run to its end.
+pub type Trouble =
+  | not_started(Text)
+  | hung
+  | flooded
+  | crashed(signal: Int)
+  | exited_early(status: Int)
+  | wrong_prompt(expected: Text, shown: Text)
+  | unfinished_input(prompt: Text)
+  | no_value(placeholder: Text)
+  | input_too_long
+  | lost_terminal
+  | not_aligned
+
+pub fn Trouble.message(self) -> Text {
+  match self {
+    :not_started(cause) => "the program didn't start: {cause}"
+    :hung => "hung: no prompt came in time"
+    :flooded => "hung: the output went past --max-output"
+    :crashed(signal) => "crashed with {signal_name(signal)}"
+    :exited_early(status) => "the program exited with status {status} before the example's end"
+    :wrong_prompt(expected, shown) => "the program's prompt is \"{shown}\", not \"{expected}\""
+    :unfinished_input(prompt) => "hung: the program is waiting at \"{prompt}\" for more input"
+    :no_value(placeholder) => "the replies so far have no value to type for {placeholder}"
+    :input_too_long => "the input is longer than the terminal's line of 4,095 bytes"
+    :lost_terminal => "the program's terminal can't be reached"
+    :not_aligned => "the replies couldn't be aligned in time"
+  }
+}
+
+// Returns the prompt that the output ends with. The end of an echo doesn't count.
+pub fn prompt_in(output: [u8], echo: Echo, setup: Setup) -> Prompt? {
+  (_, last) = output.cut_last('\n')
+  if last is none and echo is :by_terminal { return none }
+
+  line = screen.render(last else output).last_line
+  if last is none and echo is :by_program(typed) and typed.starts_with(line) { return none }
+  setup.prompt_ending(line)
+}
+
+// Leaves out the echo, the prompt, and blank lines at the end.
+pub fn read_response(output: [u8], echo: Echo, stop: Stop) -> Response {
+  shown = screen.render(output)
+  var lines = copy shown.lines
+  if lines.first() is some(first) and echo.accounts_for(first) { _ = lines.remove(0) }
+
+  // If the output didn't end its last line, the prompt is on that line.
+  last = if stop is :prompt(prompt) { shown.last_line.trim_suffix(prompt) } else { shown.last_line }
+  lines.push(last.trim_end())
+  while lines.last() == "" { _ = lines.pop() }
+
+  Response { lines, stop }
+}
+
+// `next` is the prompt at which the manual shows the next input, if there is one.
+pub fn Response.trouble(self, next: Prompt?, setup: Setup) -> Trouble? {
+  match @stop {
+    :timed_out => :hung
+    :flooded => :flooded
+    :killed(signal) => :crashed(signal)
+    :exited(status) => if next is none { none } else { :exited_early(status) }
+    :prompt(shown) => match next {
+      some(expected) => if shown == expected { none } else { :wrong_prompt(expected, shown) }
+      none => if setup.prompts.has(shown) { none } else { :unfinished_input(shown) }
+    }
+  }
+}
+
+fn Echo.accounts_for(self, first_line: Str) -> Bool {
+  match self {
+    :absent => false
+    :by_terminal => true
+    :hidden => first_line.is_empty()
+    :by_program(typed) => {
+      // An editor may scroll or wrap a long line, and expands a tab.
+      may_be_redrawn = typed.size > screen.columns / 2 or typed.has('\t')
+      may_be_redrawn or first_line.is_empty() or is_copy(first_line, typed)
+    }
+  }
+}
+
+// An editor may draw its prompt again before the line.
+fn is_copy(line: Str, typed: Str) -> Bool {
+  before = line.strip_suffix(typed.trim()) else return false
+  not before.trim_end().bytes.last_items(1).any(byte => byte.is_letter() or byte.is_digit())
+}
+
+fn signal_name(number: Int) -> Text {
+  kind = unix.SignalKind.of_number(number) else return "signal {number}"
+  "SIG{kind.name.upper_ascii()}"
+}

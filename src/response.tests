@@ -1,0 +1,27 @@
+const shell = Setup { prompts: ["$ "], continuations: ["> "] }
+
+fn lines_of(output: Str, echo: Echo) -> List<Text> {
+  read_response(output, echo, :prompt("$ ")).lines
+}
+
+expect lines_of("hello\r\n$ ", :absent) == ["hello"]
+expect lines_of("cat x\r\ncat x\r\n\r\nb\r\n\r\n$ ", :by_terminal) == ["cat x", "", "b"]
+expect lines_of("printf a\r\na$ ", :by_terminal) == ["a"]
+expect lines_of("\r\nok\r\n$ ", :hidden) == ["ok"] and lines_of("ok\r\n$ ", :hidden) == ["ok"]
+expect lines_of("\r$ hi\r\nhi\r\n$ ", :by_program("hi")) == ["hi"]
+expect lines_of("you said hi\r\n$ ", :by_program("hi")) == ["you said hi"]
+
+expect prompt_in("a\r\nb$ ", :by_terminal, shell) == "$ "
+expect prompt_in("$ \r\n", :absent, shell) is none
+expect prompt_in("echo $ ", :by_terminal, shell) is none
+expect prompt_in("echo $ ", :by_program("echo $ x"), shell) is none
+
+fn trouble_at(stop: Stop, next: Prompt?) -> Trouble? {
+  Response { lines: [], stop }.trouble(next, shell)
+}
+
+expect trouble_at(:prompt("$ "), "$ ") is none and trouble_at(:prompt("$ "), none) is none
+expect trouble_at(:prompt("> "), "$ ") == :wrong_prompt("$ ", "> ")
+expect trouble_at(:prompt("> "), none) == :unfinished_input("> ")
+expect trouble_at(:exited(0), none) is none and trouble_at(:exited(0), "$ ") == :exited_early(0)
+expect trouble_at(:killed(11), none)?.message() == "crashed with SIGSEGV"

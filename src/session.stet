@@ -1,0 +1,96 @@
+// Plays an example's inputs to its program, and records the replies.
+import tasks
+import ./example { Example }
+import ./fit
+import ./markup
+import ./pattern { Pattern, Values }
+import ./response { Response, Trouble }
+import ./terminal { Allowance, Interrupted, Place, Terminal }
+import ./transcript { Transcript }
+
+// Where an example broke off and why, with the last lines that were on its terminal.
+pub data Breakdown { line_number: Int, trouble: Trouble, last_lines: List<Text> }
+
+const last_line_count = 10
+
+// A short time limit is meant for the program, so aligning its replies gets at least this long.
+const least_time_to_align = 10s
+
+pub fn record(example: Example, place: Place, allowance: Allowance) -> Transcript {
+  var session = Session { example, allowance, line_number: example.block.line_number }
+  session.run(place) catch Trouble(trouble) {
+    fail Breakdown { line_number: session.line_number, trouble, last_lines: session.last_lines }
+  }
+
+  session.transcript
+}
+
+// Aligning may take exponential time, if many placeholders could stand for the same lines.
+pub fn within_time_to_align<R: Copy + Owned>(
+  allowance: Allowance,
+  work: concurrent fn() -> R,
+) -> R {
+  limits = tasks.Limits { cpu: :total(max(allowance.time, least_time_to_align)) }
+  tasks.isolated(limits: limits, work) catch tasks.StopReport(report) {
+    match report.reason {
+      :cpu | :memory => fail Trouble.not_aligned
+      :canceled | :shutdown => fail Interrupted {}
+      :panic => panic("aligning the replies panicked")
+    }
+  }
+}
+
+type Session {
+  example: read Example,
+  allowance: Allowance,
+  line_number: Int,  // of the latest input
+  transcript: Transcript = Transcript.new(),
+  last_lines: List<Text> = [],
+}
+
+fn Session.run(edit self, place: Place) {
+  program = Terminal.start(@example.setup, place, @allowance)
+  @converse(program) catch failure {
+    program.close()
+    fail failure
+  }
+
+  program.close()
+}
+
+fn Session.converse(edit self, program: Terminal) {
+  @hear(program.greeting())
+  for input in @example.inputs {
+    @line_number = @example.block.number_of(input.at)
+    line = @text_to_type(input.pattern)
+    @remember(["{input.prompt}{line}"])
+    @hear(program.ask(line))
+  }
+}
+
+fn Session.hear(edit self, take response: Response) {
+  @remember(response.lines)
+  @transcript.add(response, @example)
+}
+
+fn Session.remember(edit self, lines: [Text]) {
+  @last_lines = copy (@last_lines + lines.last_items(last_line_count)).last_items(last_line_count)
+}
+
+fn Session.text_to_type(edit self, input: Pattern) -> Text {
+  new_names = input.names().filter(name => not @transcript.typed.has(name))
+  if not new_names.is_empty() {
+    values = within_time_to_align(@allowance, () => values_so_far(@example, @transcript))
+    for name in new_names {
+      value = values.get(name) else fail Trouble.no_value(markup.placeholder(name))
+      @transcript.note_typed(name, value)
+    }
+  }
+
+  input.fill(@transcript.typed) else panic("an input has no gap, and each name has a value")
+}
+
+fn values_so_far(example: Example, transcript: Transcript) -> Values {
+  outputs = transcript.outputs(example)
+  fit.best_fit(example.replies[..outputs.size], outputs, transcript.typed).values
+}

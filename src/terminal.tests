@@ -1,0 +1,43 @@
+import exec { FakeExec, FakeStreams, Script, ScriptStep, Scripts, TerminalModes }
+
+with Exec, Scripts = FakeExec.new(), Net = FakeStreams.new()
+
+fn start_playing(steps: List<ScriptStep>) -> Terminal {
+  Exec.terminal = TerminalModes {}
+  Exec.register("sh", Script { steps })
+  setup = Setup { command: "tool", prompts: ["$ "] }
+  Terminal.start(
+    setup,
+    Place { folder: ".", manual_folder: "." },
+    Allowance { time: 5s, bytes: 99 },
+  )
+}
+
+test "a line is typed, and its reply lasts until the next prompt" {
+  terminal = start_playing([
+    :stdout("hello\r\n$ "),
+    :read_until("ls\r"),
+    :stdout("ls\r\na\r\n"),
+    :sleep(3s),
+    :stdout("b\r\n$ "),
+    :read_until("exit\r"),
+    :stdout("exit\r\nbye\r\n"),
+  ])
+  expect terminal.greeting() == Response { lines: ["hello"], stop: :prompt("$ ") }
+  expect terminal.ask("ls") == Response { lines: ["a", "b"], stop: :prompt("$ ") }
+  expect terminal.ask("exit") == Response { lines: ["bye"], stop: :exited(0) }
+}
+
+test "a reply has a limited time and size" {
+  expect start_playing([:stdout("wait"), :sleep(1h)]).greeting()
+    == Response { lines: ["wait"], stop: :timed_out }
+}
+
+test "endless output is cut off" {
+  expect start_playing([:stdout("y\r\n".repeat(50)), :sleep(1h)]).greeting().stop is :flooded
+}
+
+test "a line that the terminal would cut short isn't typed" {
+  terminal = start_playing([:stdout("$ "), :sleep(1h)])
+  expect terminal.ask("a".repeat(4096)) fails Trouble.input_too_long
+}

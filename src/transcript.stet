@@ -1,0 +1,34 @@
+// The record of a run. New text for a manual comes only from here.
+import ./example { Example }
+import ./pattern { Values }
+import ./response { Response }
+
+pub type Transcript { pub readonly responses: List<Response>, pub readonly typed: Values }
+  // Nothing that hung or crashed is on the record.
+  claim every response in @responses { response.stop is :prompt(_) | :exited(_) }
+  // Once text has been typed for a placeholder, the placeholder stands for that text.
+  claim every method {
+    every name, value in old @typed { @typed.get(name) == value }
+  }
+
+pub fn Transcript.new() -> Transcript { Transcript { responses: [], typed: Map() } }
+
+// Adds the next response, or fails with the reason that the example can't go on.
+pub fn Transcript.add(edit self, take response: Response, example: Example) {
+  next = example.inputs.get(@responses.size)
+  if response.trouble(copy next?.prompt, example.setup) is some(trouble) { fail trouble }
+  @responses.push(response)
+}
+
+pub fn Transcript.note_typed(edit self, name: Str, value: Str) {
+  if not @typed.has(name) { @typed[name] = value }
+}
+
+// Returns the lines of each reply. Manuals seldom show the greeting that a program prints before
+// its first input, so that only counts if the example has some of it, or has nothing else.
+pub fn Transcript.outputs(self, example: Example) -> List<List<Text>> {
+  var outputs = @responses.map(response => copy response.lines)
+  if example.replies[0].items.is_empty() and not example.inputs.is_empty() { outputs[0] = [] }
+
+  outputs
+}

@@ -1,0 +1,97 @@
+#!/bin/sh
+# Checks examples against real programs, on real terminals.
+set -eu
+. "$(dirname "$0")/helpers.sh"
+
+cat > true.md <<'END'
+```console
+$ test -t 0 && test -t 1 && stty size
+24 80
+$ for word in a b; do
+>   echo "$word" >&2
+> done
+a
+b
+
+$ printf '\033[31mred\033[0m\n10%%\r100%%\nno newline'
+red
+100%
+no newline
+$ printf 'caf\351\n'
+caf{{"\xe9"}}
+$ mktemp -p .
+./{{file}}
+$ ls {{file}}
+{{file}}
+$ ls "$MANUAL_DIR"/true.*
+{{...}}/true.md
+$ seq 9 | shuf
+{{...}}
+7
+{{...}}
+$ seq 3 | shuf
+{{unordered}}
+1
+2
+3
+{{end}}
+```
+
+Each example has an empty folder of its own, and a program may ask questions.
+```console prompt="Name: " prompt="Password: "
+$ ls
+$ read -p 'Name: ' name; read -sp 'Password: ' word; echo "$name/$word"
+Name: Ada
+Password: secret
+Ada/secret
+$ exit
+exit
+```
+
+A line editor echoes for itself.
+```sh run="bash --norc" prompt="$ "
+$ echo one
+one
+$ echo a very long line that is a good deal wider than the terminal, so the editor scrolls it | wc -w
+18
+```
+
+```text run="echo just a greeting"
+just a greeting
+```
+
+```console skip
+$ exit 1
+```
+END
+expect_exit 0 true.md
+expect_text '4 examples: 4 passed'
+
+cat > false.md <<'END'
+```console
+$ echo $RANDOM-1
+{{id}}
+$ echo $RANDOM-2
+{{id}}
+```
+```console
+$ echo {{typo}}
+```
+```console
+$ echo 'never closed
+```
+```console
+$ exit 3
+$ echo more
+```
+END
+expect_exit 1 false.md
+expect_text 'false.md:1: outdated'
+expect_text 'false.md:8: no earlier reply shows {{typo}}'
+expect_text 'false.md:11: hung: the program is waiting at "> "'
+expect_text 'false.md:14: the program exited with status 3'
+
+mkdir work
+printf '```console\n$ touch made\n```\n' > folder.md
+expect_exit 0 --folder work folder.md
+test -f work/made
