@@ -3,6 +3,7 @@ import exec
 import net
 import system
 import tasks
+import ./activity
 import ./response { Echo, Response, Stop, Trouble }
 import ./screen
 import ./setup { Prompt, Setup }
@@ -21,7 +22,7 @@ const max_line_bytes = 4095
 const shortest_wait = 1ms
 const longest_wait = 25ms
 
-// How long a program has to be silent after a prompt.
+// How long a program has to be silent after a prompt, if Linux can't say that it's reading.
 const settling_time = 50ms
 
 pub type Terminal { child: exec.Child, master: net.ConnId, setup: Setup, allowance: Allowance }
@@ -96,7 +97,7 @@ fn Terminal.listen(self, keys: [u8], echo: Echo, edit output: List<u8>) -> Stop 
     }
 
     // These are asked before the read, so that silence then means that nothing is on its way.
-    is_ready = prompt is not none and Clock.monotonic() - heard >= settling_time
+    is_ready = prompt is not none and @wants_input(Clock.monotonic() - heard)
     has_ended = Exec.has_ended(@child)
 
     match tasks.limit_waits(wait, () => Net.read(@master, edit output, 1 << 16)) {
@@ -118,6 +119,15 @@ fn Terminal.listen(self, keys: [u8], echo: Echo, edit output: List<u8>) -> Stop 
   }
 
   :timed_out
+}
+
+fn Terminal.wants_input(self, silence: Duration) -> Bool {
+  job = if Exec.foreground(@master) is :ok(group) { activity.activity_of(group) } else { :unsure }
+  match job {
+    :reading => true
+    :busy => false
+    :unsure => silence >= settling_time
+  }
 }
 
 fn Terminal.wait_for_end(self, time: Duration) -> Stop {

@@ -48,6 +48,16 @@ $ exit
 exit
 ```
 
+What looks like a prompt isn't one until the program wants input.
+```console
+$ printf '$ '; sleep 0.3; echo slept
+{{""}}$ slept
+$ printf '$ '; sleep 0.3 | cat; echo piped
+{{""}}$ piped
+$ printf '$ '; for ((i = 0; i < 200000; i++)); do :; done; echo worked
+{{""}}$ worked
+```
+
 A line editor echoes for itself.
 ```sh run="bash --norc" prompt="$ "
 $ echo one
@@ -65,7 +75,7 @@ $ exit 1
 ```
 END
 expect_exit 0 true.md
-expect_text '4 examples: 4 passed'
+expect_text '5 examples: 5 passed'
 
 cat > false.md <<'END'
 ```console
