@@ -54,6 +54,10 @@ pub fn Reply.names(self) -> List<Text> {
   @items.flat_map(item => item.members.flat_map(member => member.pattern.names()))
 }
 
+pub fn Reply.mentions(self, words: Str) -> Bool {
+  @items.any(item => item.members.any(member => member.pattern.mentions(words)))
+}
+
 pub fn is_marker_line(content: Str) -> Bool {
   [markup.gap_marker, markup.unordered_marker, markup.end_marker].has(content.trim())
 }

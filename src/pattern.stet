@@ -21,6 +21,10 @@ pub fn Pattern.names(self) -> List<Text> {
   @pieces.filter_map(piece => if piece is :placeholder(name) { copy name } else { none })
 }
 
+pub fn Pattern.mentions(self, words: Str) -> Bool {
+  @pieces.any(piece => piece is :text(text) and text.contains(words))
+}
+
 // Returns the one line that fits, or none if there's a gap, or a placeholder that has no value.
 pub fn Pattern.fill(self, values: Values) -> Text? {
   var line = ""

@@ -1,9 +1,11 @@
 // What a program did when a line was typed, and whether an example can go on from there.
 import unix
+import ./crashes
 import ./screen
 import ./setup { Prompt, Setup }
 
-pub data Response { lines: List<Text>, stop: Stop }
+// `statuses` are those of a shell's commands, and the program's own if it exited.
+pub data Response { lines: List<Text>, stop: Stop, statuses: List<Int> = [] }
 
 // Why the response ended.
 pub type Stop = prompt(Prompt) | exited(Int) | killed(Int) | timed_out | flooded
@@ -21,6 +23,7 @@ pub type Trouble =
   | hung
   | flooded
   | crashed(signal: Int)
+  | crash_notice(Text)
   | exited_early(status: Int)
   | wrong_prompt(expected: Text, shown: Text)
   | unfinished_input(prompt: Text)
@@ -35,6 +38,7 @@ pub fn Trouble.message(self) -> Text {
     :hung => "hung: no prompt came in time"
     :flooded => "hung: the output went past --max-output"
     :crashed(signal) => "crashed with {signal_name(signal)}"
+    :crash_notice(notice) => "crashed: the reply says \"{notice}\""
     :exited_early(status) => "the program exited with status {status} before the example's end"
     :wrong_prompt(expected, shown) => "the program's prompt is \"{shown}\", not \"{expected}\""
     :unfinished_input(prompt) => "hung: the program is waiting at \"{prompt}\" for more input"
@@ -66,11 +70,18 @@ pub fn read_response(output: [u8], echo: Echo, stop: Stop) -> Response {
   lines.push(last.trim_end())
   while lines.last() == "" { _ = lines.pop() }
 
-  Response { lines, stop }
+  var statuses = crashes.reported_statuses(output)
+  if stop is :exited(status) { statuses.push(status) }
+
+  Response { lines, stop, statuses }
 }
 
 // `next` is the prompt at which the manual shows the next input, if there is one.
 pub fn Response.trouble(self, next: Prompt?, setup: Setup) -> Trouble? {
+  if @statuses.first_where(status => crashes.is_crash(status)) is some(status) {
+    return :crashed(status - 128)
+  }
+
   match @stop {
     :timed_out => :hung
     :flooded => :flooded

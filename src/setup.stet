@@ -1,6 +1,7 @@
 // Reads an opening fence, which says whether its block is an example, and how to run it.
 import shlex
 import time
+import ./crashes
 
 pub type Prompt = Text where not it.is_blank()
 
@@ -57,7 +58,7 @@ pub fn Setup.prompt_ending(self, line: Str) -> Prompt? {
 fn preset_for(language: Str) -> Setup? {
   match language {
     "console" | "shell-session" => Setup {
-      command: "bash --norc --noprofile --noediting",
+      command: crashes.reporting_bash(),
       prompts: ["$ "],
       continuations: ["> "],
     }

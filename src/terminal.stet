@@ -4,6 +4,7 @@ import net
 import system
 import tasks
 import ./activity
+import ./crashes
 import ./response { Echo, Response, Stop, Trouble }
 import ./screen
 import ./setup { Prompt, Setup }
@@ -37,11 +38,16 @@ pub fn Terminal.start(setup: Setup, place: Place, allowance: Allowance) -> Termi
     folder: place.folder,
     group: :tree(0s),
     env: environment(place),
-    settings: [exec.unset("COLUMNS"), exec.unset("LINES"), exec.unset("PS0")],
+    settings: [
+      exec.unset("COLUMNS"),
+      exec.unset("LINES"),
+      exec.unset("PS0"),
+      exec.unset("PROMPT_COMMAND"),
+    ],
   }
 
   // The prompts are set here, since a shell that isn't interactive may drop inherited ones.
-  script = "export PS1='$ ' PS2='> '; exec env {setup.command}"
+  script = "export PS1='{crashes.reporting_prompt()}' PS2='> '; exec env {setup.command}"
   child = match exec.start(exec.any_program("sh", ["-c", script]), options) {
     :started(started) => started
     :not_runnable => fail Trouble.not_started("the command can't be run")

@@ -25,7 +25,7 @@ test "a line is typed, and its reply lasts until the next prompt" {
   ])
   expect terminal.greeting() == Response { lines: ["hello"], stop: :prompt("$ ") }
   expect terminal.ask("ls") == Response { lines: ["a", "b"], stop: :prompt("$ ") }
-  expect terminal.ask("exit") == Response { lines: ["bye"], stop: :exited(0) }
+  expect terminal.ask("exit") == Response { lines: ["bye"], stop: :exited(0), statuses: [0] }
 }
 
 test "a reply has a limited time and size" {

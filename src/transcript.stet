@@ -1,11 +1,15 @@
 // The record of a run. New text for a manual comes only from here.
+import ./crashes
 import ./example { Example }
 import ./pattern { Values }
-import ./response { Response }
+import ./response { Response, Trouble }
 
 pub type Transcript { pub readonly responses: List<Response>, pub readonly typed: Values }
   // Nothing that hung or crashed is on the record.
   claim every response in @responses { response.stop is :prompt(_) | :exited(_) }
+  claim every response in @responses {
+    every status in response.statuses { status < 130 or status > 192 or status == 141 }
+  }
   // Once text has been typed for a placeholder, the placeholder stands for that text.
   claim every method {
     every name, value in old @typed { @typed.get(name) == value }
@@ -17,6 +21,13 @@ pub fn Transcript.new() -> Transcript { Transcript { responses: [], typed: Map()
 pub fn Transcript.add(edit self, take response: Response, example: Example) {
   next = example.inputs.get(@responses.size)
   if response.trouble(copy next?.prompt, example.setup) is some(trouble) { fail trouble }
+
+  // A notice that the author wrote out is just text, as when a manual prints a log.
+  for line in response.lines {
+    notice = crashes.notice_in(line) else continue
+    if not example.replies[@responses.size].mentions(notice) { fail Trouble.crash_notice(notice) }
+  }
+
   @responses.push(response)
 }
 

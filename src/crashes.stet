@@ -1,0 +1,64 @@
+// Notices the crash of a command inside a shell, which survives it and shows its prompt again.
+
+// A shell reports exit statuses in an escape sequence, so that they're no part of any reply.
+const report_start = "\u{1b}]stay-true;"
+
+// For $PS1. With this prompt, any shell reports the status of each input's last command.
+pub fn reporting_prompt() -> Text { "{report_start}$?\u{7}$ " }
+
+// The command for a bash that also reports the whole of each input's last pipeline, and of an
+// earlier one if a status may be a signal's. It starts in POSIX mode, where it reads only $ENV.
+// Passing $PROMPT_COMMAND in the environment would be simpler, but then bash 5.2 leaves $PIPESTATUS
+// empty for good.
+pub fn reporting_bash() -> Text {
+  report = `printf "\033]stay-true;%s\007" "${PIPESTATUS[*]}" >/dev/tty`
+  [
+    `ENV=/dev/fd/3 bash --posix --noediting 3<<'END'`,
+    `set +o posix; shopt -u inherit_errexit; unset ENV; exec 3<&-`,
+    `PROMPT_COMMAND='{ ` + report + `; } 2>/dev/null'`,
+    `trap '{ case "${PIPESTATUS[*]}" in *1[3-9]?*) ` + report + `;; esac; } 2>/dev/null' DEBUG`,
+    `END`,
+  ].join("\n")
+}
+
+pub fn reported_statuses(output: [u8]) -> List<Int> {
+  var statuses = List<Int>(), rest = output
+  while rest.cut_bytes(report_start).1 is some(after) {
+    statuses.append(after.cut(0x07).0.words().filter_map(word => word.to_int()))
+    rest = after
+  }
+
+  statuses
+}
+
+// A shell gives 128 plus the signal's number. SIGPIPE (141) is how `yes | head` is meant to end,
+// and 129 is more often git's complaint about its arguments than a SIGHUP.
+pub fn is_crash(status: Int) -> Bool { 130 <= status <= 192 and status != 141 }
+
+// What shells print when a command dies. The statuses don't show that if it was inside a script or
+// a function that went on.
+const notices: List<Text> = [
+  "Segmentation fault",
+  "Bus error",
+  "Illegal instruction",
+  "Floating point exception",
+  "Trace/breakpoint trap",
+  "core dumped",
+]
+
+// These are ordinary words too, so they only count alone, or after a process ID.
+const short_notices: List<Text> = ["Aborted", "Killed"]
+
+pub fn notice_in(line: Str) -> Str? {
+  for notice in notices {
+    if line.contains(notice) { return notice[..] }
+  }
+
+  for notice in short_notices {
+    (before, some(_)) = line.cut_text(notice) else continue
+    follows_id = before.contains(": line ") and before.words().last()?.to_int() is not none
+    if line == notice or follows_id { return notice[..] }
+  }
+
+  none
+}
