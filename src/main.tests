@@ -1,7 +1,7 @@
 // These run the real main on a simulated machine, where a script plays the example's program. The
 // scripts in test/ try real programs.
 import exec { Script, ScriptStep, TerminalModes }
-import server/scenarios { CommandResult, run_command }
+import server/scenarios { CommandResult, read_file, run_command }
 
 with scenarios
 
@@ -20,6 +20,18 @@ fn with_program(reply: List<ScriptStep>, scene: fn()) {
 test "a true example passes" {
   with_program([:stdout("hello\r\n$ ")], () => {
     expect run_command("manual.md") == CommandResult { stdout: "1 example: 1 passed, 0 failed\n" }
+  })
+}
+
+test "a check shows what has changed, and leaves the manual alone" {
+  with_program([:stdout("hi\r\n$ ")], () => {
+    expect run_command("manual.md") == CommandResult {
+      exit_code: 1,
+      stdout: "manual.md:2: outdated\n     3   $ greet\n     4 - hello\n       + hi\n"
+        + "1 example: 0 passed, 1 failed\n",
+    }
+
+    expect read_file("manual.md") == manual
   })
 }
 

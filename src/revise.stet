@@ -1,0 +1,56 @@
+// Writes the new lines of an outdated example. A line that still holds keeps its exact bytes.
+import ./example { Example, is_marker_line }
+import ./fit { Fit }
+import ./layout
+import ./markup
+import ./pattern { Pattern }
+
+// The changes to a block, by the indexes of its lines.
+pub type Revision { removed: Set<Int> = Set(), added_before: Map<Int, List<Text>> = Map() }
+
+// `outputs` has the real lines of the example's first replies, or of them all.
+pub fn revise(example: Example, outputs: [List<Text>], fit: Fit) -> Revision {
+  var revision = Revision {}
+  for at, lines in outputs {
+    plan = layout.lay_out(example.replies[at], lines, fit.alignments[at].pairs)
+    revision.removed.extend(plan.stale.map(expected => expected.at))
+    for group in plan.emptied_groups { revision.removed.extend([group.start, group.end - 1]) }
+
+    for insertion in plan.insertions {
+      pattern = Pattern { pieces: [:text(lines[insertion.line])] }
+      revision.added_before.get_or_insert(insertion.before, []).push(markup.spell(pattern))
+    }
+  }
+
+  revision
+}
+
+// Returns all the lines that the block should have.
+pub fn Revision.lines(self, example: Example) -> List<List<u8>> {
+  block = example.block
+  inputs = Set.of(example.inputs.map(input => input.at))
+  var lines = List<List<u8>>(), follows_input = false
+  for at in 0..=block.lines.size {
+    for content in @added_before.get(at) else [] {
+      is_misread = is_marker_line(content)
+        or block.is_closing_fence(content)
+        or example.setup.prompt_starting(content, follows_input) is not none
+      lines.push(block.line_for(if is_misread { markup.empty_marker + content } else { content }))
+      follows_input = false
+    }
+
+    if at == block.lines.size or @removed.has(at) { continue }
+
+    // With the lines above it gone, a line such as "> text" would continue the input.
+    content = block.content(block.lines[at])
+    if not inputs.has(at) and example.setup.prompt_starting(content, follows_input) is not none {
+      lines.push(block.line_for(markup.empty_marker + content))
+    } else {
+      lines.push(block.lines[at])
+    }
+
+    follows_input = inputs.has(at)
+  }
+
+  lines
+}

@@ -1,0 +1,94 @@
+import system
+import ./blocks { Block }
+import ./example { read_example }
+import ./fit { best_fit }
+import ./helpers { example_of }
+import ./model { Entries, Reals }
+
+// Revises the example, and expects the result to pass with the same replies.
+fn revised(example: Example, replies: List<List<Text>>) -> Example {
+  outputs = [List<Text>()] + replies
+  lines = revise(example, outputs, best_fit(example.replies, outputs, Map())).lines(example)
+  updated = read_example(Block { ..example.block, lines }) else panic("the fence is the same")
+  expect lines.all(line => not updated.block.is_closing_fence(updated.block.content(line)))
+  expect updated.inputs.map(input => input.pattern) == example.inputs.map(input => input.pattern)
+  expect best_fit(updated.replies, outputs, Map()).cost.is_zero()
+  updated
+}
+
+// Bars separate lines, and " $ " separates replies.
+fn update(shown: Str, real: Str) -> Text {
+  replies = real.split_text(" $ ").map(reply => {
+    if reply.is_empty() { [] } else { reply.split('|').map(line => copy line) }
+  })
+
+  block = revised(example_of("$ run|{shown.replace(" $ ", "|$ run|")}"), replies).block
+  block.lines[1..].map(line => block.content(line)).join("|").replace("|$ run|", " $ ")
+}
+
+test "only the lines that differ change" {
+  expect update("a  |b|c| $ d", "a|x|c|y $ d") == "a  |x|c|y| $ d"
+  expect update("a|b $ c", "b $ ") == "b|$ run"
+  expect update(`{{"a"}}|{{x}} b|c`, "a|1 b") == `{{"a"}}|{{x}} b`
+}
+
+test "a gap stays, and doesn't swallow a line that has changed" {
+  expect update(`v1|{{...}}|OK`, "v2|a|b|FAILED") == `v2|{{...}}|FAILED`
+  expect update(`{{...}}|5 files copied|{{...}}`, "a|no files|6 files copied|b")
+    == `{{...}}|6 files copied|{{...}}`
+  expect update(`{{...}}|gone|{{...}}`, "a|b") == `{{...}}|{{...}}`
+}
+
+test "an unordered group keeps its order, and takes the new lines beside it" {
+  expect update(`{{unordered}}|a|b|c|{{end}}`, "x|c|y|a|z") == `{{unordered}}|a|c|x|y|z|{{end}}`
+  expect update(`2 files|{{unordered}}|a|b|{{end}}|old`, "3 files|c|b|a|new")
+    == `3 files|{{unordered}}|a|b|c|{{end}}|new`
+  expect update(`{{unordered}}|a|{{end}}`, "x|y") == `{{unordered}}|x|y|{{end}}`
+  expect update(`{{unordered}}|a|{{end}}|b`, "b") == "b"
+}
+
+test "a line that would be read as something else is escaped" {
+  expect update("a", "> x|> y|$ z|```") == `{{""}}> x|> y|{{""}}$ z|{{""}}` + "```"
+  expect update("a|> x", "> x") == `{{""}}> x`
+  expect update("a", `{{...}}|{{id}}`) == `{{"{{"}}...}}|{{"{{"}}id}}`
+}
+
+table Awkward | text: Str {
+  prompt      | "$"
+  more        | ">"
+  space       | " "
+  fence       | "```"
+  gap         | `{{...}}`
+  end         | `{{end}}`
+  open        | `{`
+  name        | `{x}}`
+}
+
+test "any output can be written down" (lines: List<(List<Awkward>, List<u8>)>) {
+  texts = lines.map(((words, bytes)) => {
+    noise = system.decode_file_name(bytes.filter(byte => byte != '\n'))
+    copy (words.map(word => word.text).join("") + noise).trim_end()
+  })
+
+  _ = revised(example_of(`$ run|old {{x}}|> kept`), [texts + ["> kept"]])
+}
+
+test "an update passes, and keeps each gap and each line that can be kept" (
+  first: (Entries, Reals),
+  second: (Entries, Reals),
+) {
+  example = example_of([first, second].map(reply => "$ run{model.source_of(reply.0)}").join("|"))
+  replies = [first, second].map(reply => reply.1.map(real => real.text()))
+  updated = revised(example, replies)
+
+  fit = best_fit(example.replies, [List<Text>()] + replies, Map())
+  if fit.cost.is_zero() { expect updated.block.lines == example.block.lines }
+  for at, reply in example.replies {
+    items = updated.replies[at].items
+    expect items.count(item => item.kind is :gap) == reply.items.count(item => item.kind is :gap)
+    for pair in fit.alignments[at].pairs {
+      kept = pair.expected(reply.items).pattern
+      expect items.any(item => item.members.any(member => member.pattern == kept))
+    }
+  }
+}
