@@ -30,16 +30,16 @@ pub fn best_fit(replies: [Reply], outputs: [List<Text>], typed: Values) -> Fit {
   search.best else panic("the search goes on until it has a fit")
 }
 
-type Agreement = agreed(Values) | disputed(Text)
+pub type Agreement = agreed(Values) | disputed(Text)
 
-fn agreement(sightings: [Sighting], typed: Values) -> Agreement {
-  // A name has one value, which is what was typed for it and what each line shows for it.
+pub fn agreement(sightings: [Sighting], known: Values) -> Agreement {
+  // A name has one value, which is the one that was known and the one that each line shows.
   claim if result is :agreed(values) {
     (every sighting in sightings { values.get(sighting.name) == sighting.value })
-      and (every name, value in typed { values.get(name) == value })
+      and (every name, value in known { values.get(name) == value })
   }
 
-  var values = copy typed
+  var values = copy known
   for sighting in sightings {
     if values.get(sighting.name) is some(value) {
       if value != sighting.value { return :disputed(sighting.name) }

@@ -21,6 +21,8 @@ pub fn Pattern.names(self) -> List<Text> {
   @pieces.filter_map(piece => if piece is :placeholder(name) { copy name } else { none })
 }
 
+pub fn Pattern.has_markers(self) -> Bool { @pieces.any(piece => piece is not :text(_)) }
+
 pub fn Pattern.mentions(self, words: Str) -> Bool {
   @pieces.any(piece => piece is :text(text) and text.contains(words))
 }

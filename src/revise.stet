@@ -3,22 +3,30 @@ import ./example { Example, is_marker_line }
 import ./fit { Fit }
 import ./layout
 import ./markup
-import ./pattern { Pattern }
+import ./pattern { Values }
+import ./reword { reword }
 
-// The changes to a block, by the indexes of its lines.
-pub type Revision { removed: Set<Int> = Set(), added_before: Map<Int, List<Text>> = Map() }
+// The changes to a block, by the indexes of its lines. `values` includes those of the placeholders
+// that were carried over to new lines.
+pub type Revision {
+  pub readonly values: Values,
+  removed: Set<Int> = Set(),
+  added_before: Map<Int, List<Text>> = Map(),
+}
 
 // `outputs` has the real lines of the example's first replies, or of them all.
 pub fn revise(example: Example, outputs: [List<Text>], fit: Fit) -> Revision {
-  var revision = Revision {}
+  var revision = Revision { values: fit.values }
   for at, lines in outputs {
     plan = layout.lay_out(example.replies[at], lines, fit.alignments[at].pairs)
     revision.removed.extend(plan.stale.map(expected => expected.at))
     for group in plan.emptied_groups { revision.removed.extend([group.start, group.end - 1]) }
 
-    for insertion in plan.insertions {
-      pattern = Pattern { pieces: [:text(lines[insertion.line])] }
-      revision.added_before.get_or_insert(insertion.before, []).push(markup.spell(pattern))
+    stale = plan.stale.map(expected => expected.pattern)
+    new_lines = plan.insertions.map(insertion => lines[insertion.line])
+    for index, pattern in reword(stale, new_lines, edit revision.values) {
+      before = plan.insertions[index].before
+      revision.added_before.get_or_insert(before, []).push(markup.spell(pattern))
     }
   }
 

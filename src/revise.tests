@@ -47,6 +47,13 @@ test "an unordered group keeps its order, and takes the new lines beside it" {
   expect update(`{{unordered}}|a|{{end}}|b`, "b") == "b"
 }
 
+test "a placeholder stays where it still stands for the same text" {
+  expect update(`made {{id}} $ {{id}} runs $ {{id}} ends`, "made job 17 $ 17 runs $ 18 ends")
+    == `made job {{id}} $ {{id}} runs $ 18 ends`
+  expect update(`{{...}}|took {{n}} ms|{{...}}`, "a|it took 31 ms|b")
+    == `{{...}}|it took {{n}} ms|{{...}}`
+}
+
 test "a line that would be read as something else is escaped" {
   expect update("a", "> x|> y|$ z|```") == `{{""}}> x|> y|{{""}}$ z|{{""}}` + "```"
   expect update("a|> x", "> x") == `{{""}}> x`

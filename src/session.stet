@@ -5,6 +5,7 @@ import ./fit
 import ./markup
 import ./pattern { Pattern, Values }
 import ./response { Response, Trouble }
+import ./revise
 import ./terminal { Allowance, Interrupted, Place, Terminal }
 import ./transcript { Transcript }
 
@@ -90,7 +91,9 @@ fn Session.text_to_type(edit self, input: Pattern) -> Text {
   input.fill(@transcript.typed) else panic("an input has no gap, and each name has a value")
 }
 
+// A placeholder may still have a value if the line that shows it has changed.
 fn values_so_far(example: Example, transcript: Transcript) -> Values {
   outputs = transcript.outputs(example)
-  fit.best_fit(example.replies[..outputs.size], outputs, transcript.typed).values
+  best = fit.best_fit(example.replies[..outputs.size], outputs, transcript.typed)
+  revise.revise(example, outputs, best).values
 }
