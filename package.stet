@@ -2,7 +2,7 @@ stet 55 sha384:26ddffcae810c9e652173bd82c143449b901fbec22662ef3d37be99e9c436ea6b
 
 // All that this program may access. The examples' programs have their user's rights.
 limits src/main.stet
-  may read args, /proc
-  may edit $TMPDIR, /tmp
+  may read /proc
+  may edit args, $TMPDIR, /tmp
   may run sh -c *
   only src/terminal may use exec.any_program

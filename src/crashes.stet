@@ -31,9 +31,12 @@ pub fn reported_statuses(output: [u8]) -> List<Int> {
   statuses
 }
 
-// A shell gives 128 plus the signal's number. SIGPIPE (141) is how `yes | head` is meant to end,
-// and 129 is more often git's complaint about its arguments than a SIGHUP.
-pub fn is_crash(status: Int) -> Bool { 130 <= status <= 192 and status != 141 }
+// The status after SIGPIPE, which is how `yes | head` is meant to end.
+pub const broken_pipe = 141
+
+// A shell gives 128 plus the signal's number. But 129 is more often git's complaint about its
+// arguments than a SIGHUP.
+pub fn is_crash(status: Int) -> Bool { 130 <= status <= 192 and status != broken_pipe }
 
 // What shells print when a command dies. The statuses don't show that if it was inside a script or
 // a function that went on.

@@ -1,21 +1,23 @@
-// stay-true FILE...
+// stay-true [--update] FILE...
 //
-// Runs the examples in manuals, and reports those whose replies have changed.
+// Runs the examples in manuals, and reports or rewrites those whose replies have changed.
 import cli
 import io
 import sockets
-import ./blocks
+import ./manual
 import ./report { Tally }
 import ./terminal { Allowance, Interrupted }
-import ./verdict { Conditions }
+import ./verdict { Conditions, Mode }
 
 // Runs the example sessions in manuals, and compares the real replies with the printed ones.
 data Options {
   files: Files,
+  update: Bool,                // rewrite the outdated examples
+  accept_errors: Bool,         // let an update write the replies of commands that failed
   timeout: Timeout = 10s,      // how long a reply may take, unless its example says
   max_output: Mebibytes = 16,  // how many MiB a reply may have
   folder: cli.File?,           // run the examples in this folder, not each in a new, empty one
-}
+} where update or not accept_errors, "--accept-errors needs --update"
 
 type Files = List<cli.File> where not it.is_empty()
 type Timeout = Duration where it > 0s, "has to be above zero"
@@ -23,6 +25,7 @@ type Mebibytes = Int where 1 <= it <= 1 << 20
 
 Options is cli.Cli {
   files as "FILE",
+  update as "-u --update",
   timeout as "--timeout TIME",
   max_output as "--max-output MIB",
   folder as "--folder DIR"
@@ -31,18 +34,16 @@ Options is cli.Cli {
 const exit_failed: u8 = 1
 const exit_trouble: u8 = 2
 
-fn check_manual(file: cli.File, options: Options, edit tally: Tally) {
-  document = io.read(file.path())
-  conditions = Conditions {
-    allowance: Allowance { time: options.timeout, bytes: options.max_output << 20 },
-    folder: options.folder?.path(),
-    manual_folder: folder_of(file),
-  }
+fn Options.mode(self) -> Mode {
+  if not @update { :check } else if @accept_errors { :update_even_errors } else { :update }
+}
 
-  for block in blocks.find_blocks(document) {
-    judged = verdict.judge(block, conditions) else continue
-    tally.add(judged)
-    for line in report.describe(file.text(), block, judged) { Console.print(line) }
+fn Options.conditions(self, file: cli.File) -> Conditions {
+  Conditions {
+    mode: @mode(),
+    allowance: Allowance { time: @timeout, bytes: @max_output << 20 },
+    folder: @folder?.path(),
+    manual_folder: folder_of(file),
   }
 }
 
@@ -55,7 +56,7 @@ fn folder_of(file: cli.File) -> Text {
 fn run(options: Options) -> u8 {
   var tally = Tally {}, had_trouble = false
   for file in options.files {
-    check_manual(file, options, edit tally) catch failure {
+    manual.check(file, options.conditions(file), edit tally) catch failure {
       match failure {
         Interrupted(_) => return exit_trouble
         io.Error(error) => io.print_error("stay-true: {error}")

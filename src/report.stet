@@ -2,25 +2,35 @@
 import diff
 import ./blocks { Block }
 import ./markup
-import ./verdict { Verdict }
+import ./verdict { Objection, Proposal, Verdict }
 
 const context_lines = 2
 
-pub data Tally { passed: Int = 0, failed: Int = 0 }
+pub data Tally { passed: Int = 0, updated: Int = 0, failed: Int = 0 }
 
 pub fn Tally.add(edit self, verdict: Verdict) {
-  if verdict is :passed { @passed += 1 } else { @failed += 1 }
+  match verdict {
+    :passed => @passed += 1
+    :updated(_) => @updated += 1
+    :outdated(_) | :not_updated(_, _) | :broken(_) | :unreadable(_) => @failed += 1
+  }
 }
 
 pub fn Tally.summary(self) -> Text {
-  "{(@passed + @failed).with_noun("example", "examples")}: {@passed} passed, {@failed} failed"
+  total = (@passed + @updated + @failed).with_noun("example", "examples")
+  updated = if @updated > 0 { "{@updated} updated, " } else { "" }
+  "{total}: {@passed} passed, {updated}{@failed} failed"
 }
 
 // Returns lines that are safe to print, whatever the manual and the program put in them.
 pub fn describe(file: Str, block: Block, verdict: Verdict) -> List<Text> {
   lines: List<Text> = match verdict {
     :passed => []
-    :outdated(proposed) => ["{file}:{block.line_number}: outdated"] + changes(block, proposed)
+    :outdated(proposal) => ["{file}:{block.line_number}: outdated"] + changes(block, proposal)
+    :updated(proposal) => ["{file}:{block.line_number}: updated"] + changes(block, proposal)
+    :not_updated(proposal, objection) => {
+      ["{file}:{block.line_number}: not updated: {explain(objection)}"] + changes(block, proposal)
+    }
     :unreadable(mistake) => ["{file}:{mistake.line_number}: {mistake.message}"]
     :broken(breakdown) => {
       heading = "{file}:{breakdown.line_number}: {breakdown.trouble.message()}"
@@ -31,9 +41,19 @@ pub fn describe(file: Str, block: Block, verdict: Verdict) -> List<Text> {
   lines.map(line => markup.escape_unprintable(line.trim_end()))
 }
 
+fn explain(objection: Objection) -> Text {
+  match objection {
+    :error => "a command failed; if the manual should show that, add --accept-errors"
+    :unreadable(message) => "with these changes, {message}"
+    :varies => "a second run gave other replies; mark what varies with a placeholder or a gap"
+    :broke(trouble) => "in a second run, {trouble.message()}"
+    :not_saved => "the manual couldn't be saved"
+  }
+}
+
 // Shows each change among the lines around it. An old line has its number in the manual.
-fn changes(block: Block, proposed: [List<u8>]) -> List<Text> {
-  rows = diff.lines(block.lines.join([]), proposed.join([]), context_lines)
+fn changes(block: Block, proposal: Proposal) -> List<Text> {
+  rows = diff.lines(block.lines.join([]), proposal.lines.join([]), context_lines)
   rows.filter(row => row.kind is not :collapsed).map(row => {
     number = if row.kind is :added { "" } else { "{block.number_of(row.old_line - 1)}" }
     "{number.pad_start(6)} {row.kind.mark()} {block.content(row.text)}"

@@ -76,6 +76,12 @@ pub fn read_response(output: [u8], echo: Echo, stop: Stop) -> Response {
   Response { lines, stop, statuses }
 }
 
+// Python's prompt gives no status, but an exception always starts with this line.
+pub fn Response.is_error(self) -> Bool {
+  @statuses.any(status => status != 0 and status != crashes.broken_pipe)
+    or @lines.has("Traceback (most recent call last):")
+}
+
 // `next` is the prompt at which the manual shows the next input, if there is one.
 pub fn Response.trouble(self, next: Prompt?, setup: Setup) -> Trouble? {
   if @statuses.first_where(status => crashes.is_crash(status)) is some(status) {

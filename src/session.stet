@@ -91,9 +91,12 @@ fn Session.text_to_type(edit self, input: Pattern) -> Text {
   input.fill(@transcript.typed) else panic("an input has no gap, and each name has a value")
 }
 
-// A placeholder may still have a value if the line that shows it has changed.
+// A placeholder may still have a value if the line that shows it has changed. But what's
+// guessed from an error message isn't safe to type.
 fn values_so_far(example: Example, transcript: Transcript) -> Values {
   outputs = transcript.outputs(example)
   best = fit.best_fit(example.replies[..outputs.size], outputs, transcript.typed)
+  if transcript.has_new_error(best) { return best.values }
+
   revise.revise(example, outputs, best).values
 }

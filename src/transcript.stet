@@ -1,6 +1,7 @@
 // The record of a run. New text for a manual comes only from here.
 import ./crashes
 import ./example { Example }
+import ./fit { Fit }
 import ./pattern { Values }
 import ./response { Response, Trouble }
 
@@ -42,4 +43,11 @@ pub fn Transcript.outputs(self, example: Example) -> List<List<Text>> {
   if example.replies[0].items.is_empty() and not example.inputs.is_empty() { outputs[0] = [] }
 
   outputs
+}
+
+// Whether a reply that differs from the manual's comes from a command that failed.
+pub fn Transcript.has_new_error(self, fit: Fit) -> Bool {
+  any at in 0..@responses.size {
+    @responses[at].is_error() and not fit.alignments[at].cost.is_zero()
+  }
 }

@@ -10,21 +10,55 @@ import ./terminal { Allowance, Place }
 import ./transcript { Transcript }
 
 pub data Conditions {
+  mode: Mode,
   allowance: Allowance,  // unless the example has a time limit of its own
   folder: Path?,         // none for a new, empty one at each run
   manual_folder: Text,
 }
 
-// `outdated` has the lines that the block should have.
-pub type Verdict = passed | outdated(List<List<u8>>) | broken(Breakdown) | unreadable(Mistake)
+pub type Mode = check | update | update_even_errors
+
+pub type Verdict =
+  | passed
+  | outdated(Proposal)
+  | updated(Proposal)
+  | not_updated(Proposal, Objection)
+  | broken(Breakdown)
+  | unreadable(Mistake)
+
+// The lines that a block should have, and whether a reply that has changed is that of an error.
+pub data Proposal { lines: List<List<u8>>, has_error: Bool }
+
+pub type Objection = error | unreadable(Text) | varies | broke(Trouble) | not_saved
 
 // Returns none for a block that isn't an example.
 pub fn judge(block: Block, conditions: Conditions) -> Verdict? {
   found = try (read_example(block) catch Mistake(mistake) { return :unreadable(mistake) })
-  run(found, conditions) catch Breakdown(breakdown) { :broken(breakdown) }
+  proposal = (run(found, conditions) catch Breakdown(breakdown) { return :broken(breakdown) })
+    else return :passed
+  if conditions.mode is :check { return :outdated(proposal) }
+
+  match objection_to(proposal, block, conditions) {
+    some(objection) => :not_updated(proposal, objection)
+    none => :updated(proposal)
+  }
 }
 
-fn run(example: Example, conditions: Conditions) -> Verdict {
+// A proposal is only good if it passes a run of its own. That keeps out output that differs each
+// time, a program that crashes now and then, and a wrong guess about a placeholder.
+fn objection_to(proposal: Proposal, block: Block, conditions: Conditions) -> Objection? {
+  if proposal.has_error and conditions.mode is not :update_even_errors { return :error }
+
+  revised = (read_example(Block { ..block, lines: proposal.lines }) catch Mistake(mistake) {
+    return :unreadable(mistake.message)
+  }) else panic("the fence is the same")
+
+  further = run(revised, conditions) catch Breakdown(breakdown) { return :broke(breakdown.trouble) }
+  if further is none { none } else { :varies }
+}
+
+// Returns none if the example passes.
+fn run(example: Example, conditions: Conditions) -> Proposal? {
   time = example.setup.timeout else conditions.allowance.time
   allowance = Allowance { ..conditions.allowance, time }
   transcript = in_folder(conditions.folder, folder => {
@@ -33,18 +67,19 @@ fn run(example: Example, conditions: Conditions) -> Verdict {
 
   session.within_time_to_align(
     allowance,
-    () => compare(example, transcript),
+    () => propose(example, transcript),
   ) catch Trouble(trouble) {
     fail Breakdown { line_number: example.block.line_number, trouble, last_lines: [] }
   }
 }
 
-fn compare(example: Example, transcript: Transcript) -> Verdict {
+fn propose(example: Example, transcript: Transcript) -> Proposal? {
   outputs = transcript.outputs(example)
   best = fit.best_fit(example.replies, outputs, transcript.typed)
-  if best.cost.is_zero() { return :passed }
+  if best.cost.is_zero() { return none }
 
-  :outdated(revise.revise(example, outputs, best).lines(example))
+  lines = revise.revise(example, outputs, best).lines(example)
+  Proposal { lines, has_error: transcript.has_new_error(best) }
 }
 
 fn in_folder<E>(folder: Path?, run_in: fn(Path) -> Transcript fails E) -> Transcript {

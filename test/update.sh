@@ -1,0 +1,85 @@
+#!/bin/sh
+# Updates manuals from real programs, and compares every byte of the result.
+set -eu
+. "$(dirname "$0")/helpers.sh"
+
+# Prints a manual, with the lines that start with "old:" or with "new:", as $1 says.
+manual() {
+  printf '\357\273\277Not UTF-8: \377, and spaces  \r\n\r\n'
+  sed -e "s/^$1://" -e '/^old:/d' -e '/^new:/d' -e 's/<CR>$/\r/' <<'END'
+1. The line that shows the ID has changed, and the ID is typed later.
+
+   ```console<CR>
+   $ id=$RANDOM$RANDOM$RANDOM; touch "$id"; echo "Started job $id (queued)"<CR>
+old:   Created job {{id}}<CR>
+new:   Started job {{id}} (queued)<CR>
+<CR>
+   $ ls {{id}}; echo "log: $id.log"
+   {{id}}	
+new:   log: {{id}}.log<CR>
+   ```<CR>
+
+> ```console
+> $ printf 'b\n\nc\n$ d\n'
+old:> a
+> b
+new:>
+> c
+new:> {{""}}$ d
+> ```
+
+This one passes.
+```console
+$ echo  same
+same	
+```
+
+These fail, and stay as they are.
+```console timeout=1s
+$ echo new; sleep 60
+old
+```
+```console
+$ echo new
+old
+$ sh -c 'kill -ABRT $$'
+```
+```console
+$ date +%N
+123
+```
+```console
+$ no-such-tool
+old
+```
+```console
+$ echo 'cannot create job 3'; false
+Created job {{id}}
+$ touch "$MANUAL_DIR"/typed-{{id}}
+```
+END
+  printf 'No newline at the end'
+}
+
+ulimit -c 0
+manual old > manual.md
+chmod 640 manual.md
+ln -s manual.md link.md
+
+expect_exit 1 manual.md
+expect_text '8 examples: 1 passed, 7 failed'
+manual old | cmp - manual.md
+
+expect_exit 1 --update link.md
+expect_text '8 examples: 1 passed, 2 updated, 5 failed'
+expect_text 'no value to type for {{id}}'
+manual new | cmp - manual.md
+test -L link.md
+test "$(stat -c %a manual.md)" = 640
+test ! -e typed-3
+
+# With nothing to update, the file isn't written at all.
+before=$(stat -c '%i %y' manual.md)
+expect_exit 1 --update manual.md
+expect_text '8 examples: 3 passed, 5 failed'
+test "$(stat -c '%i %y' manual.md)" = "$before"
