@@ -135,9 +135,23 @@ fn Table.offer_step(edit self, before: Partial, item: Int, start: Int, end: Int,
   @offer(end, after)
 }
 
+// Returns the indexes of the lines at which it's worth starting an item, each with the best way to
+// get there. A later start is only worth it if the items so far do better with the extra lines.
+fn Table.starts_among(self, lines: [Int]) -> List<(Int, Partial)> {
+  var starts = List<(Int, Partial)>()
+  for at, line in lines {
+    before = @best_before(line)
+    if starts.last() is some((_, earlier)) and not before.beats(earlier) { continue }
+    starts.push((at, before))
+  }
+
+  starts
+}
+
 fn Table.add_line(edit self, item: Int, lines: [Int]) {
-  // Going backward keeps the item from following itself.
-  for line in reverse lines { @offer_step(@best_before(line), item, line, line + 1, 1) }
+  for (at, before) in @starts_among(lines) {
+    @offer_step(before, item, lines[at], lines[at] + 1, 1)
+  }
 }
 
 fn Table.add_gap(edit self) {
@@ -149,16 +163,7 @@ fn Table.add_gap(edit self) {
 
 fn Table.add_group(edit self, item: Int, member_count: Int, candidates: Candidates) {
   lines = candidates.keys().sorted()
-
-  // A later start is only worth trying if the items before it do better with the extra lines.
-  var starts = List<(Int, Partial)>()
-  for at, line in lines {
-    before = @best_before(line)
-    if starts.last() is some((_, earlier)) and not before.beats(earlier) { continue }
-    starts.push((at, before))
-  }
-
-  for (first, before) in starts {
+  for (first, before) in @starts_among(lines) {
     var matching = Matching()
     for line in lines[first..] {
       if matching.size() == member_count { break }
