@@ -2,12 +2,24 @@
 //
 // Runs the examples in manuals, and reports or rewrites those whose replies have changed.
 import cli
+import exec
+import file_changes
 import io
 import sockets
 import ./manual
 import ./report { Tally }
 import ./terminal { Allowance, Interrupted }
 import ./verdict { Conditions, Mode }
+
+// Apart from its temporary folders and what the examples' programs do, it only writes by saving a
+// manual whole.
+claim never uses files except [
+  files.read,
+  file_changes.snapshot,
+  file_changes.Snapshot.replace_if_unchanged,
+  io.with_temp_folder,
+  exec.start,
+]
 
 // Runs the example sessions in manuals, and compares the real replies with the printed ones.
 data Options {

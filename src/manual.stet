@@ -10,11 +10,32 @@ import ./verdict { Conditions, Proposal, Verdict }
 data Update { block: Block, proposal: Proposal }
 
 pub fn check(file: cli.File, conditions: Conditions, edit tally: Tally) {
+  // A check never saves.
+  claim if conditions.mode is :check { file_changes.Snapshot.replace_if_unchanged never called }
+
+  // What's saved is what was read, with splices.
+  claim before file_changes.Snapshot.replace_if_unchanged(seen, _, saved) {
+    last splice.apply(original, _) returned spliced and spliced == saved and seen.bytes == original
+  }
+
+  // Each splice covers the lines of one example that was judged to need it.
+  claim before splice.apply(_, splices) {
+    every change in splices {
+      any verdict.judge(block, _) returned some(:updated(_)) {
+        change.start == block.start and change.end == block.end()
+      }
+    }
+  }
+
   snapshot = file_changes.snapshot(file.path())
   document = snapshot.bytes else fail io.error(file.path(), :missing)
 
   var updates = List<Update>()
   for block in blocks.find_blocks(document) {
+    invariant every update in updates {
+      any verdict.judge(judged, _) returned some(:updated(_)) { judged == update.block }
+    }
+
     match verdict.judge(block, conditions) {
       some(:updated(proposal)) => updates.push(Update { block, proposal })
       some(other) => announce(file, block, other, edit tally)

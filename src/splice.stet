@@ -29,7 +29,17 @@ pub fn apply(document: [u8], splices: [Splice]) -> List<u8> {
   claim result.size == document.size + growth(splices)
 
   var spliced = List<u8>(), done = 0
-  for splice in splices {
+  for index, splice in splices {
+    invariant done == if index == 0 { 0 } else { splices[index - 1].end }
+    invariant spliced.size == done + growth(splices[..index])
+    invariant every count in 0..index {
+      every at in 0..document.size {
+        if lies_after(splices, count, at) {
+          spliced.get(at + growth(splices[..count])) == document[at]
+        }
+      }
+    }
+
     spliced.extend(document[done..splice.start])
     spliced.extend(splice.bytes)
     done = splice.end

@@ -33,6 +33,11 @@ pub type Objection = error | unreadable(Text) | varies | broke(Trouble) | not_sa
 
 // Returns none for a block that isn't an example.
 pub fn judge(block: Block, conditions: Conditions) -> Verdict? {
+  claim if conditions.mode is :check and succeeds { result is not some(:updated(_)) }
+
+  // An example is only updated if no run broke down, and the last run passed.
+  claim if succeeds and result is some(:updated(_)) { run never failed and last run returned none }
+
   found = try (read_example(block) catch Mistake(mistake) { return :unreadable(mistake) })
   proposal = (run(found, conditions) catch Breakdown(breakdown) { return :broken(breakdown) })
     else return :passed
