@@ -43,6 +43,11 @@ pub fn read_example(block: Block) -> Example? {
     reply_start = at + 1
   }
 
+  // Taking all of such a block for a greeting would have an update erase it.
+  if inputs.is_empty() and not setup.prompts.is_empty() {
+    fail fence_mistake(block, "no line starts with a prompt; if this isn't a session, add skip")
+  }
+
   replies.push(read_reply(block, reply_start, block.lines.size))
   example = Example { block, setup, inputs, replies }
   check_names(example)

@@ -28,6 +28,7 @@ test "a mistake is reported with its line" {
     (`$ a {{id}}|{{id}}`, 2, "no earlier reply"),
     (`$ a {{...}}`, 2, "gap"),
     (`$ a {{"\x0a"}}`, 2, "control character"),
+    ("root# ls|a", 1, "no line starts with a prompt"),
     (`$ a|{{x}} {{x...}}`, 1, "spelled both"),
   )
 
