@@ -14,7 +14,34 @@ SPEC.md is a short brief. These are the larger decisions that it leaves open.
 2. Updating changes no byte outside the failing examples, and checking changes none at all.
 3. An example that hangs or crashes is reported as a failure, and never becomes the new expected
    text.
-4. An example passes just when the program's replies are what the manual shows.
+4. An example passes only if the program's replies are what the manual shows.
 5. An updated example passes, and keeps the lines and placeholders that still fit.
 6. An update never loses an edit that I made meanwhile, or leaves half a manual.
 7. Nothing that an example started is left running.
+
+## Other rules
+- White space at the end of a line, blank lines at the end of a reply, colors and titles don't count.
+  A redrawn line counts in its last state.
+- What a program prints before its first prompt only counts if the example shows some of it.
+- A `more=` prompt only marks an input straight after another input. An example that ends at one has
+  hung, and one whose program shows another prompt than the manual's fails and isn't updated.
+- A block that has prompts and no input is a mistake. So is an input with a gap, a control character
+  or a placeholder that no earlier reply shows. The manual's other examples still run.
+- Fences count inside lists, quotations and HTML comments, at any indentation. Unknown words in a
+  fence are ignored.
+- The terminal has 80 columns and 24 rows. TERM is dumb, PAGER and GIT_PAGER are cat, PS1 and PS2 are
+  set, and bash reads no startup files and saves no history.
+- A shell's status from 130 to 192, other than SIGPIPE's 141, is a crash. So is a shell's notice such
+  as "Segmentation fault", unless the manual's reply has those words. A crash that a script hides,
+  with no status and no notice, can't be seen.
+- A failed command is one with any other status but 0 and 141, or a Python traceback. Other prompts
+  give no status, so their error messages are ordinary replies.
+- A reply of over 16 MiB (`--max-output`) counts as a hang. An input of over 4,095 bytes is a
+  failure, unless the program has a line editor, since the terminal would cut it short.
+- If the kernel can't say that a program is reading its terminal, as with an event loop, a prompt
+  counts after 50 ms of silence with none of its threads running.
+- A placeholder's value is settled when it's first typed, by the replies so far. If its line has
+  changed, the value is guessed from the new line, but never once a failed command's reply differs.
+- A new line gets a placeholder wherever it has that placeholder's value, if that's 4 bytes or more.
+- After 1,000 tries at values for placeholders that conflict, an update is the smallest found so far.
+  An example fails, and isn't updated, if aligning it takes 10 s, or its time limit if that's longer.
