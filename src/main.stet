@@ -66,6 +66,8 @@ fn folder_of(file: cli.File) -> Text {
 }
 
 fn run(options: Options) -> u8 {
+  claim if not options.update { file_changes.Snapshot.replace_if_unchanged never called }
+
   var tally = Tally {}, had_trouble = false
   for file in options.files {
     manual.check(file, options.conditions(file), edit tally) catch failure {
