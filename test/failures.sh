@@ -25,6 +25,30 @@ expect_failure console 'kill -KILL $$' 'crashed with SIGKILL'
 expect_failure 'console run=sh' "$crash" 'crashed with SIGSEGV'
 expect_failure 'console run=sh' "$crash; true" 'crashed: the reply says "Segmentation fault"'
 
+cat > m.md <<'END'
+```console
+$ echo "version $(sh -c 'kill -SEGV $$')"
+version 1
+```
+```console
+$ (sh -c 'kill -TERM $$'; echo done)
+done
+```
+END
+cp m.md before.md
+expect_exit 1 --update --accept-errors m.md
+cmp m.md before.md
+expect_output <<'END'
+m.md:2: crashed with SIGSEGV
+    | $ echo "version $(sh -c 'kill -SEGV $$')"
+    | version
+m.md:6: crashed with SIGTERM
+    | $ (sh -c 'kill -TERM $$'; echo done)
+    | Terminated
+    | done
+2 examples: 0 passed, 2 failed
+END
+
 expect_failure 'console timeout=1s' 'cat' 'hung: no prompt came in time'
 expect_failure 'console timeout=1s' 'printf "$ "; sleep 60' 'hung: no prompt came in time'
 expect_failure 'console timeout=1s' 'while echo tick; do sleep 0.01; done' 'hung: no prompt'

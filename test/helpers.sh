@@ -18,3 +18,14 @@ expect_exit() {
 expect_text() {
   grep -qF -- "$1" out || fail "expected '$1' in the output"
 }
+
+# Prints a console example with this input, and with the other arguments as its reply.
+console() {
+  printf '```console\n$ '
+  printf '%s\n' "$@" '```'
+}
+
+# Compares all that the program printed with standard input.
+expect_output() {
+  diff - out || fail 'expected other output'
+}
