@@ -29,3 +29,15 @@ console() {
 expect_output() {
   diff - out || fail 'expected other output'
 }
+
+expect_count() {
+  count=$(grep -cF -- "$2" out) || :
+  [ "$count" = "$1" ] || fail "expected '$2' $1 times, but got it $count times"
+}
+
+# Prints each line of the file $1 with each line of standard input in place of its @.
+put_in() {
+  while IFS= read -r inner; do
+    while IFS= read -r outer; do printf '%s\n' "${outer%%@*}$inner${outer#*@}"; done < "$1"
+  done
+}

@@ -1,0 +1,44 @@
+#!/bin/sh
+# A command that dies of a signal is a crash wherever it stands, and a broken pipe never is.
+set -eu
+. "$(dirname "$0")/helpers.sh"
+
+# In each of these, @ stands for a command.
+cat > places <<'END'
+@
+@; :
+@ | cat
+@ | cat; (:)
+@ || :
+@ && :
+! @
+if @; then :; fi
+f() { @ | cat; }; f
+IFS=; : | @ | cat; :
+END
+cat > enclosures <<'END'
+@
+(@); :
+(@) >/dev/null 2>&1 || :
+echo "$(@)"
+echo "`@`"
+if echo "$(echo "$(@)")"; then :; fi
+echo "$(@)" | cat
+cat <(@)
+: | { @; }
+(trap 'echo bye' EXIT; @); :
+END
+
+examples_with() {
+  echo "$1" | put_in places | put_in enclosures | while IFS= read -r input; do
+    console "$input" '{{...}}'
+  done
+}
+
+# The shell's notice of SIGTERM doesn't count as a crash, so only the status can show this one.
+examples_with "sh -c 'kill -TERM \$\$'" > manual.md
+expect_exit 1 manual.md
+expect_count 100 'crashed with SIGTERM'
+
+examples_with 'yes | head -1' > manual.md
+expect_exit 0 manual.md
