@@ -32,8 +32,10 @@ SPEC.md is a short brief. These are the larger decisions that it leaves open.
 - The terminal has 80 columns and 24 rows. TERM is dumb, PAGER and GIT_PAGER are cat, PS1 and PS2 are
   set, and bash reads no startup files and saves no history.
 - A shell's status from 130 to 192, other than SIGPIPE's 141, is a crash. So is a shell's notice such
-  as "Segmentation fault", unless the manual's reply has those words. A crash that a script hides,
-  with no status and no notice, can't be seen.
+  as "Segmentation fault", unless the manual's reply has those words. In the default shell, that
+  holds inside `$(…)`, backquotes, parentheses and functions too, even if the input tests the command.
+- The default shell is watched by traps, which leave `$?`, `$_` and `$PIPESTATUS` alone. They show in
+  `trap`, `set` and `$-`, and their names begin with `_st_`.
 - A failed command is one with any other status but 0 and 141, or a Python traceback. Other prompts
   give no status, so their error messages are ordinary replies.
 - A reply of over 16 MiB (`--max-output`) counts as a hang. An input of over 4,095 bytes is a

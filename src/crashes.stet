@@ -6,19 +6,14 @@ const report_start = "\u{1b}]stay-true;"
 // For $PS1. With this prompt, any shell reports the status of each input's last command.
 pub fn reporting_prompt() -> Text { "{report_start}$?\u{7}$ " }
 
-// The command for a bash that also reports the whole of each input's last pipeline, and of an
-// earlier one if a status may be a signal's. It starts in POSIX mode, where it reads only $ENV.
+const hooks: Str = embed "hooks.bash"
+
+// The command for a bash that also reports the whole of each input's last pipeline, and any status
+// that may be a signal's, even in a subshell. It starts in POSIX mode, where it reads only $ENV.
 // Passing $PROMPT_COMMAND in the environment would be simpler, but then bash 5.2 leaves $PIPESTATUS
 // empty for good.
 pub fn reporting_bash() -> Text {
-  report = `printf "\033]stay-true;%s\007" "${PIPESTATUS[*]}" >/dev/tty`
-  [
-    `ENV=/dev/fd/3 bash --posix --noediting 3<<'END'`,
-    `set +o posix; shopt -u inherit_errexit; unset ENV; exec 3<&-`,
-    `PROMPT_COMMAND='{ ` + report + `; } 2>/dev/null'`,
-    `trap '{ case "${PIPESTATUS[*]}" in *1[3-9]?*) ` + report + `;; esac; } 2>/dev/null' DEBUG`,
-    `END`,
-  ].join("\n")
+  "ENV=/dev/fd/3 bash --posix --noediting 3<<'END'\n{hooks}END"
 }
 
 pub fn reported_statuses(output: [u8]) -> List<Int> {
@@ -38,8 +33,8 @@ pub const broken_pipe = 141
 // arguments than a SIGHUP.
 pub fn is_crash(status: Int) -> Bool { 130 <= status <= 192 and status != broken_pipe }
 
-// What shells print when a command dies. The statuses don't show that if it was inside a script or
-// a function that went on.
+// What shells print when a command dies. The statuses don't show that if it was inside a script
+// that went on.
 const notices: List<Text> = [
   "Segmentation fault",
   "Bus error",

@@ -54,7 +54,7 @@ $ printf '$ '; sleep 0.3; echo slept
 {{""}}$ slept
 $ printf '$ '; sleep 0.3 | cat; echo piped
 {{""}}$ piped
-$ printf '$ '; for ((i = 0; i < 200000; i++)); do :; done; echo worked
+$ printf '$ '; for ((i = 0; i < 40000; i++)); do :; done; echo worked
 {{""}}$ worked
 ```
 

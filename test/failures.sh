@@ -44,7 +44,6 @@ m.md:2: crashed with SIGSEGV
     | version
 m.md:6: crashed with SIGTERM
     | $ (sh -c 'kill -TERM $$'; echo done)
-    | Terminated
     | done
 2 examples: 0 passed, 2 failed
 END
@@ -69,6 +68,30 @@ $ echo $? $_
 2 missing
 $ echo 'Segmentation fault'
 Segmentation fault
+$ (false a; echo $? $_); x=$(exit 3); echo $?; false | true; (echo "${PIPESTATUS[*]}")
+1 a
+3
+1 0
+$ while :; do echo y; done | head -1
+y
+$ set -eux; f() { false || echo "$(echo a)"; }; (f)
++ f
++ false
+++ echo a
++ echo a
+a
+```
+```console
+$ trap 'echo oops' ERR; f() { false; false; }; f
+oops
+$ g() { :; }; f() { trap 'echo left' RETURN; g; }; f
+left
+```
+```console
+$ (cd . && sh -c 'echo $$ > id') & wait
+{{...}}
+$ test "$(cat id)" = $! && echo 'the job is the command itself'
+the job is the command itself
 ```
 END
 expect_exit 0 fine.md
