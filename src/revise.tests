@@ -39,6 +39,24 @@ test "a gap stays, and doesn't swallow a line that has changed" {
   expect update(`{{...}}|gone|{{...}}`, "a|b") == `{{...}}|{{...}}`
 }
 
+test "a changed line beside a gap is replaced by one line, however like it a farther one is" {
+  help = "usage: tool [-v]|  add|  list|Usage of one: tool <command> -h"
+  expect update(`Usage: tool <command>|{{...}}`, help) == `usage: tool [-v]|{{...}}`
+
+  units = List.filled_by(300, n => "compiling unit {n + 1}").join("|")
+  expect update(`{{...}}|Build finished`, "Build started|{units}|Done") == `{{...}}|Done`
+  expect update(`{{...}}|a 1|b 1|{{...}}`, "w|a 2|x|y|b 2|z") == `{{...}}|a 2|x|{{...}}`
+}
+
+test "so is a changed line of an unordered group" {
+  group = `{{unordered}}|port 80|{{end}}`
+  expect update(`{{...}}|` + group, "log line|port 81") == `{{...}}|{{unordered}}|port 81|{{end}}`
+  expect update(group + `|{{...}}`, "port 81|log line") == `{{unordered}}|port 81|{{end}}|{{...}}`
+
+  // With "port 81" alone this wouldn't pass, since no gap comes before the group.
+  expect update(group + `|{{...}}`, "log line|port 81") == `{{unordered}}|log line|{{end}}|{{...}}`
+}
+
 test "an unordered group keeps its order, and takes the new lines beside it" {
   expect update(`{{unordered}}|a|b|c|{{end}}`, "x|c|y|a|z") == `{{unordered}}|a|c|x|y|z|{{end}}`
   expect update(`2 files|{{unordered}}|a|b|{{end}}|old`, "3 files|c|b|a|new")
