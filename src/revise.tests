@@ -1,9 +1,9 @@
 import system
 import ./blocks { Block }
-import ./example { read_example }
+import ./example { Reply, read_example }
 import ./fit { best_fit }
 import ./helpers { example_of }
-import ./model { Entries, Reals }
+import ./model { Entries, Entry, Reals, Word }
 
 // Revises the example, and expects the result to pass with the same replies.
 fn revised(example: Example, replies: List<List<Text>>) -> Example {
@@ -116,4 +116,28 @@ test "an update passes, and keeps each gap and each line that can be kept" (
       expect items.any(item => item.members.any(member => member.pattern == kept))
     }
   }
+}
+
+// Returns how many lines the reply shows before its first gap, and after each gap.
+fn stretches(reply: Reply) -> List<Int> {
+  var sizes: List<Int> = [0]
+  for item in reply.items {
+    if item.kind is :gap { sizes.push(0) } else { sizes[sizes.size - 1] += item.members.size }
+  }
+
+  sizes
+}
+
+test "an update adds only the lines that it needs, and one for each that it removes there" (
+  entries: Entries,
+  reals: Reals,
+) {
+  shown = List.filled(each(0, 1), Entry.gap) + entries + List.filled(each(0, 1), Entry.gap)
+  costs = Word.all.flat_map(x => Word.all.map(y => model.least_cost(shown, reals, x, y)))
+  (_, needed) = costs.min() else panic("there are words")
+
+  example = example_of("$ run{model.source_of(shown)}")
+  before = stretches(example.replies[1])
+  after = stretches(revised(example, [reals.map(real => real.text())]).replies[1])
+  expect List.filled_by(before.size, at => max(after[at] - before[at], 0)).sum() <= needed
 }
