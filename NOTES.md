@@ -2,12 +2,16 @@
 
 ## Open questions about the spec
 SPEC.md is a short brief. These are the larger decisions that it leaves open.
+- **Should a gap beside an unordered group also cover lines on the group's far side, or among its
+  own?** It doesn't. The fifth case in the ticket on updates assumes that it does: a group with just
+  `port 81`, then a gap, for the reply `log line`, `port 81`. That manual fails a check, so by rules 4
+  and 5 it isn't written, and the group gets `log line`. Saying yes would make checks more lenient.
 - **What is a text document?** Markdown's fenced blocks mark the examples, whatever the file's name.
 - **What is a crash?** A program or a shell command that dies of a signal. One that exits with an
   error may be just what a manual wants to show, so that can pass, but it only becomes the new text
   if the author asks.
 - **What is the smallest update?** The one that keeps the most of the author's lines, and then adds
-  the fewest.
+  the fewest. So a line that still fits is kept, even if many new lines are needed to reach it.
 
 ## Rules that must always hold
 1. A named placeholder stands for the same text throughout an example.
@@ -18,6 +22,8 @@ SPEC.md is a short brief. These are the larger decisions that it leaves open.
 5. An updated example passes, and keeps the lines and placeholders that still fit.
 6. An update never loses an edit that I made meanwhile, or leaves half a manual.
 7. Nothing that an example started is left running.
+8. An update adds only the lines that the example needs to pass, and at most one more for each line
+   that it removes.
 
 ## Other rules
 - White space at the end of a line, blank lines at the end of a reply, colors and titles don't count.
@@ -44,6 +50,8 @@ SPEC.md is a short brief. These are the larger decisions that it leaves open.
   counts after 50 ms of silence with none of its threads running.
 - A placeholder's value is settled when it's first typed, by the replies so far. If its line has
   changed, the value is guessed from the new line, but never once a failed command's reply differs.
+- A changed line beside a gap is replaced by the real line that's most like it. If that would break
+  rule 8, a nearer line is taken. In a group or between two gaps, one that's like none is just removed.
 - A new line gets a placeholder wherever it has that placeholder's value, if that's 4 bytes or more.
 - After 1,000 tries at values for placeholders that conflict, an update is the smallest found so far.
   An example fails, and isn't updated, if aligning it takes 10 s, or its time limit if that's longer.

@@ -1,5 +1,6 @@
 // Decides which real lines an update writes out, and where. The author's gaps and unordered groups
-// stay, and a line that has changed is replaced, even if a gap beside it could hide the change.
+// stay, and a line that has changed is replaced, even if a gap beside it could hide the change. But
+// of the lines that a gap could cover, at most one is written for each stale line.
 import ./align { Pair, align_by }
 import ./example { Expected, Item, Reply }
 import ./likeness { Likeness, Vocabulary }
@@ -13,20 +14,27 @@ pub data Layout {
 // A real line, and the line of the block that it goes before.
 pub data Insertion { line: Int, before: Int }
 
+// The two ends of a reply hold the lines beside them in place, as a kept line does.
+const start_anchor = Pair { item: -1, member: 0, line: -1 }
+
+fn end_anchor(items: [Item], line_count: Int) -> Pair {
+  Pair { item: items.size, member: 0, line: line_count }
+}
+
 // `kept` has the pairs whose lines fit.
 pub fn lay_out(reply: Reply, lines: [Text], kept: [Pair]) -> Layout {
   items = reply.items
   kept_lines = Set.of(kept.map(pair => pair.line))
-  anchors = with_successors(items, lines, kept)
+  anchors = drawn_in(items, lines.size, kept_lines, with_successors(items, lines, kept))
 
-  var layout = Layout {}, previous = Pair { item: -1, member: 0, line: -1 }
+  var layout = Layout {}, previous = start_anchor
   for anchor in anchors {
     layout.place_between(reply, previous, anchor)
     if not kept_lines.has(anchor.line) { layout.insert(anchor.line, anchor.expected(items).at) }
     previous = anchor
   }
 
-  layout.place_between(reply, previous, Pair { item: items.size, member: 0, line: lines.size })
+  layout.place_between(reply, previous, end_anchor(items, lines.size))
 
   kept_places = Set.of(kept.map(pair => pair.expected(items).at))
   filled_places = Set.of(layout.insertions.map(insertion => insertion.before))
@@ -113,4 +121,57 @@ fn with_successors(items: [Item], lines: [Text], kept: [Pair]) -> List<Pair> {
 
     closest
   }).pairs
+}
+
+// Every real line between two anchors is written, unless a gap lies between them. So where that
+// would take more lines than are stale, this moves a successor to the farthest line that it may
+// have.
+fn drawn_in(items: [Item], line_count: Int, kept_lines: Set<Int>, pairs: [Pair]) -> List<Pair> {
+  var unpaired = items.map(item => Int(item.members.size))
+  for pair in pairs { unpaired[pair.item] -= 1 }
+
+  var anchors = [start_anchor] + pairs + [end_anchor(items, line_count)], start = 0
+  for end in 1..=anchors.size {
+    if end < anchors.size and not has_gap(items, anchors[end - 1], anchors[end]) { continue }
+
+    // Between two gaps there may be nothing but successors, and then the first one stays.
+    var first_fixed: Int? = none, last_fixed = start
+    for at in start..end {
+      line = anchors[at].line
+      if 0 <= line < line_count and not kept_lines.has(line) { continue }
+      first_fixed = first_fixed else at
+      last_fixed = at
+    }
+
+    var room = 0
+    for at in reverse start..(first_fixed else start) {
+      draw_toward(anchors[at + 1], edit anchors[at], edit unpaired, edit room)
+    }
+
+    for at in last_fixed + 1..end {
+      draw_toward(anchors[at - 1], edit anchors[at], edit unpaired, edit room)
+    }
+
+    start = end
+  }
+
+  copy anchors[1..anchors.size - 1]
+}
+
+fn has_gap(items: [Item], previous: Pair, next: Pair) -> Bool {
+  any at in previous.item + 1..next.item { items[at].kind is :gap }
+}
+
+// Each stale line that has no successor makes room for one real line. `unpaired` counts those of
+// each item until they're passed, and `room` counts those that have been passed and not yet
+// replaced.
+fn draw_toward(neighbor: Pair, edit successor: Pair, edit unpaired: [Int], edit room: Int) {
+  for item in min(neighbor.item, successor.item)..=max(neighbor.item, successor.item) {
+    if edit unpaired.get(item) is some(count) { room += replace(edit count, 0) }
+  }
+
+  offset = successor.line - neighbor.line
+  between = min(offset.abs() - 1, room)
+  room -= between
+  successor.line = neighbor.line + offset.sign() * (between + 1)
 }

@@ -23,6 +23,11 @@ expect_update
 { echo '{{unordered}}'; seq 20000; echo '{{end}}'; } | example 'seq 20000 | shuf' > expected.md
 expect_update
 
+build='echo Build started; seq 200000; echo Done'
+printf '{{...}}\nBuild finished\n' | example "$build" > manual.md
+printf '{{...}}\nDone\n' | example "$build" > expected.md
+expect_update
+
 # Here each expected line fits each real one.
 { echo first; yes | head -3000; echo last; } | example 'yes | head -3000' > manual.md
 yes | head -3000 | example 'yes | head -3000' > expected.md
