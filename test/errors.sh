@@ -45,3 +45,103 @@ m.md:1: updated
        + y
 1 example: 0 passed, 1 updated, 0 failed
 END
+
+# In each of these, @ stands for a command.
+cat > places <<'END'
+@
+@; :
+@ | cat
+: | @
+@ | while read -r x; do :; done
+@ | cat; (:)
+true && @
+false || @
+if true; then @; fi
+if false; then :; else @ | cat; fi
+for x in a b; do @ | cat; done
+case a in b) :;; a) @ | cat;; esac
+f() { @; :; }; f
+function f { @ | cat; }; f
+END
+cat > enclosures <<'END'
+{ @; }
+(@)
+echo "$(@)"
+x=`@`
+: | { @; }
+END
+cat > tests <<'END'
+if @; then :; fi
+if false; then :; elif @; then :; fi
+while @; do break; done
+until @; do break; done
+! @
+@ && :
+@ || :
+END
+
+outdated_examples() {
+  while IFS= read -r input; do console "$input; echo new" old; done
+}
+
+echo nosuchtool | put_in places | put_in enclosures > inputs
+outdated_examples < inputs > manual.md
+expect_exit 1 --update manual.md
+expect_count 70 'not updated: a command failed'
+
+put_in tests < inputs | outdated_examples > manual.md
+expect_exit 0 --update manual.md
+expect_text '490 updated'
+
+echo 'yes | head -1' | put_in places | put_in enclosures | outdated_examples > manual.md
+expect_exit 0 --update manual.md
+
+# A failure that the manual shows neither counts against the next input, nor hides one of its own.
+after_failure() {
+  put_in places | put_in enclosures | while IFS= read -r input; do
+    console 'nosuchtool | cat' '{{...}}' "\$ $input; echo new" old
+  done
+}
+
+echo 'echo fine' | after_failure > manual.md
+expect_exit 0 --update manual.md
+echo nosuchtool | after_failure > manual.md
+expect_exit 1 --update manual.md
+expect_count 70 'not updated: a command failed'
+
+outdated_examples > manual.md <<'END'
+while read -r x; do :; done < missing
+echo "$(cd missing || exit 1)"
+echo "$(echo "${missing?}")"
+f() { return 1; }; f
+eval 'nosuchtool | cat; :'
+(ls missing) | (cat)
+ls missing | cat || :; ls other | sort
+cat <(nosuchtool)
+trap : ERR; nosuchtool
+IFS=; nosuchtool | cat
+nosuchtool & wait
+(nosuchtool; :) & wait
+END
+console 'for x in a; do' '>   nosuchtool |' '>     cat' '>   echo new' '> done' old >> manual.md
+console 'f() { nosuchtool | cat; }' '$ f; echo new' old >> manual.md
+expect_exit 1 --update manual.md
+expect_count 14 'not updated: a command failed'
+
+outdated_examples > manual.md <<'END'
+(! ls missing)
+echo "$(test -f missing && echo found)"
+f() { return 1; }; x=$(f) || ! f
+if (exit 1); then :; fi
+while :; do false || echo y; done | head -1
+echo "$(if yes | head -1 | grep x; then :; fi)"
+trap : ERR; f() { false; }; f || [[ '' ]] || ((0)) || :
+END
+console 'if nosuchtool |' '>   cat' '> then echo new; fi' old >> manual.md
+console 'f() { nosuchtool | cat || :; }' '$ f; echo new' old >> manual.md
+expect_exit 0 --update manual.md
+
+# The status that an input ends with counts, even if the input tested it.
+console 'nosuchtool && echo new' old > manual.md
+expect_exit 1 --update manual.md
+expect_text 'not updated: a command failed'
