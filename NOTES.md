@@ -24,6 +24,7 @@ SPEC.md is a short brief. These are the larger decisions that it leaves open.
 7. Nothing that an example started is left running.
 8. An update adds only the lines that the example needs to pass, and at most one more for each line
    that it removes.
+9. A failed command's new reply is written only if I ask for that.
 
 ## Other rules
 - White space at the end of a line, blank lines at the end of a reply, colors and titles don't count.
@@ -44,6 +45,11 @@ SPEC.md is a short brief. These are the larger decisions that it leaves open.
   `trap`, `set` and `$-`, and their names begin with `_st_`.
 - A failed command is one with any other status but 0 and 141, or a Python traceback. Other prompts
   give no status, so their error messages are ordinary replies.
+- In the default shell, a failed command counts wherever it stands in the input, unless the input tests
+  it, or something that it's in, by `if`, `while`, `until`, `!`, `&&` or `||`. Tested or not, the
+  statuses that an input ends with count, and so does a top-level pipeline that has a broken pipe.
+- Bash doesn't say whether a pipeline's earlier commands are tested, or those inside a `!`, so that's
+  read from the input. If it has the same command both tested and not, the failure counts.
 - A reply of over 16 MiB (`--max-output`) counts as a hang. An input of over 4,095 bytes is a
   failure, unless the program has a line editor, since the terminal would cut it short.
 - If the kernel can't say that a program is reading its terminal, as with an event loop, a prompt

@@ -1,24 +1,36 @@
 # The default shell's startup file. Its traps report statuses to the terminal, where crashes.stet
-# reads them. A trap leaves $? and $PIPESTATUS as they were. Each also passes "$_" as its last
-# argument, to keep that, and closes its standard error, so that `set -x` doesn't show it.
+# and failures.stet read them. A trap leaves $? and $PIPESTATUS as they were. Each also passes "$_"
+# as its last argument, to keep that, and closes its standard error, to hide from `set -x`.
 set +o posix
 shopt -u inherit_errexit
 unset ENV
 exec 3<&-
 
-_st_shell=$BASHPID  # the process that took the latest step
+# These are arrays so that `set -a` doesn't export them.
+declare -a _st_shell _st_statuses _st_command _st_previous _st_options _st_owns_err
+_st_shell=$BASHPID  # the process that took the latest step, which is a run of the DEBUG trap
+_st_statuses=0      # those that it saw
+_st_command=        # "FUNCTIONS;COMMAND;$?" as it stood before that command
+_st_previous=       # the same for the step before
 _st_options=        # the example's own `set` commands
 _st_owns_err=yes    # empty once the ERR trap isn't ours
 
 _st_report() { builtin printf '\033]stay-true;%s\007' "$@" >/dev/tty || :; }
 
+# Takes the evidence, the statuses and the command.
+_st_report_failure() {
+  local first_line=${3%%[[:cntrl:]]*}
+  builtin printf '\033]stay-true-failure;%s;%s;%s\007' "$1" "$2" "$first_line" >/dev/tty || :
+}
+
 # This runs before every command, so it does as little as it can.
 _st_step() {
-  case "${PIPESTATUS[@]},$BASHPID,$BASH_COMMAND" in
-    0,*,set\ * | 0,*,trap\ *) _st_inspect 0 ;;
-    "0,$_st_shell,"*) ;;
+  case "${PIPESTATUS[@]},$_st_owns_err$BASHPID,$BASH_COMMAND" in
+    *,set\ * | *,trap\ *) _st_inspect "${PIPESTATUS[@]}" ;;
+    ?,yes$_st_shell,*) _st_statuses=$PIPESTATUS ;;
     *) _st_inspect "${PIPESTATUS[@]}" ;;
   esac
+  _st_previous=$_st_command _st_command="${FUNCNAME[@]};$BASH_COMMAND;$1"
 }
 
 # Takes the statuses of the latest pipeline.
@@ -32,6 +44,17 @@ _st_inspect() {
     [[ $BASHPID != $$ || ${FUNCNAME[2]-} ]] || _st_report "$@"
   done
 
+  # ERR is silent if a pipeline's last command succeeds. Statuses that haven't changed may be old
+  # ones, as at each step of the next pipeline. In a new subshell with a new input, they surely are.
+  if [[ $* == *[1-9]*' 0' && $* != "$_st_statuses" ]]; then
+    _st_report_failure likely "$*" "$_st_command"
+  elif [[ $* == *[1-9]*' 0' && /proc/self/fd/0 -ef /proc/$_st_shell/fd/0 ]]; then
+    _st_report_failure possible "$*" "$_st_command"
+  elif [[ $* == *[1-9]* && $* != "$_st_statuses" && ! $_st_owns_err ]]; then
+    _st_report_failure possible "$*" "$_st_command"
+  fi
+
+  _st_statuses=$*
   [[ $BASHPID == "$_st_shell" ]] || _st_enter_subshell
   _st_make_way
 }
@@ -45,8 +68,15 @@ _st_enter_subshell() {
     [[ ! $_st_owns_err ]] || trap - ERR
     _st_owns_err=
   elif [[ $BASH_COMMAND != trap && $BASH_COMMAND != 'trap -p'* ]]; then
-    trap '{ :; } 2>&-' EXIT
+    trap '{ _st_leave_subshell "$?" "$_st_previous"; } 2>&-' EXIT
   fi
+}
+
+# ERR is also silent about `exit`, and about a bad expansion that ends a subshell. If a broken pipe
+# ends it, $? is still what it was before the last command.
+_st_leave_subshell() {
+  trap - DEBUG
+  [[ $1 == 0 || ($2 == *";$1" && $2 != *';exit'*) ]] || _st_report_failure possible "$1" "$2"
 }
 
 # An example's own traps only reach its functions and subshells if it has asked for that.
@@ -63,8 +93,11 @@ _st_make_way() {
 
 PROMPT_COMMAND='{ builtin printf "\033]stay-true;%s\007" "${PIPESTATUS[@]}" >/dev/tty; } 2>&-'
 
-# Functions and subshells inherit these traps. The one for ERR keeps `$(command)` from replacing its
-# subshell with the command, and the one for RETURN is a step after a function's last command.
+# Functions and subshells inherit these traps. The one for ERR also keeps `$(command)` from
+# replacing its subshell with the command. It calls no function, whose commands would each take a
+# step. The one for RETURN is a step at a function's end.
 set -ET
-trap '{ : "$_"; } 2>&-' ERR RETURN
-trap '{ _st_step "$_"; } 2>&-' DEBUG
+trap '{ builtin printf "\033]stay-true-failure;trapped;%s;%s\007%.0s" \
+  "$? $_st_statuses" "${_st_command%%[[:cntrl:]]*}" "$_" >/dev/tty; } 2>&-' ERR
+trap '{ : "$_"; } 2>&-' RETURN
+trap '{ _st_step "$?" "$_"; } 2>&-' DEBUG

@@ -1,11 +1,18 @@
 // What a program did when a line was typed, and whether an example can go on from there.
 import unix
 import ./crashes
+import ./failures { Failure }
 import ./screen
 import ./setup { Prompt, Setup }
 
-// `statuses` are those of a shell's commands, and the program's own if it exited.
-pub data Response { lines: List<Text>, stop: Stop, statuses: List<Int> = [] }
+// `statuses` are those of a shell's commands, and the program's own if it exited. They always
+// count, while `failures` only count if the input doesn't test them.
+pub data Response {
+  lines: List<Text>,
+  stop: Stop,
+  statuses: List<Int> = [],
+  failures: List<Failure> = [],
+}
 
 // Why the response ended.
 pub type Stop = prompt(Prompt) | exited(Int) | killed(Int) | timed_out | flooded
@@ -73,12 +80,13 @@ pub fn read_response(output: [u8], echo: Echo, stop: Stop) -> Response {
   var statuses = crashes.reported_statuses(output)
   if stop is :exited(status) { statuses.push(status) }
 
-  Response { lines, stop, statuses }
+  Response { lines, stop, statuses, failures: failures.reported(output) }
 }
 
 // Python's prompt gives no status, but an exception always starts with this line.
 pub fn Response.is_error(self) -> Bool {
-  @statuses.any(status => status != 0 and status != crashes.broken_pipe)
+  @statuses.any(status => failures.is_failure(status))
+    or (not @statuses.is_empty() and @lines.any(line => failures.is_job_notice(line)))
     or @lines.has("Traceback (most recent call last):")
 }
 

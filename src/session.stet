@@ -96,7 +96,7 @@ fn Session.text_to_type(edit self, input: Pattern) -> Text {
 fn values_so_far(example: Example, transcript: Transcript) -> Values {
   outputs = transcript.outputs(example)
   best = fit.best_fit(example.replies[..outputs.size], outputs, transcript.typed)
-  if transcript.has_new_error(best) { return best.values }
+  if transcript.has_new_error(example, best) { return best.values }
 
   revise.revise(example, outputs, best).values
 }

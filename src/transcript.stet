@@ -1,6 +1,7 @@
 // The record of a run. New text for a manual comes only from here.
 import ./crashes
 import ./example { Example }
+import ./failures
 import ./fit { Fit }
 import ./pattern { Values }
 import ./response { Response, Trouble }
@@ -46,8 +47,30 @@ pub fn Transcript.outputs(self, example: Example) -> List<List<Text>> {
 }
 
 // Whether a reply that differs from the manual's comes from a command that failed.
-pub fn Transcript.has_new_error(self, fit: Fit) -> Bool {
+pub fn Transcript.has_new_error(self, example: Example, fit: Fit) -> Bool {
   any at in 0..@responses.size {
-    @responses[at].is_error() and not fit.alignments[at].cost.is_zero()
+    not fit.alignments[at].cost.is_zero() and @is_error(at, example)
   }
+}
+
+fn Transcript.is_error(self, at: Int, example: Example) -> Bool {
+  response = @responses[at]
+  if response.is_error() { return true }
+  not response.failures.is_empty()
+    and failures.any_untested(response.failures, @inputs(at, example))
+}
+
+// Returns what the first `count` lines typed. A line that continues another is part of its input.
+fn Transcript.inputs(self, count: Int, example: Example) -> List<Text> {
+  var inputs = List<Text>()
+  for input in example.inputs[..count] {
+    line = input.pattern.fill(@typed) else panic("the line has been typed")
+    if example.setup.continuations.has(input.prompt) and edit inputs.last() is some(unfinished) {
+      unfinished.add("\n{line}")
+    } else {
+      inputs.push(line)
+    }
+  }
+
+  inputs
 }

@@ -84,7 +84,7 @@ fn propose(example: Example, transcript: Transcript) -> Proposal? {
   if best.cost.is_zero() { return none }
 
   lines = revise.revise(example, outputs, best).lines(example)
-  Proposal { lines, has_error: transcript.has_new_error(best) }
+  Proposal { lines, has_error: transcript.has_new_error(example, best) }
 }
 
 fn in_folder<E>(folder: Path?, run_in: fn(Path) -> Transcript fails E) -> Transcript {

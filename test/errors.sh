@@ -68,7 +68,7 @@ cat > enclosures <<'END'
 (@)
 echo "$(@)"
 x=`@`
-: | { @; }
+true | { @; }
 END
 cat > tests <<'END'
 if @; then :; fi

@@ -74,6 +74,7 @@ $ (false a; echo $? $_); x=$(exit 3); echo $?; false | true; (echo "${PIPESTATUS
 1 0
 $ while :; do echo y; done | head -1
 y
+$ set -a; false; env | grep _st_
 $ set -eux; f() { false || echo "$(echo a)"; }; (f)
 + f
 + false

@@ -1,0 +1,79 @@
+// Notices a command that failed in the default shell, though the input went on after it.
+import ./commands { Command, commands_in, key_of }
+import ./crashes
+
+const report_start = "\u{1b}]stay-true-failure;"
+
+// What hooks.bash reports. `key` is that of the latest simple command, and `functions` has the
+// names of those that it ran in.
+pub data Failure { evidence: Evidence, is_pipeline: Bool, functions: List<Text>, key: Text }
+
+pub type Evidence =
+  | trapped   // by ERR, so nothing tests the command, except perhaps `!`
+  | likely    // it failed, but bash doesn't say whether it's tested
+  | possible  // the status may be another command's, so the input has to show this one
+
+pub fn is_failure(status: Int) -> Bool { status != 0 and status != crashes.broken_pipe }
+
+// A failure that a loop repeats is returned once.
+pub fn reported(output: [u8]) -> List<Failure> {
+  var reports = Set<Text>(), rest = output
+  while rest.cut_bytes(report_start).1 is some(after) {
+    _ = reports.add(after.cut(0x07).0.utf8_lossy())
+    rest = after
+  }
+
+  reports.filter_map(report => read_report(report))
+}
+
+fn read_report(report: Str) -> Failure? {
+  [evidence, numbers, functions, command, ..] = report.split(';').list() else return none
+  statuses = numbers.words().filter_map(word => word.to_int())
+  if not statuses.any(status => is_failure(status)) { return none }
+
+  Failure {
+    evidence: try Evidence.from_name(evidence),
+    is_pipeline: evidence != "trapped" and statuses.size > 1,
+    functions: functions.words().map(name => key_of(name)),
+    key: key_of(command),
+  }
+}
+
+// A background job's status only shows in the shell's notice, such as "[1]+  Exit 127  tool".
+pub fn is_job_notice(line: Str) -> Bool {
+  if not line.starts_with("[") { return false }
+  [job, "Exit", number, _, ..] = line.words().list() else return false
+  job.trim_chars(job_marks).to_int() is not none
+    and number.to_int() is some(status)
+    and is_failure(status)
+}
+
+const job_marks = ascii_set("[]+-")
+
+// `inputs` are all that have been typed, since an earlier one may have defined a function.
+pub fn any_untested(failures: [Failure], inputs: [Text]) -> Bool {
+  latest = inputs.last_items(1).flat_map(input => commands_in(input))
+  typed = Typed { latest, all: inputs.flat_map(input => commands_in(input)) }
+  failures.any(failure => not typed.excuses(failure))
+}
+
+type Typed { latest: List<Command>, all: List<Command> }
+
+// If a command is in several places, it's only taken to be tested if it is in each.
+fn Typed.excuses(self, failure: Failure) -> Bool {
+  for name in failure.functions {
+    calls = @find(command => key_of(command.key.cut(' ').0) == name)
+    if not calls.is_empty() and calls.all(call => call.is_tested) { return true }
+  }
+
+  places = @find(
+    command => command.key == failure.key and (command.ends_pipeline or not failure.is_pipeline)
+  )
+  if places.is_empty() { return failure.evidence is :possible }
+  places.all(place => if failure.evidence is :trapped { place.is_negated } else { place.is_tested })
+}
+
+fn Typed.find(self, is_wanted: fn(Command) -> Bool) -> List<Command> {
+  found = @latest.filter(is_wanted)
+  if found.is_empty() { @all.filter(is_wanted) } else { found }
+}
