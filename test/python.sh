@@ -35,3 +35,19 @@ expect_exit 1 --update manual.md
 expect_text 'manual.md:12: not updated: a command failed'
 expect_text 'manual.md:17: crashed with SIGABRT'
 cmp manual.md expected.md
+
+cat > m.md <<'END'
+```pycon timeout=60s
+>>> 1 +* 2
+3
+```
+```pycon timeout=60s
+>>> print "hi"
+hi
+```
+END
+cp m.md before.md
+expect_exit 1 --update m.md
+expect_count 2 'not updated: a command failed'
+expect_text '+ SyntaxError: invalid syntax'
+cmp m.md before.md
