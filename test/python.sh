@@ -51,3 +51,35 @@ expect_exit 1 --update m.md
 expect_count 2 'not updated: a command failed'
 expect_text '+ SyntaxError: invalid syntax'
 cmp m.md before.md
+
+# Prints an outdated example for each line of standard input, in which \n and \t are as in C.
+outdated_examples() {
+  while IFS= read -r input; do printf '```pycon timeout=60s\n>>> %b\nold\n```\n' "$input"; done
+}
+
+# Each stage of the interpreter refuses some of these, and their reports differ in shape.
+outdated_examples > manual.md <<'END'
+"{{"\\xff"}}"
+"never closed
+  x = 1
+if 1:\n...
+if 1:\n... \tx = 1\n...         y = 2
+x = """a\n... b""" +* 2
+f"{1 +* 2}"
+nonlocal x
+from __future__ import nothing
+1 is 1; return
+END
+expect_exit 1 --update manual.md
+expect_count 10 'not updated: a command failed'
+expect_exit 0 --update --accept-errors manual.md
+expect_exit 0 manual.md
+
+outdated_examples > manual.md <<'END'
+SyntaxError
+print("SyntaxError: invalid syntax")
+print("  here\\nIndentationError: unexpected indent")
+import traceback; traceback.print_stack(); print("SyntaxError: none")
+END
+console 'echo "1 +* 2" | python3 || true' old >> manual.md
+expect_exit 0 --update manual.md
