@@ -85,9 +85,19 @@ pub fn read_response(output: [u8], echo: Echo, stop: Stop) -> Response {
 
 // Python's prompt gives no status, but an exception always starts with this line.
 pub fn Response.is_error(self) -> Bool {
+  if @lines.has("Traceback (most recent call last):") { return true }
+  if @statuses.is_empty() { return is_syntax_error(@lines) }
+
   @statuses.any(status => failures.is_failure(status))
-    or (not @statuses.is_empty() and @lines.any(line => failures.is_job_notice(line)))
-    or @lines.has("Traceback (most recent call last):")
+    or @lines.any(line => failures.is_job_notice(line))
+}
+
+// An input that Python refuses gets no traceback, but a place with no function, and then the error.
+fn is_syntax_error(lines: [Text]) -> Bool {
+  last = lines.last() else return false
+  last.cut(':').0 is "SyntaxError" | "IndentationError" | "TabError" and lines.any(line => {
+    line.starts_with(`  File "`) and line.cut_text(`", line `).1?.to_int() is not none
+  })
 }
 
 // `next` is the prompt at which the manual shows the next input, if there is one.

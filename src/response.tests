@@ -25,3 +25,15 @@ expect trouble_at(:prompt("> "), "$ ") == :wrong_prompt("$ ", "> ")
 expect trouble_at(:prompt("> "), none) == :unfinished_input("> ")
 expect trouble_at(:exited(0), none) is none and trouble_at(:exited(0), "$ ") == :exited_early(0)
 expect trouble_at(:killed(11), none)?.message() == "crashed with SIGSEGV"
+
+test "a syntax error is a failure at Python's prompt, and its name alone isn't" {
+  lines: List<Text> = [
+    `  File "<stdin>", line 1`,
+    "    1 +* 2",
+    "       ^",
+    "SyntaxError: invalid syntax",
+  ]
+  expect Response { lines, stop: :prompt(">>> ") }.is_error()
+  expect not Response { lines: lines[1..], stop: :prompt(">>> ") }.is_error()
+  expect not Response { lines, stop: :prompt("$ "), statuses: [0] }.is_error()
+}
