@@ -6,7 +6,7 @@ const report_start = "\u{1b}]stay-true-failure;"
 
 // What hooks.bash reports. `key` is that of the latest simple command, and `functions` has the
 // names of those that it ran in.
-pub data Failure { evidence: Evidence, is_pipeline: Bool, functions: List<Text>, key: Text }
+pub data Failure { evidence: Evidence, statuses: List<Int>, functions: List<Text>, key: Text }
 
 pub type Evidence =
   | trapped   // by ERR, so nothing tests the command, except perhaps `!`
@@ -33,7 +33,7 @@ fn read_report(report: Str) -> Failure? {
 
   Failure {
     evidence: try Evidence.from_name(evidence),
-    is_pipeline: evidence != "trapped" and statuses.size > 1,
+    statuses,
     functions: functions.words().map(name => key_of(name)),
     key: key_of(command),
   }
@@ -66,9 +66,9 @@ fn Typed.excuses(self, failure: Failure) -> Bool {
     if not calls.is_empty() and calls.all(call => call.is_tested) { return true }
   }
 
-  places = @find(
-    command => command.key == failure.key and (command.ends_pipeline or not failure.is_pipeline)
-  )
+  is_pipeline = failure.evidence is not :trapped and failure.statuses.size > 1
+  places =
+    @find(command => command.key == failure.key and (command.ends_pipeline or not is_pipeline))
   if places.is_empty() { return failure.evidence is :possible }
   places.all(place => if failure.evidence is :trapped { place.is_negated } else { place.is_tested })
 }

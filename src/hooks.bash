@@ -81,12 +81,15 @@ _st_leave_subshell() {
 
 # An example's own traps only reach its functions and subshells if it has asked for that.
 _st_make_way() {
-  case $BASH_COMMAND in 'set -'[!-]*) _st_options+=$BASH_COMMAND ;; esac
-  case $BASH_COMMAND in 'trap '[!-]*' ERR'*)
+  case $BASH_COMMAND in
+    'set -'[!-]*) _st_options+=$BASH_COMMAND ;;
+    'trap -p'*) return 0 ;;
+  esac
+  case $BASH_COMMAND in 'trap '*' ERR'*)
     _st_owns_err=
     [[ $_st_options == *E* || $_st_options == *errtrace* ]] || set +E
   esac
-  case $BASH_COMMAND in 'trap '[!-]*' DEBUG'* | 'trap '[!-]*' RETURN'*)
+  case $BASH_COMMAND in 'trap '*' DEBUG'* | 'trap '*' RETURN'*)
     [[ $_st_options == *T* || $_st_options == *functrace* ]] || set +T
   esac
 }

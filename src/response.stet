@@ -80,7 +80,13 @@ pub fn read_response(output: [u8], echo: Echo, stop: Stop) -> Response {
   var statuses = crashes.reported_statuses(output)
   if stop is :exited(status) { statuses.push(status) }
 
-  Response { lines, stop, statuses, failures: failures.reported(output) }
+  // If an example has a DEBUG trap of its own, a crash is only reported as a failure.
+  reported = failures.reported(output)
+  for failure in reported {
+    statuses.append(failure.statuses.filter(status => crashes.is_crash(status)))
+  }
+
+  Response { lines, stop, statuses, failures: reported }
 }
 
 // Python's prompt gives no status, but an exception always starts with this line.

@@ -119,6 +119,7 @@ eval 'nosuchtool | cat; :'
 ls missing | cat || :; ls other | sort
 cat <(nosuchtool)
 trap : ERR; nosuchtool
+trap - ERR; nosuchtool
 IFS=; nosuchtool | cat
 nosuchtool & wait
 (nosuchtool; :) & wait
@@ -126,7 +127,7 @@ END
 console 'for x in a; do' '>   nosuchtool |' '>     cat' '>   echo new' '> done' old >> manual.md
 console 'f() { nosuchtool | cat; }' '$ f; echo new' old >> manual.md
 expect_exit 1 --update manual.md
-expect_count 14 'not updated: a command failed'
+expect_count 15 'not updated: a command failed'
 
 outdated_examples > manual.md <<'END'
 (! ls missing)

@@ -19,6 +19,7 @@ expect_failure console "$crash | cat" 'crashed with SIGSEGV'
 expect_failure console "$crash | cat; echo done" 'crashed with SIGSEGV'
 expect_failure console "$crash || true" 'crashed with SIGSEGV'
 expect_failure console "wrapper() { $crash; true; }; wrapper" 'crashed'
+expect_failure console "trap : DEBUG; echo \$($crash)" 'crashed with SIGSEGV'
 expect_failure console 'sh -c "kill -ABRT \$\$"' 'crashed with SIGABRT'
 expect_failure console 'sh -c "kill -STOP \$\$"' 'crashed with SIGSTOP'
 expect_failure console 'kill -KILL $$' 'crashed with SIGKILL'
