@@ -4,8 +4,9 @@
 SPEC.md is a short brief. These are the larger decisions that it leaves open.
 - **Should a gap beside an unordered group also cover lines on the group's far side, or among its
   own?** It doesn't. The fifth case in the ticket on updates assumes that it does: a group with just
-  `port 81`, then a gap, for the reply `log line`, `port 81`. That manual fails a check, so by rules 4
-  and 5 it isn't written, and the group gets `log line`. Saying yes would make checks more lenient.
+  `port 81`, then a gap, for the reply `log line`, `port 81`. That manual fails a check, so by rules
+  4 and 5 it isn't written, and the group gets `log line`. Saying yes would make checks more
+  lenient.
 - **What is a text document?** Markdown's fenced blocks mark the examples, whatever the file's name.
 - **What is a crash?** A program or a shell command that dies of a signal. One that exits with an
   error may be just what a manual wants to show, so that can pass, but it only becomes the new text
@@ -27,8 +28,8 @@ SPEC.md is a short brief. These are the larger decisions that it leaves open.
 9. A failed command's new reply is written only if I ask for that.
 
 ## Other rules
-- White space at the end of a line, blank lines at the end of a reply, colors and titles don't count.
-  A redrawn line counts in its last state.
+- White space at the end of a line, blank lines at the end of a reply, colors and titles don't
+  count. A redrawn line counts in its last state.
 - What a program prints before its first prompt only counts if the example shows some of it.
 - A `more=` prompt only marks an input straight after another input. An example that ends at one has
   hung, and one whose program shows another prompt than the manual's fails and isn't updated.
@@ -36,21 +37,25 @@ SPEC.md is a short brief. These are the larger decisions that it leaves open.
   or a placeholder that no earlier reply shows. The manual's other examples still run.
 - Fences count inside lists, quotations and HTML comments, at any indentation. Unknown words in a
   fence are ignored.
-- The terminal has 80 columns and 24 rows. TERM is dumb, PAGER and GIT_PAGER are cat, PS1 and PS2 are
-  set, and bash reads no startup files and saves no history.
-- A shell's status from 130 to 192, other than SIGPIPE's 141, is a crash. So is a shell's notice such
-  as "Segmentation fault", unless the manual's reply has those words. In the default shell, that
-  holds inside `$(…)`, backquotes, parentheses and functions too, even if the input tests the command.
-- The default shell is watched by traps, which leave `$?`, `$_` and `$PIPESTATUS` alone. They show in
-  `trap`, `set` and `$-`, and their names begin with `_st_`.
+- The terminal has 80 columns and 24 rows. TERM is dumb, PAGER and GIT_PAGER are cat, PS1 and PS2
+  are set, and bash reads no startup files and saves no history.
+- A shell's status from 130 to 192, other than SIGPIPE's 141, is a crash. So is a shell's notice
+  such as "Segmentation fault", unless the manual's reply has those words. In the default shell,
+  that holds inside `$(…)`, backquotes, parentheses and functions too, even if the input tests the
+  command.
+- The default shell is watched by traps, which leave `$?`, `$_` and `$PIPESTATUS` alone. They show
+  in `trap`, `set` and `$-`, and their names begin with `_st_`.
 - A failed command is one with any other status but 0 and 141, a background job that a shell
   reports with "Exit", a Python traceback, or Python's report of an input that it refuses. Other
   prompts give no status, so their error messages are ordinary replies.
-- In the default shell, a failed command counts wherever it stands in the input, unless the input tests
-  it, or something that it's in, by `if`, `while`, `until`, `!`, `&&` or `||`. Tested or not, the
-  statuses that an input ends with count, and so does a top-level pipeline that has a broken pipe.
-- Bash doesn't say whether a pipeline's earlier commands are tested, or those inside a `!`, so that's
-  read from the input. If it has the same command both tested and not, the failure counts.
+- In the default shell, a failed command counts wherever it stands in the input, unless the input
+  tests it, or something that it's in, by `if`, `while`, `until`, `!`, `&&` or `||`. Tested or not,
+  the statuses that an input ends with count, and so does a top-level pipeline that has a broken
+  pipe.
+- A function, a subshell or a pipeline that ends with a failed status has itself failed. A test
+  doesn't cover a `$(…)` in a redirection, in `((…))` or after `for` or `case`.
+- Bash doesn't say whether a pipeline's earlier commands are tested, or those inside a `!`, so
+  that's read from the input. If it has the same command both tested and not, the failure counts.
 - A reply of over 16 MiB (`--max-output`) counts as a hang. An input of over 4,095 bytes is a
   failure, unless the program has a line editor, since the terminal would cut it short.
 - If the kernel can't say that a program is reading its terminal, as with an event loop, a prompt
@@ -58,7 +63,9 @@ SPEC.md is a short brief. These are the larger decisions that it leaves open.
 - A placeholder's value is settled when it's first typed, by the replies so far. If its line has
   changed, the value is guessed from the new line, but never once a failed command's reply differs.
 - A changed line beside a gap is replaced by the real line that's most like it. If that would break
-  rule 8, a nearer line is taken. In a group or between two gaps, one that's like none is just removed.
+  rule 8, a nearer line is taken. In a group or between two gaps, one that's like none is just
+  removed.
 - A new line gets a placeholder wherever it has that placeholder's value, if that's 4 bytes or more.
-- After 1,000 tries at values for placeholders that conflict, an update is the smallest found so far.
-  An example fails, and isn't updated, if aligning it takes 10 s, or its time limit if that's longer.
+- After 1,000 tries at values for placeholders that conflict, an update is the smallest found so
+  far. An example fails, and isn't updated, if aligning it takes 10 s, or its time limit if that's
+  longer.

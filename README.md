@@ -67,11 +67,26 @@ is the manual's folder. A reply ends when a prompt is showing and the kernel say
 is waiting for input, so programs need prompts, and full-screen ones aren't supported.
 
 ## What an update won't write
-- An example that hangs or crashes, even if the crash is that of a command inside the shell.
+- An example that hangs or crashes, even if the crash is that of a command inside the shell. In the
+  default shell, that includes one inside `$(…)`, backquotes or parentheses.
 - New text that doesn't pass a second run, such as a timestamp. Give that a placeholder.
 - The new reply of a command that failed, such as "command not found", unless you add
-  `--accept-errors`.
+  `--accept-errors`. In the default shell, it counts wherever it stands in the input, unless the
+  input tests it by `if`, `while`, `until`, `!`, `&&` or `||`. In Python, an exception counts, and
+  so does an input that the interpreter refuses.
+- Lines that a gap covers, apart from one for each changed line that's replaced.
 - Anything, if the manual was edited while its examples ran.
+
+Some crashes and failures leave no sign, so **an update can write their replies.** A crash among
+these is still seen if a shell prints a notice such as "Segmentation fault".
+- One inside a separate script or `sh -c` that goes on.
+- In a shell that `run=` names, one before the input's last command. At other prompts, any error
+  but Python's, and in Python one that's reported with no place, such as a bare `MemoryError`.
+- In a `$(…)` whose own status is thrown away, as by `echo`: one that ends it by `exec` or kills
+  that subshell itself, a missing file in `$(<file)`, and a crash in `$( (command) && …)`.
+- A background job's last command, unless the shell's notice "Exit" is in the same reply.
+- Some of those in subshells and pipelines, once an example sets its own ERR, DEBUG or RETURN trap,
+  since the default shell is watched by those.
 
 ## How sure it is
 **Proved**
@@ -87,6 +102,10 @@ is waiting for input, so programs need prompts, and full-screen ones aren't supp
 **Tested**
 - Matching, and that an update removes and adds the fewest lines that any values allow, against a
   model that tries everything. That an updated example passes and keeps its gaps, on generated ones.
+- That it writes only the lines that are needed, and at most one more for each that it removes,
+  against the same model.
+- Noticing a crash or a failure, and whether the input tests it, in some 900 shapes of input to bash
+  5.2, and in Python 3.11.
 - Carrying a placeholder into a reworded line, which is a guess that the second run then checks.
 - Kills, power losses, failing disks and two updates at once, on a simulated machine.
 - Real bash, sh and Python: hangs, crashes, false prompts, leftover processes, and replies of
