@@ -40,15 +40,17 @@ fn read_report(report: Str) -> Failure? {
 }
 
 // A background job's status only shows in the shell's notice, such as "[1]+  Exit 127  tool".
+// That may follow an unfinished line.
 pub fn is_job_notice(line: Str) -> Bool {
-  if not line.starts_with("[") { return false }
-  [job, "Exit", number, _, ..] = line.words().list() else return false
+  (before, some(after)) = line.cut_text("  Exit ") else return false
+  (_, some(job)) = before.cut_last('[') else return false
+  [number, _, ..] = after.words().list() else return false
   job.trim_chars(job_marks).to_int() is not none
     and number.to_int() is some(status)
     and is_failure(status)
 }
 
-const job_marks = ascii_set("[]+-")
+const job_marks = ascii_set("]+- ")
 
 // `inputs` are all that have been typed, since an earlier one may have defined a function.
 pub fn any_untested(failures: [Failure], inputs: [Text]) -> Bool {

@@ -18,3 +18,5 @@ test counts {
 
 expect is_job_notice("[1]+  Exit 127                nosuchtool")
 expect not is_job_notice("[1]+  Done      true") and not is_job_notice("[x] Exit 1 now")
+expect is_job_notice("[1]   Exit 1    a") and is_job_notice("[12]-  Exit 1    a")
+expect not is_job_notice("worker[1] Exit 1 now") and not is_job_notice("[x]  Exit 1 now")

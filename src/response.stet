@@ -89,9 +89,10 @@ pub fn read_response(output: [u8], echo: Echo, stop: Stop) -> Response {
   Response { lines, stop, statuses, failures: reported }
 }
 
-// Python's prompt gives no status, but an exception always starts with this line.
+// Python's prompt gives no status, but an exception starts with these words. They may follow an
+// unfinished line, or "Exception Group".
 pub fn Response.is_error(self) -> Bool {
-  if @lines.has("Traceback (most recent call last):") { return true }
+  if @lines.any(line => line.ends_with("Traceback (most recent call last):")) { return true }
   if @statuses.is_empty() { return is_syntax_error(@lines) }
 
   @statuses.any(status => failures.is_failure(status))

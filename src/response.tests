@@ -26,6 +26,12 @@ expect trouble_at(:prompt("> "), none) == :unfinished_input("> ")
 expect trouble_at(:exited(0), none) is none and trouble_at(:exited(0), "$ ") == :exited_early(0)
 expect trouble_at(:killed(11), none)?.message() == "crashed with SIGSEGV"
 
+test "a traceback or a job's notice is a failure, whatever came before it on its line" {
+  before = each("", "half a line", "[50%", "  + Exception Group ")
+  sign = each("Traceback (most recent call last):", "[1]+  Exit 3                  tool [x]")
+  expect Response { lines: [before + sign], stop: :prompt("$ "), statuses: [0] }.is_error()
+}
+
 test "a syntax error is a failure at Python's prompt, and its name alone isn't" {
   lines: List<Text> = [
     `  File "<stdin>", line 1`,

@@ -123,11 +123,12 @@ trap - ERR; nosuchtool
 IFS=; nosuchtool | cat
 nosuchtool & wait
 (nosuchtool; :) & wait
+(sleep 0.2; printf 'half a line'; exit 3) & wait
 END
 console 'for x in a; do' '>   nosuchtool |' '>     cat' '>   echo new' '> done' old >> manual.md
 console 'f() { nosuchtool | cat; }' '$ f; echo new' old >> manual.md
 expect_exit 1 --update manual.md
-expect_count 15 'not updated: a command failed'
+expect_count 16 'not updated: a command failed'
 
 outdated_examples > manual.md <<'END'
 (! ls missing)

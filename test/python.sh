@@ -75,6 +75,14 @@ expect_count 10 'not updated: a command failed'
 expect_exit 0 --update --accept-errors manual.md
 expect_exit 0 manual.md
 
+# These tracebacks don't start their lines.
+outdated_examples > manual.md <<'END'
+print("half a line", end=""); 1 / 0
+raise ExceptionGroup("both", [ValueError(1), KeyError(2)])
+END
+expect_exit 1 --update manual.md
+expect_count 2 'not updated: a command failed'
+
 outdated_examples > manual.md <<'END'
 SyntaxError
 print("SyntaxError: invalid syntax")
