@@ -52,6 +52,8 @@ SPEC.md is a short brief. These are the larger decisions that it leaves open.
   tests it, or something that it's in, by `if`, `while`, `until`, `!`, `&&` or `||`. Tested or not,
   the statuses that an input ends with count, and so does a top-level pipeline that has a broken
   pipe.
+- A shell command's reply goes on through the questions that it asks, and the prompts of a program
+  that it starts, until the shell's next prompt. If it fails, that counts against all of that reply.
 - A function, a subshell or a pipeline that ends with a failed status has itself failed. A test
   doesn't cover a `$(…)` in a redirection, in `((…))` or after `for` or `case`.
 - Bash doesn't say whether a pipeline's earlier commands are tested, or those inside a `!`, so

@@ -89,11 +89,13 @@ pub fn read_response(output: [u8], echo: Echo, stop: Stop) -> Response {
   Response { lines, stop, statuses, failures: reported }
 }
 
+pub fn Response.has_status(self) -> Bool { not @statuses.is_empty() }
+
 // Python's prompt gives no status, but an exception starts with these words. They may follow an
 // unfinished line, or "Exception Group".
 pub fn Response.is_error(self) -> Bool {
   if @lines.any(line => line.ends_with("Traceback (most recent call last):")) { return true }
-  if @statuses.is_empty() { return is_syntax_error(@lines) }
+  if not @has_status() { return is_syntax_error(@lines) }
 
   @statuses.any(status => failures.is_failure(status))
     or @lines.any(line => failures.is_job_notice(line))

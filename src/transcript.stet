@@ -54,8 +54,22 @@ pub fn Transcript.has_new_error(self, example: Example, fit: Fit) -> Bool {
 }
 
 fn Transcript.is_error(self, at: Int, example: Example) -> Bool {
+  (first, last) = @command_around(at)
+  @responses[at].is_error() or any part in first..=last { @reports_failure(part, example) }
+}
+
+// Returns the first and the last response of the shell command that this one belongs to. It has
+// several if it asks questions, and only the shell's own prompt comes with a status.
+fn Transcript.command_around(self, at: Int) -> (Int, Int) {
+  prompted =
+    @responses[..at].find_last_where(response => response.has_status()) else return (at, at)
+  rest = @responses[at..].find_where(response => response.has_status())
+  (prompted + 1, if rest is some(count) { at + count } else { @responses.size - 1 })
+}
+
+fn Transcript.reports_failure(self, at: Int, example: Example) -> Bool {
   response = @responses[at]
-  if response.is_error() { return true }
+  if response.statuses.any(status => failures.is_failure(status)) { return true }
   not response.failures.is_empty()
     and failures.any_untested(response.failures, @inputs(at, example))
 }

@@ -147,3 +147,15 @@ expect_exit 0 --update manual.md
 console 'nosuchtool && echo new' old > manual.md
 expect_exit 1 --update manual.md
 expect_text 'not updated: a command failed'
+
+# A command's reply goes on through the questions that it asks.
+asking() { console "$@" | sed '1s/$/ prompt="Sure? "/'; }
+{
+  asking "sh -c 'echo no config; printf \"Sure? \"; read x; exit 1'" 'config read' 'Sure? y'
+  asking "cd missing 2>/dev/null; read -p 'Sure? '; echo new" 'Sure? y' old
+} > manual.md
+expect_exit 1 --update manual.md
+expect_count 2 'not updated: a command failed'
+
+asking false "\$ echo new; read -p 'Sure? '; echo new" old 'Sure? y' old '$ false' > manual.md
+expect_exit 0 --update manual.md

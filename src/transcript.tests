@@ -1,0 +1,52 @@
+import ./failures { Failure }
+import ./fit { best_fit }
+import ./helpers { example_of }
+
+// One response of a program. Only a shell's own prompt comes with a status.
+table Turn | statuses: List<Int> | has_failure: Bool | is_failure: Bool {
+  question | []                  | false             | false
+  slip     | []                  | true              | true  // a command failed before a question
+  success  | [0]                 | false             | false
+  failure  | [0, 1]              | false             | true
+}
+
+type Turns = List<(Turn, Bool)> where 1 <= it.size <= 6
+
+// Each turn comes with whether its reply has changed. The greeting has these statuses.
+fn has_new_error(greeting: List<Int>, turns: Turns) -> Bool {
+  example = example_of(turns.map(_ => copy "$ run|same").join("|"))
+  var transcript = Transcript.new()
+  transcript.add(Response { lines: [], stop: :prompt("$ "), statuses: greeting }, example)
+  for (turn, has_changed) in turns {
+    failed = Failure { evidence: :trapped, statuses: [1], functions: [], key: "run" }
+    response = Response {
+      lines: [if has_changed { "changed" } else { "same" }],
+      stop: :prompt("$ "),
+      statuses: turn.statuses,
+      failures: if turn.has_failure { [failed] } else { [] },
+    }
+
+    transcript.add(response, example)
+  }
+
+  transcript.has_new_error(example, best_fit(example.replies, transcript.outputs(example), Map()))
+}
+
+test "a shell command's reply lasts through its questions, until the shell's next prompt" (
+  turns: Turns,
+) {
+  var is_new_error = false, has_failed = false, has_changed = false
+  for (turn, differs) in turns {
+    has_failed = has_failed or turn.is_failure
+    has_changed = has_changed or differs
+    is_new_error = is_new_error or (has_failed and has_changed)
+    if turn is :success | :failure { (has_failed, has_changed) = (false, false) }
+  }
+
+  expect has_new_error([0], turns) == is_new_error
+}
+
+test "another program's exit status only counts against its last reply" {
+  expect not has_new_error([], [(:question, true), (:failure, false)])
+  expect has_new_error([], [(:question, false), (:failure, true)])
+}
