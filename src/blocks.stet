@@ -16,28 +16,104 @@ const byte_order_mark = "\u{feff}"
 const margin_bytes = ascii_set(" \t>")
 const digits = ascii_set("0123456789")
 
+// Whether the bytes `start..end` are one whole line, with its line ending if it has one.
+pub spec fn is_line(document: [u8], start: Int, end: Int) -> Bool {
+  0 <= start < end <= document.size
+    and (start == 0 or document[start - 1] == '\n')
+    and (end == document.size or document[end - 1] == '\n')
+    and every at in start..end - 1 { document[at] != '\n' }
+}
+
+// The offset that follows the block's lines.
+pub spec fn end_of(block: Block) -> Int { block.start + block.lines.sum(line => line.size) }
+
+// Whether the block's lines are exactly the bytes from a fence up to the first line that closes it.
+// What makes a line a fence is up to `opened_block` and `is_closed_by`, which are only tested.
+pub spec fn is_fenced(document: [u8], block: Block) -> Bool {
+  opened = Block { ..block, lines: [], is_closed: false }
+  follows_fence(document, opened)
+    and holds_lines(document, block)
+    and (every line in block.lines {
+      is_line(line, 0, line.size) and not opened.is_closed_by(line)
+    })
+    and (not block.is_closed or has_closing_fence(document, opened, end_of(block)))
+}
+
+spec fn follows_fence(document: [u8], opened: Block) -> Bool {
+  any from in 0..opened.start {
+    is_line(document, from, opened.start)
+      and opened_block(document[from..opened.start], opened.line_number, opened.start) == opened
+  }
+}
+
+spec fn holds_lines(document: [u8], block: Block) -> Bool {
+  block.start <= end_of(block) <= document.size
+    and document[block.start..end_of(block)] == block.lines.join([])
+}
+
+spec fn has_closing_fence(document: [u8], opened: Block, at: Int) -> Bool {
+  any end in at..=document.size {
+    is_line(document, at, end) and opened.is_closed_by(document[at..end])
+  }
+}
+
 pub fn find_blocks(document: [u8]) -> List<Block> {
+  claim every block in result { is_fenced(document, block) }
+
+  // They're in order, and no two share a byte.
+  claim every later in 0..result.size {
+    every earlier in 0..later { end_of(result[earlier]) < result[later].start }
+  }
+
   var blocks = List<Block>(), is_inside = false, end = 0, line_number = 0
   while end < document.size {
+    invariant 0 <= end <= document.size
+    invariant end == 0 or end == document.size or document[end - 1] == '\n'
+    invariant if is_inside {
+      blocks.last() is some(open) and end_of(open) == end and not open.is_closed
+    }
+
+    invariant every block in blocks { end_of(block) <= end }
+    invariant every block in blocks { is_fenced(document, block) }
+    invariant every later in 0..blocks.size {
+      every earlier in 0..later { end_of(blocks[earlier]) < blocks[later].start }
+    }
+
     line = first_line(document[end..])
     end += line.size
     line_number += 1
+    prove is_line(document, end - line.size, end) and line == document[end - line.size..end]
+    prove is_line(line, 0, line.size)
 
     if is_inside {
       edit block = blocks[blocks.size - 1]
+      spec fence = Block { ..block, lines: [], is_closed: false }
+      prove is_fenced(document, block)
       if block.is_left_by(line) {
         is_inside = false
-      } else if block.is_closing_fence(block.content(line)) {
+      } else if block.is_closed_by(line) {
+        prove fence.is_closed_by(line)
+        prove has_closing_fence(document, fence, end_of(block))
         block.is_closed = true
+        prove is_fenced(document, block)
         is_inside = false
       } else {
+        prove not fence.is_closed_by(line)
         block.lines.push(line)
+        prove holds_lines(document, block)
+        prove is_fenced(document, block)
       }
 
       if is_inside or block.is_closed { continue }
     }
 
     if opened_block(line, line_number, end) is some(opened) {
+      prove opened.start == end
+        and opened.line_number == line_number
+        and opened.lines.is_empty()
+        and not opened.is_closed
+      prove follows_fence(document, opened)
+      prove is_fenced(document, opened)
       blocks.push(opened)
       is_inside = true
     }
@@ -69,6 +145,8 @@ pub fn Block.is_closing_fence(self, content: Str) -> Bool {
   indent = content.size - content.trim_start().size
   indent <= 3 and marks.starts_with(@fence) and marks.bytes.all(mark => mark == @fence[0])
 }
+
+fn Block.is_closed_by(self, line: [u8]) -> Bool { @is_closing_fence(@content(line)) }
 
 // A block in a quotation ends with the quotation, even if it has no closing fence.
 fn Block.is_left_by(self, line: [u8]) -> Bool { not line.starts_with(@margin.trim_end()) }
