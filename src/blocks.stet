@@ -123,7 +123,11 @@ pub fn find_blocks(document: [u8]) -> List<Block> {
 }
 
 // The offset of the closing fence's line.
-pub fn Block.end(self) -> Int { @start + @lines.sum(line => line.size) }
+pub fn Block.end(self) -> Int {
+  claim result == end_of(self)
+
+  @start + @lines.sum(line => line.size)
+}
 
 // The number in the document of the block's line at this index.
 pub fn Block.number_of(self, at: Int) -> Int { @line_number + 1 + at }

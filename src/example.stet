@@ -28,6 +28,8 @@ pub data Mistake { line_number: Int, message: Text }
 
 // Returns none for a block that isn't an example.
 pub fn read_example(block: Block) -> Example? {
+  claim if succeeds and result is some(found) { found.block == block and block.is_closed }
+
   setup =
     try (read_setup(block.info) catch BadSetup(bad) { fail fence_mistake(block, bad.message) })
   if not block.is_closed { fail fence_mistake(block, "this fence is never closed") }

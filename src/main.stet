@@ -21,6 +21,9 @@ claim never uses files except [
   exec.start,
 ]
 
+// Only `manual.check` saves, so its claims are about every save.
+claim never uses file_changes.Snapshot.replace_if_unchanged except [manual.check]
+
 // Runs the example sessions in manuals, and compares the real replies with the printed ones.
 data Options {
   files: Files,

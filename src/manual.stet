@@ -9,6 +9,12 @@ import ./verdict { Conditions, Proposal, Verdict }
 
 data Update { block: Block, proposal: Proposal }
 
+spec fn is_splice_for(change: Splice, block: Block, proposal: Proposal) -> Bool {
+  change.start == block.start
+    and change.end == blocks.end_of(block)
+    and change.bytes == proposal.lines.join([])
+}
+
 pub fn check(file: cli.File, conditions: Conditions, edit tally: Tally) {
   // A check never saves.
   claim if conditions.mode is :check { file_changes.Snapshot.replace_if_unchanged never called }
@@ -18,11 +24,21 @@ pub fn check(file: cli.File, conditions: Conditions, edit tally: Tally) {
     last splice.apply(original, _) returned spliced and spliced == saved and seen.bytes == original
   }
 
-  // Each splice covers the lines of one example that was judged to need it.
-  claim before splice.apply(_, splices) {
+  // The manual is read once, before any example runs, and only that reading is saved over.
+  claim before verdict.judge(_, _) { file_changes.snapshot returned _ }
+  claim file_changes.snapshot.calls.size <= 1
+  claim before file_changes.Snapshot.replace_if_unchanged(seen, path, _) {
+    last file_changes.snapshot(from) returned first and first == seen and from == path
+  }
+
+  // Each splice replaces the bytes between the fences of an example that was judged to need it,
+  // with the lines that were judged to be right.
+  claim before splice.apply(original, splices) {
     every change in splices {
-      any verdict.judge(block, _) returned some(:updated(_)) {
-        change.start == block.start and change.end == block.end()
+      any verdict.judge(block, _) returned some(:updated(proposal)) {
+        blocks.is_fenced(original, block)
+          and block.is_closed
+          and is_splice_for(change, block, proposal)
       }
     }
   }
@@ -33,7 +49,13 @@ pub fn check(file: cli.File, conditions: Conditions, edit tally: Tally) {
   var updates = List<Update>()
   for block in blocks.find_blocks(document) {
     invariant every update in updates {
-      any verdict.judge(judged, _) returned some(:updated(_)) { judged == update.block }
+      any verdict.judge(judged, _) returned some(:updated(proposal)) {
+        judged == update.block and proposal == update.proposal
+      }
+    }
+
+    invariant every update in updates {
+      blocks.is_fenced(document, update.block) and update.block.is_closed
     }
 
     match verdict.judge(block, conditions) {

@@ -25,6 +25,11 @@ pub fn apply(document: [u8], splices: [Splice]) -> List<u8> {
     }
   }
 
+  // Each splice's bytes stand where its stretch did.
+  claim every index, splice in splices {
+    appears_at(result, splice.bytes, splice.start + growth(splices[..index]))
+  }
+
   // Nothing else is added.
   claim result.size == document.size + growth(splices)
 
@@ -38,6 +43,10 @@ pub fn apply(document: [u8], splices: [Splice]) -> List<u8> {
           spliced.get(at + growth(splices[..count])) == document[at]
         }
       }
+    }
+
+    invariant every count in 0..index {
+      appears_at(spliced, splices[count].bytes, splices[count].start + growth(splices[..count]))
     }
 
     spliced.extend(document[done..splice.start])

@@ -38,6 +38,21 @@ pub fn judge(block: Block, conditions: Conditions) -> Verdict? {
   // An example is only updated if no run broke down, and the last run passed.
   claim if succeeds and result is some(:updated(_)) { run never failed and last run returned none }
 
+  // It's closed, and failed as it stood, and the new lines are those that its run proposed.
+  claim if succeeds and result is some(:updated(proposal)) {
+    block.is_closed and any run(first, _) returned some(proposed) {
+      first.block == block and proposed == proposal
+    }
+  }
+
+  // The run that passed was of the example that's read from exactly the new lines.
+  claim if succeeds and result is some(:updated(proposal)) {
+    last run(second, _) returned none
+      and last read_example(revised) returned some(example)
+      and example == second
+      and revised == Block { ..block, lines: proposal.lines }
+  }
+
   found = try (read_example(block) catch Mistake(mistake) { return :unreadable(mistake) })
   proposal = (run(found, conditions) catch Breakdown(breakdown) { return :broken(breakdown) })
     else return :passed
