@@ -15,6 +15,17 @@ const tries_for_a_smaller_update = 1000
 // `values` has the typed placeholders, and those in a line that has a pair.
 pub data Fit { values: Values, alignments: List<Alignment>, cost: Cost }
 
+// Whether the reply at this index isn't what the manual shows.
+pub spec fn Fit.has_changes_in(self, at: Int) -> Bool {
+  @alignments.get(at) is some(alignment) and alignment.cost != Cost { removed: 0, added: 0 }
+}
+
+pub fn Fit.differs(self, at: Int) -> Bool {
+  claim result == @has_changes_in(at)
+
+  not @alignments[at].cost.is_zero()
+}
+
 // `outputs` has the real lines of each reply. `typed` has the values that the program was given,
 // which it's too late to change.
 pub fn best_fit(replies: [Reply], outputs: [List<Text>], typed: Values) -> Fit {

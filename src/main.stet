@@ -71,6 +71,11 @@ fn folder_of(file: cli.File) -> Text {
 fn run(options: Options) -> u8 {
   claim if not options.update { file_changes.Snapshot.replace_if_unchanged never called }
 
+  // Without --accept-errors, no example is updated with a failed command's new reply.
+  claim every verdict.judge(_, _) returned judged {
+    if judged is some(:updated(proposal)) { options.accept_errors or not proposal.has_error }
+  }
+
   var tally = Tally {}, had_trouble = false
   for file in options.files {
     manual.check(file, options.conditions(file), edit tally) catch failure {

@@ -94,6 +94,10 @@ pub fn Response.has_status(self) -> Bool { not @statuses.is_empty() }
 // Python's prompt gives no status, but an exception starts with these words. They may follow an
 // unfinished line, or "Exception Group".
 pub fn Response.is_error(self) -> Bool {
+  claim every line in @lines {
+    if line.ends_with("Traceback (most recent call last):") { result }
+  }
+
   if @lines.any(line => line.ends_with("Traceback (most recent call last):")) { return true }
   if not @has_status() { return is_syntax_error(@lines) }
 

@@ -16,8 +16,17 @@ pub type Revision {
 
 // `outputs` has the real lines of the example's first replies, or of them all.
 pub fn revise(example: Example, outputs: [List<Text>], fit: Fit) -> Revision {
+  // New text is only taken from the replies that differ.
+  claim before reword(_, new_lines, _) {
+    any at, lines in outputs {
+      fit.has_changes_in(at) and every line in new_lines { lines.has(line) }
+    }
+  }
+
   var revision = Revision { values: fit.values }
   for at, lines in outputs {
+    if not fit.differs(at) { continue }
+
     plan = layout.lay_out(example.replies[at], lines, fit.alignments[at].pairs)
     revision.removed.extend(plan.stale.map(expected => expected.at))
     for group in plan.emptied_groups { revision.removed.extend([group.start, group.end - 1]) }

@@ -40,6 +40,11 @@ pub fn Transcript.note_typed(edit self, name: Str, value: Str) {
 // Returns the lines of each reply. Manuals seldom show the greeting that a program prints before
 // its first input, so that only counts if the example has some of it, or has nothing else.
 pub fn Transcript.outputs(self, example: Example) -> List<List<Text>> {
+  claim result.size == @responses.size
+  claim every at, response in @responses {
+    result[at] == response.lines or (at == 0 and example.replies[0].items.size == 0)
+  }
+
   var outputs = @responses.map(response => copy response.lines)
   if example.replies[0].items.is_empty() and not example.inputs.is_empty() { outputs[0] = [] }
 
@@ -48,9 +53,38 @@ pub fn Transcript.outputs(self, example: Example) -> List<List<Text>> {
 
 // Whether a reply that differs from the manual's comes from a command that failed.
 pub fn Transcript.has_new_error(self, example: Example, fit: Fit) -> Bool {
-  any at in 0..@responses.size {
-    not fit.alignments[at].cost.is_zero() and @is_error(at, example)
+  claim result or @has_only_old_errors(example, fit)
+
+  // Nothing is held back if no error is noticed in a reply that differs.
+  claim if result {
+    any at in 0..@responses.size { fit.has_changes_in(at) and @is_error(at, example) }
   }
+
+  any at in 0..@responses.size { fit.differs(at) and @is_error(at, example) }
+}
+
+// Whether each reply that has a sign of failure is already what the manual shows.
+pub spec fn Transcript.has_only_old_errors(self, example: Example, fit: Fit) -> Bool {
+  every at, response in @responses {
+    if fit.has_changes_in(at) {
+      not response.is_error() and every part, other in @responses {
+        if @is_same_command(at, part) {
+          (every status in other.statuses { status == 0 or status == 141 })
+            and (other.failures.is_empty()
+              or not failures.any_untested(other.failures, @inputs(part, example)))
+        }
+      }
+    }
+  }
+}
+
+// Two responses are parts of one command's if a shell's prompt comes before them, and none between.
+spec fn Transcript.is_same_command(self, one: Int, other: Int) -> Bool {
+  one == other
+    or ((any at, response in @responses { at < min(one, other) and response.statuses.size > 0 })
+      and every at, response in @responses {
+        if min(one, other) <= at < max(one, other) { response.statuses.size == 0 }
+      })
 }
 
 fn Transcript.is_error(self, at: Int, example: Example) -> Bool {
@@ -61,6 +95,10 @@ fn Transcript.is_error(self, at: Int, example: Example) -> Bool {
 // Returns the first and the last response of the shell command that this one belongs to. It has
 // several if it asks questions, and only the shell's own prompt comes with a status.
 fn Transcript.command_around(self, at: Int) -> (Int, Int) {
+  claim every part in 0..@responses.size {
+    if at < @responses.size { (result.0 <= part <= result.1) == @is_same_command(at, part) }
+  }
+
   prompted =
     @responses[..at].find_last_where(response => response.has_status()) else return (at, at)
   rest = @responses[at..].find_where(response => response.has_status())

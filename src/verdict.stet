@@ -53,6 +53,11 @@ pub fn judge(block: Block, conditions: Conditions) -> Verdict? {
       and revised == Block { ..block, lines: proposal.lines }
   }
 
+  // A failed command's new reply is only written on request.
+  claim if succeeds and result is some(:updated(proposal)) {
+    conditions.mode is :update_even_errors or not proposal.has_error
+  }
+
   found = try (read_example(block) catch Mistake(mistake) { return :unreadable(mistake) })
   proposal = (run(found, conditions) catch Breakdown(breakdown) { return :broken(breakdown) })
     else return :passed
@@ -79,6 +84,13 @@ fn objection_to(proposal: Proposal, block: Block, conditions: Conditions) -> Obj
 
 // Returns none if the example passes.
 fn run(example: Example, conditions: Conditions) -> Proposal? {
+  // The answer comes from one whole run of this example.
+  claim if succeeds {
+    last session.record(played, _, _) returned transcript
+      and played == example
+      and result == propose(example, transcript)
+  }
+
   time = example.setup.timeout else conditions.allowance.time
   allowance = Allowance { ..conditions.allowance, time }
   transcript = in_folder(conditions.folder, folder => {
@@ -94,6 +106,14 @@ fn run(example: Example, conditions: Conditions) -> Proposal? {
 }
 
 fn propose(example: Example, transcript: Transcript) -> Proposal? {
+  spec real = transcript.outputs(example)
+  spec found = fit.best_fit(example.replies, real, transcript.typed)
+
+  claim if result is some(proposal) {
+    proposal.lines == revise.revise(example, real, found).lines(example)
+      and (proposal.has_error or transcript.has_only_old_errors(example, found))
+  }
+
   outputs = transcript.outputs(example)
   best = fit.best_fit(example.replies, outputs, transcript.typed)
   if best.cost.is_zero() { return none }
