@@ -76,8 +76,13 @@ fn run(options: Options) -> u8 {
     if judged is some(:updated(proposal)) { options.accept_errors or not proposal.has_error }
   }
 
+  claim if result == 0 { manual.has_no_failure() }
+
   var tally = Tally {}, had_trouble = false
   for file in options.files {
+    invariant tally.failed >= 0
+    invariant had_trouble or tally.failed > 0 or manual.has_no_failure()
+
     manual.check(file, options.conditions(file), edit tally) catch failure {
       match failure {
         Interrupted(_) => return exit_trouble
@@ -93,6 +98,9 @@ fn run(options: Options) -> u8 {
 }
 
 fn main() -> u8 {
+  // The exit code is never 0 once an example has hung, crashed or failed in any other way.
+  claim if result == 0 { manual.has_no_failure() }
+
   options = cli.read<Options>("stay-true") catch e { return cli.report(e) }
   (exit_code, received) = sockets.until_signal([:int, :term, :hup], 5s, () => run(options))
   if received is some(signal) { Signals.exit_with_signal(signal) }

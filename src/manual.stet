@@ -4,6 +4,7 @@ import file_changes
 import io
 import ./blocks { Block }
 import ./report { Tally }
+import ./session
 import ./splice { Splice }
 import ./verdict { Conditions, Proposal, Verdict }
 
@@ -13,6 +14,13 @@ spec fn is_splice_for(change: Splice, block: Block, proposal: Proposal) -> Bool 
   change.start == block.start
     and change.end == blocks.end_of(block)
     and change.bytes == proposal.lines.join([])
+}
+
+// Whether each example so far has passed or been judged right to update, and none has hung or
+// crashed.
+pub spec fn has_no_failure() -> Bool {
+  session.has_no_breakdown()
+    and every verdict.judge returned judged { judged is none | some(:passed | :updated(_)) }
 }
 
 pub fn check(file: cli.File, conditions: Conditions, edit tally: Tally) {
@@ -43,11 +51,51 @@ pub fn check(file: cli.File, conditions: Conditions, edit tally: Tally) {
     }
   }
 
+  // Each example that was judged to need a splice has one.
+  claim before splice.apply(_, splices) {
+    every verdict.judge(block, _) returned judged {
+      if judged is some(:updated(proposal)) {
+        any change in splices { is_splice_for(change, block, proposal) }
+      }
+    }
+  }
+
+  // A hang or a crash is counted as a failure, as is any example that's left untrue.
+  claim tally.failed >= old tally.failed
+  claim if succeeds and tally.failed == old tally.failed { has_no_failure() }
+
+  // Each failure is printed, and an update only once the manual has been saved.
+  claim after verdict.judge(block, _) returned some(found) {
+    found is :updated(_) or announce(_, block, found, _) called
+  }
+
+  claim before announce(_, _, said, _) {
+    said is not :updated(_) or file_changes.Snapshot.replace_if_unchanged returned _
+  }
+
+  // No block is passed over, and an update that isn't saved is a failure.
+  claim if succeeds {
+    any blocks.find_blocks(_) returned found { verdict.judge.calls.size == found.size }
+  }
+
+  claim if succeeds {
+    after verdict.judge returned some(:updated(_)) {
+      file_changes.Snapshot.replace_if_unchanged returned _
+    }
+  }
+
   snapshot = file_changes.snapshot(file.path())
   document = snapshot.bytes else fail io.error(file.path(), :missing)
 
   var updates = List<Update>()
-  for block in blocks.find_blocks(document) {
+  for at, block in blocks.find_blocks(document) {
+    invariant verdict.judge.calls.size == at
+    invariant every verdict.judge(earlier, _) returned judged {
+      if judged is some(:updated(proposal)) {
+        any update in updates { update.block == earlier and update.proposal == proposal }
+      }
+    }
+
     invariant every update in updates {
       any verdict.judge(judged, _) returned some(:updated(proposal)) {
         judged == update.block and proposal == update.proposal
@@ -57,6 +105,14 @@ pub fn check(file: cli.File, conditions: Conditions, edit tally: Tally) {
     invariant every update in updates {
       blocks.is_fenced(document, update.block) and update.block.is_closed
     }
+
+    invariant tally.failed >= old tally.failed
+    invariant if tally.failed == old tally.failed { has_no_failure() }
+    invariant after verdict.judge(earlier, _) returned some(found) {
+      found is :updated(_) or announce(_, earlier, found, _) called
+    }
+
+    invariant not updates.is_empty() or verdict.judge never returned some(:updated(_))
 
     match verdict.judge(block, conditions) {
       some(:updated(proposal)) => updates.push(Update { block, proposal })
@@ -87,6 +143,9 @@ fn Update.splice(self) -> Splice {
 }
 
 fn announce(file: cli.File, block: Block, verdict: Verdict, edit tally: Tally) {
+  claim tally.failed == old tally.failed + if verdict is :passed | :updated(_) { 0 } else { 1 }
+  claim verdict is :passed or Console.print called
+
   tally.add(verdict)
   for line in report.describe(file.text(), block, verdict) { Console.print(line) }
 }

@@ -24,6 +24,8 @@ pub fn Tally.summary(self) -> Text {
 
 // Returns lines that are safe to print, whatever the manual and the program put in them.
 pub fn describe(file: Str, block: Block, verdict: Verdict) -> List<Text> {
+  claim result.is_empty() == (verdict is :passed)
+
   lines: List<Text> = match verdict {
     :passed => []
     :outdated(proposal) => ["{file}:{block.line_number}: outdated"] + changes(block, proposal)

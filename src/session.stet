@@ -17,7 +17,21 @@ const last_line_count = 10
 // A short time limit is meant for the program, so aligning its replies gets at least this long.
 const least_time_to_align = 10s
 
+// Whether no program so far has timed out, flooded, been killed or reported a crash's status, and
+// no run has broken off for any other reason.
+pub spec fn has_no_breakdown() -> Bool { record never failed and all_replies_ended() }
+
+spec fn all_replies_ended() -> Bool {
+  every Terminal.exchange returned heard {
+    heard.stop is :prompt(_) | :exited(_)
+      and every status in heard.statuses { status < 130 or status > 192 or status == 141 }
+  }
+}
+
 pub fn record(example: Example, place: Place, allowance: Allowance) -> Transcript {
+  claim if succeeds { all_replies_ended() and Transcript.add never failed }
+  claim if succeeds { result.responses.size == example.inputs.size + 1 }
+
   var session = Session { example, allowance, line_number: example.block.line_number }
   session.run(place) catch Trouble(trouble) {
     fail Breakdown { line_number: session.line_number, trouble, last_lines: session.last_lines }
@@ -50,6 +64,8 @@ type Session {
 }
 
 fn Session.run(edit self, place: Place) {
+  claim if succeeds { all_replies_ended() and Transcript.add never failed }
+
   program = Terminal.start(@example.setup, place, @allowance)
   @converse(program) catch failure {
     program.close()
@@ -60,8 +76,12 @@ fn Session.run(edit self, place: Place) {
 }
 
 fn Session.converse(edit self, program: Terminal) {
+  claim if succeeds { all_replies_ended() and Transcript.add never failed }
+
   @hear(program.greeting())
   for input in @example.inputs {
+    invariant all_replies_ended() and Transcript.add never failed
+
     @line_number = @example.block.number_of(input.at)
     line = @text_to_type(input.pattern)
     @remember(["{input.prompt}{line}"])

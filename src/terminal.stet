@@ -86,6 +86,9 @@ fn environment(place: Place) -> List<exec.Variable> {
 }
 
 fn Terminal.exchange(self, keys: [u8], echo: Echo) -> Response {
+  // Why the listening stopped is passed on as it is.
+  claim if succeeds { last Terminal.listen returned ended and result.stop == ended }
+
   var output = List<u8>()
   stop = @listen(keys, echo, edit output)
   response.read_response(output, echo, stop)

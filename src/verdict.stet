@@ -38,6 +38,11 @@ pub fn judge(block: Block, conditions: Conditions) -> Verdict? {
   // An example is only updated if no run broke down, and the last run passed.
   claim if succeeds and result is some(:updated(_)) { run never failed and last run returned none }
 
+  // A run that hangs or crashes makes the example a failure, and the verdict says why.
+  claim if succeeds {
+    session.has_no_breakdown() or result is some(:broken(_) | :not_updated(_, :broke(_)))
+  }
+
   // It's closed, and failed as it stood, and the new lines are those that its run proposed.
   claim if succeeds and result is some(:updated(proposal)) {
     block.is_closed and any run(first, _) returned some(proposed) {
