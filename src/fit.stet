@@ -4,9 +4,9 @@
 // It's a branch and bound. An alignment in which a placeholder with no value fits anything costs no
 // more than any real choice would. If its lines happen to agree on every value, it's the answer,
 // and that's the usual case. If they disagree about a name, each of its possible values is tried.
-import ./align { Alignment, Cost, align }
+import ./align { Alignment, Cost, Pair, align }
 import ./example { Reply }
-import ./pattern { Sighting, Values }
+import ./pattern { Sighting, Values, agrees }
 
 // The search for a way to pass is never cut short. The search for a smaller update is, after this
 // many values, since it may take exponential time to learn that there's none.
@@ -14,6 +14,36 @@ const tries_for_a_smaller_update = 1000
 
 // `values` has the typed placeholders, and those in a line that has a pair.
 pub data Fit { values: Values, alignments: List<Alignment>, cost: Cost }
+
+// Whether each paired line is what its pattern stands for, with the one set of values.
+pub spec fn Fit.is_true_to(self, replies: [Reply], outputs: [List<Text>]) -> Bool {
+  pairs_hold(@alignments, replies, outputs, @values)
+}
+
+spec fn pairs_hold(
+  alignments: [Alignment],
+  replies: [Reply],
+  outputs: [List<Text>],
+  values: Values,
+) -> Bool {
+  every at, alignment in alignments {
+    every pair in alignment.pairs { pair_holds(pair, at, replies, outputs, values) }
+  }
+}
+
+spec fn pair_holds(
+  pair: Pair,
+  at: Int,
+  replies: [Reply],
+  outputs: [List<Text>],
+  values: Values,
+) -> Bool {
+  reply = replies.get(at) else return false
+  item = reply.items.get(pair.item) else return false
+  expected = item.members.get(pair.member) else return false
+  lines = outputs.get(at) else return false
+  lines.get(pair.line) is some(line) and expected.pattern.stands_for(line, values)
+}
 
 // Whether the reply at this index isn't what the manual shows.
 pub spec fn Fit.has_changes_in(self, at: Int) -> Bool {
@@ -30,6 +60,10 @@ pub fn Fit.differs(self, at: Int) -> Bool {
 // which it's too late to change.
 pub fn best_fit(replies: [Reply], outputs: [List<Text>], typed: Values) -> Fit {
   require replies.size == outputs.size
+
+  // A placeholder stands for the same text in every line that's kept, and that's what was typed.
+  claim result.is_true_to(replies, outputs)
+  claim every name, value in typed { result.values.get(name) == value }
 
   var search = Search { replies, outputs, typed }
   for at, reply in replies {
@@ -76,6 +110,10 @@ type Search {
   best: Fit? = none,
   tries: Int = 0,
 }
+  claim if @best is some(best) {
+    best.is_true_to(@replies, @outputs)
+      and every name, value in @typed { best.values.get(name) == value }
+  }
 
 fn Node.cost(self) -> Cost {
   Cost {
@@ -135,9 +173,26 @@ fn Search.choose(self, node: Node, name: Str, value: Str) -> Node {
 }
 
 fn Search.sightings(self, node: Node) -> List<Sighting> {
+  claim every all: Values {
+    if agrees(all, result) { pairs_hold(node.alignments, @replies, @outputs, all) }
+  }
+
   var sightings = List<Sighting>()
   for at, alignment in node.alignments {
-    for pair in alignment.pairs {
+    invariant every all: Values {
+      if agrees(all, sightings) { pairs_hold(node.alignments[..at], @replies, @outputs, all) }
+    }
+
+    for done, pair in alignment.pairs {
+      invariant every all: Values {
+        if agrees(all, sightings) {
+          pairs_hold(node.alignments[..at], @replies, @outputs, all)
+            and every earlier in alignment.pairs[..done] {
+              pair_holds(earlier, at, @replies, @outputs, all)
+            }
+        }
+      }
+
       pattern = pair.expected(@replies[at].items).pattern
       line = @outputs[at][pair.line]
       sightings.append(pattern.sightings(line, node.chosen) else panic("a pair's line fits"))

@@ -14,6 +14,34 @@ pub type Values = Map<Text, Text>
 // The text that one use of a placeholder covers in a real line.
 pub data Sighting { name: Text, value: Text }
 
+// Whether the line is just these pieces, in order, if a gap stands for any text, and a placeholder
+// for its value and nothing else.
+pub spec fn Pattern.stands_for(self, line: Str, values: Values) -> Bool {
+  spells(@pieces, 0, line.bytes, 0, values)
+}
+
+// The same, of the pieces from the index `first` on, and the bytes from `start` on.
+spec fn spells(pieces: [Piece], first: Int, line: [u8], start: Int, values: Values) -> Bool {
+  decreases pieces.size - first
+
+  piece = pieces.get(first) else return start == line.size
+  0 <= start and any end in start..=line.size {
+    is_spelled(piece, line[start..end], values) and spells(pieces, first + 1, line, end, values)
+  }
+}
+
+spec fn is_spelled(piece: Piece, part: [u8], values: Values) -> Bool {
+  match piece {
+    :text(text) => part == text.bytes
+    :gap => true
+    :placeholder(name) => values.get(name) is some(value) and part == value.bytes
+  }
+}
+
+pub spec fn agrees(values: Values, sightings: [Sighting]) -> Bool {
+  every sighting in sightings { values.get(sighting.name) == sighting.value }
+}
+
 pub fn is_phrase(name: Str) -> Bool { name.ends_with("...") }
 
 // Returns the name of each placeholder, once for each use.
@@ -40,11 +68,23 @@ pub fn Pattern.fits(self, line: Str, values: Values) -> Bool { fits_from(@pieces
 
 // Returns what the placeholders cover in one of the ways that the line fits, from left to right.
 pub fn Pattern.sightings(self, line: Str, values: Values) -> List<Sighting>? {
+  // No use of a placeholder is missed or misread.
+  claim if result is some(seen) {
+    every all: Values {
+      if agrees(all, seen) { @stands_for(line, all) }
+    }
+  }
+
   starts = piece_starts(@pieces, line, 0, values)
   if starts.last()?.last() != line.size { return none }
 
   var found = List<Sighting>(), end = line.size
   for at, piece in reverse @pieces {
+    invariant 0 <= end <= line.size and (at > 0 or end == 0)
+    invariant every all: Values {
+      if agrees(all, found) { spells(@pieces, at, line.bytes, end, all) }
+    }
+
     start = starts[at].last_where(from => piece.covers(line, from, end, values))
       else panic("a piece only ends where one of its starts leads")
     if piece is :placeholder(name) { found.push(Sighting { name, value: line[start..end] }) }
@@ -97,6 +137,8 @@ fn fits_from(pieces: [Piece], line: Str, start: Int, values: Values) -> Bool {
 // last can end. It stops early at a piece that can't start anywhere. Following all the offsets at
 // once takes one pass for each piece, however many ways there are to fit the line.
 fn piece_starts(pieces: [Piece], line: Str, start: Int, values: Values) -> List<List<Int>> {
+  claim 1 <= result.size <= pieces.size + 1 and result[0] == [start]
+
   var starts: List<List<Int>> = [[start]]
   for at, piece in pieces {
     if starts[at].is_empty() { break }
