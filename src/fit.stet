@@ -6,7 +6,7 @@
 // and that's the usual case. If they disagree about a name, each of its possible values is tried.
 import ./align { Alignment, Cost, Pair, align }
 import ./example { Reply }
-import ./pattern { Sighting, Values, agrees }
+import ./pattern { Sighting, Values, agrees, includes }
 
 // The search for a way to pass is never cut short. The search for a smaller update is, after this
 // many values, since it may take exponential time to learn that there's none.
@@ -63,7 +63,7 @@ pub fn best_fit(replies: [Reply], outputs: [List<Text>], typed: Values) -> Fit {
 
   // A placeholder stands for the same text in every line that's kept, and that's what was typed.
   claim result.is_true_to(replies, outputs)
-  claim every name, value in typed { result.values.get(name) == value }
+  claim includes(result.values, typed)
 
   var search = Search { replies, outputs, typed }
   for at, reply in replies {
@@ -111,8 +111,7 @@ type Search {
   tries: Int = 0,
 }
   claim if @best is some(best) {
-    best.is_true_to(@replies, @outputs)
-      and every name, value in @typed { best.values.get(name) == value }
+    best.is_true_to(@replies, @outputs) and includes(best.values, @typed)
   }
 
 fn Node.cost(self) -> Cost {

@@ -96,6 +96,20 @@ test "a hang or a crash in either run never becomes the new text" {
   })
 }
 
+test "the text that a placeholder showed is typed, and has to come back" {
+  manual =
+    "```console\n$ greet\n" + `id {{id}}` + "\n$ show " + `{{id}}` + "\n" + `{{id}}` + "\n```\n"
+  (echoed, exit_code) = each(("71", 0), ("72", 1))
+  with_program(
+    [:stdout("id 71\r\n$ "), :read_until("show 71\r"), :stdout("show 71\r\n{echoed}\r\n$ ")],
+    () => {
+      write_file("manual.md", manual)
+      checked = run_command("manual.md")
+      expect checked.exit_code == exit_code and not checked.stdout.contains("hung")
+    },
+  )
+}
+
 test "a reply that varies isn't written" {
   with_program([:stdout("hi 2\r\n$ ")], () => {
     Exec.register_once("sh", replying([:stdout("hi 1\r\n$ ")]))

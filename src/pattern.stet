@@ -42,6 +42,10 @@ pub spec fn agrees(values: Values, sightings: [Sighting]) -> Bool {
   every sighting in sightings { values.get(sighting.name) == sighting.value }
 }
 
+pub spec fn includes(values: Values, known: Values) -> Bool {
+  every name, value in known { values.get(name) == value }
+}
+
 pub fn is_phrase(name: Str) -> Bool { name.ends_with("...") }
 
 // Returns the name of each placeholder, once for each use.
@@ -57,8 +61,26 @@ pub fn Pattern.mentions(self, words: Str) -> Bool {
 
 // Returns the one line that fits, or none if there's a gap, or a placeholder that has no value.
 pub fn Pattern.fill(self, values: Values) -> Text? {
+  claim if result is some(filled) {
+    every all: Values {
+      if includes(all, values) { @stands_for(filled, all) }
+    }
+  }
+
   var line = ""
-  for piece in @pieces { line.add(try piece.known_text(values)) }
+  for at, piece in @pieces {
+    invariant every all: Values {
+      every whole: List<u8> {
+        if includes(all, values)
+            and line.bytes.is_prefix_of(whole)
+            and spells(@pieces, at, whole, line.size, all) {
+          spells(@pieces, 0, whole, 0, all)
+        }
+      }
+    }
+
+    line.add(try piece.known_text(values))
+  }
 
   line
 }

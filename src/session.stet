@@ -3,7 +3,7 @@ import tasks
 import ./example { Example }
 import ./fit
 import ./markup
-import ./pattern { Pattern, Values }
+import ./pattern { Pattern, Values, includes }
 import ./response { Response, Trouble }
 import ./revise
 import ./terminal { Allowance, Interrupted, Place, Terminal }
@@ -28,9 +28,24 @@ spec fn all_replies_ended() -> Bool {
   }
 }
 
+// Whether each line so far was an input, typed with the values on record, and its response is on
+// record as that input's reply.
+spec fn is_on_record(example: Example, transcript: Transcript) -> Bool {
+  every Terminal.ask(_, line) returned heard {
+    any at, input in example.inputs {
+      transcript.responses.get(at + 1) == heard and every all: Values {
+        if includes(all, transcript.typed) { input.pattern.stands_for(line, all) }
+      }
+    }
+  }
+}
+
 pub fn record(example: Example, place: Place, allowance: Allowance) -> Transcript {
   claim if succeeds { all_replies_ended() and Transcript.add never failed }
   claim if succeeds { result.responses.size == example.inputs.size + 1 }
+  claim if succeeds {
+    Terminal.ask.calls.size == example.inputs.size and is_on_record(example, result)
+  }
 
   var session = Session { example, allowance, line_number: example.block.line_number }
   session.run(place) catch Trouble(trouble) {
@@ -65,6 +80,9 @@ type Session {
 
 fn Session.run(edit self, place: Place) {
   claim if succeeds { all_replies_ended() and Transcript.add never failed }
+  claim if succeeds and old @transcript.responses.size == 0 {
+    Terminal.ask.calls.size == @example.inputs.size and is_on_record(@example, @transcript)
+  }
 
   program = Terminal.start(@example.setup, place, @allowance)
   @converse(program) catch failure {
@@ -77,9 +95,15 @@ fn Session.run(edit self, place: Place) {
 
 fn Session.converse(edit self, program: Terminal) {
   claim if succeeds { all_replies_ended() and Transcript.add never failed }
+  claim if succeeds and old @transcript.responses.size == 0 {
+    Terminal.ask.calls.size == @example.inputs.size and is_on_record(@example, @transcript)
+  }
 
   @hear(program.greeting())
-  for input in @example.inputs {
+  for at, input in @example.inputs {
+    invariant Terminal.ask.calls.size == at
+    invariant @transcript.responses.size == old @transcript.responses.size + 1 + at
+    invariant if old @transcript.responses.size == 0 { is_on_record(@example, @transcript) }
     invariant all_replies_ended() and Transcript.add never failed
 
     @line_number = @example.block.number_of(input.at)
@@ -99,6 +123,14 @@ fn Session.remember(edit self, lines: [Text]) {
 }
 
 fn Session.text_to_type(edit self, input: Pattern) -> Text {
+  claim @transcript.responses == old @transcript.responses
+  claim includes(@transcript.typed, old @transcript.typed)
+  claim if succeeds {
+    every all: Values {
+      if includes(all, @transcript.typed) { input.stands_for(result, all) }
+    }
+  }
+
   new_names = input.names().filter(name => not @transcript.typed.has(name))
   if not new_names.is_empty() {
     values = within_time_to_align(@allowance, () => values_so_far(@example, @transcript))
