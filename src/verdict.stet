@@ -2,7 +2,9 @@
 import io
 import ./blocks { Block }
 import ./example { Example, Mistake, read_example }
-import ./fit
+import ./fit { Fit }
+import ./passing
+import ./pattern { includes }
 import ./response { Trouble }
 import ./revise
 import ./session { Breakdown }
@@ -34,6 +36,11 @@ pub type Objection = error | unreadable(Text) | varies | broke(Trouble) | not_sa
 // Returns none for a block that isn't an example.
 pub fn judge(block: Block, conditions: Conditions) -> Verdict? {
   claim if conditions.mode is :check and succeeds { result is not some(:updated(_)) }
+
+  // An example only passes if its own run finds nothing to change.
+  claim if succeeds and result is some(:passed) {
+    last run(only, _) returned none and only.block == block
+  }
 
   // An example is only updated if no run broke down, and the last run passed.
   claim if succeeds and result is some(:updated(_)) { run never failed and last run returned none }
@@ -114,6 +121,14 @@ fn propose(example: Example, transcript: Transcript) -> Proposal? {
   spec real = transcript.outputs(example)
   spec found = fit.best_fit(example.replies, real, transcript.typed)
 
+  // An example only passes if each of its lines is a real one, with one text for each placeholder,
+  // and no real line is left over. That last part is checked on every call.
+  claim if result is none {
+    found.is_true_to(example.replies, real)
+      and includes(found.values, transcript.typed)
+      and leaves_nothing_over(example, real, found)
+  }
+
   claim if result is some(proposal) {
     proposal.lines == revise.revise(example, real, found).lines(example)
       and (proposal.has_error or transcript.has_only_old_errors(example, found))
@@ -121,10 +136,22 @@ fn propose(example: Example, transcript: Transcript) -> Proposal? {
 
   outputs = transcript.outputs(example)
   best = fit.best_fit(example.replies, outputs, transcript.typed)
-  if best.cost.is_zero() { return none }
+  if best.cost.is_zero() {
+    if not leaves_nothing_over(example, outputs, best) {
+      panic("a fit that costs nothing is complete")
+    }
+
+    return none
+  }
 
   lines = revise.revise(example, outputs, best).lines(example)
   Proposal { lines, has_error: transcript.has_new_error(example, best) }
+}
+
+fn leaves_nothing_over(example: Example, outputs: [List<Text>], best: Fit) -> Bool {
+  every at, reply in example.replies {
+    passing.is_complete(reply.items, outputs[at].size, best.alignments[at].pairs)
+  }
 }
 
 fn in_folder<E>(folder: Path?, run_in: fn(Path) -> Transcript fails E) -> Transcript {
