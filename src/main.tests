@@ -155,3 +155,98 @@ test "whatever fails, the manual is the old one or the new one" {
     check_all_or_nothing("--update --folder . manual.md", second_run_lasts: false)
   })
 }
+
+// What an example's program prints in a first run and in a second, where the manual has "hello".
+table Fate      | first: Str                             | second: Str {
+  passes        | "hello\r\n$ "                          | ""
+  grows         | "hi\r\n\r\n```\r\n$ "                  | "hi\r\n\r\n```\r\n$ "
+  shrinks       | "$ "                                   | "$ "
+  errs          | "no\r\n\u{1b}]stay-true;1\u{7}$ "      | "no\r\n\u{1b}]stay-true;1\u{7}$ "
+  varies        | "hi 1\r\n$ "                           | "hi 2\r\n$ "
+  hangs         | "hello\r\n"                            | ""
+  crashes       | "hello\r\n\u{1b}]stay-true;139\u{7}$ " | ""
+  crashes_later | "hi\r\n$ "                             | "hi\r\n\u{1b}]stay-true;134\u{7}$ "
+}
+
+// What starts the opening fence, the other lines and an empty one, and what ends them all.
+table Layout | opening: Str | margin: Str | blank: Str | ending: Str {
+  plain      | ""           | ""          | ""         | "\n"
+  windows    | ""           | ""          | ""         | "\r\n"
+  quoted     | "> "         | "> "        | ">"        | "\n"
+  listed     | "1. "        | "   "       | ""         | "\n"
+}
+
+// The text before an example.
+table Prose   | text: Str {
+  nothing     | ""
+  same_words  | "$ greet\nhello  \r\n"
+  other_block | "````text\n```console\n$ greet\nhello\n```\n````\n"
+  skipped     | "```console skip\n$ greet\nhello\n```\n"
+}
+
+type Request = check | update | update_even_errors
+type Parts = List<(Prose, Layout, Fate)> where it.size <= 4
+
+fn Layout.example(self, reply: List<Text>) -> Text {
+  var text = "{@opening}```console{@ending}"
+  for line in [copy "$ greet"] + reply + ["```"] {
+    text.add("{if line.is_empty() { @blank } else { @margin }}{line}{@ending}")
+  }
+
+  text
+}
+
+// Returns the reply that should be written, if there is one.
+fn Fate.new_reply(self, request: Request) -> List<Text>? {
+  if request is :check { return none }
+  match self {
+    :grows => ["hi", "", `{{""}}` + "```"]
+    :shrinks => []
+    :errs if request is :update_even_errors => ["no"]
+    else => none
+  }
+}
+
+test "in a manual of several examples, just the right ones change, and the rest are reported" (
+  parts: Parts,
+  request: Request,
+) {
+  with_program([], () => {
+    var before = "", after = "", failed_lines = List<Int>()
+    for (prose, layout, fate) in parts {
+      new_reply = fate.new_reply(request)
+      Exec.register_once("sh", replying([:stdout(fate.first)]))
+      if new_reply is not none or (request is not :check and fate is :varies | :crashes_later) {
+        Exec.register_once("sh", replying([:stdout(fate.second)]))
+      }
+
+      before.add(prose.text)
+      if fate is not :passes and new_reply is none {
+        failed_lines.push(before.count("\n") + if fate is :hangs | :crashes { 2 } else { 1 })
+      }
+
+      before.add(layout.example(["hello"]))
+      after.add(prose.text + layout.example(new_reply else ["hello"]))
+    }
+
+    write_file("manual.md", before)
+    flags = match request {
+      :check => ""
+      :update => "--update "
+      :update_even_errors => "--update --accept-errors "
+    }
+
+    ran = run_command("{flags}--timeout 1s manual.md")
+    expect read_file("manual.md") == after
+    expect ran.exit_code == if failed_lines.is_empty() { 0 } else { 1 }
+    expect ran.stdout.ends_with(" {failed_lines.size} failed\n")
+    expect failed_lines.all(line => ran.stdout.contains("manual.md:{line}: "))
+  })
+}
+
+test "a failure in one manual isn't forgotten when the next one passes" {
+  with_program([:stdout("hello\r\n$ ")], () => {
+    Exec.register_once("sh", replying([:stdout(each(Misbehavior.all).output)]))
+    expect run_command("manual.md manual.md").exit_code == 1
+  })
+}
