@@ -24,6 +24,9 @@ claim never uses files except [
 // Only `manual.check` saves, so its claims are about every save.
 claim never uses file_changes.Snapshot.replace_if_unchanged except [manual.check]
 
+// Each program is started so that stopping it stops all that it has started.
+claim before exec.start(_, options) { options.group is :tree(_) }
+
 // Runs the example sessions in manuals, and compares the real replies with the printed ones.
 data Options {
   files: Files,

@@ -1,4 +1,5 @@
 // Plays an example's inputs to its program, and records the replies.
+import exec
 import tasks
 import ./example { Example }
 import ./fit
@@ -83,6 +84,9 @@ fn Session.run(edit self, place: Place) {
   claim if succeeds and old @transcript.responses.size == 0 {
     Terminal.ask.calls.size == @example.inputs.size and is_on_record(@example, @transcript)
   }
+
+  // However the run ends, its program is stopped.
+  claim after Terminal.start returned _ { exec.stop called }
 
   program = Terminal.start(@example.setup, place, @allowance)
   @converse(program) catch failure {
