@@ -178,10 +178,6 @@ fn Search.sightings(self, node: Node) -> List<Sighting> {
 
   var sightings = List<Sighting>()
   for at, alignment in node.alignments {
-    invariant every all: Values {
-      if agrees(all, sightings) { pairs_hold(node.alignments[..at], @replies, @outputs, all) }
-    }
-
     for done, pair in alignment.pairs {
       invariant every all: Values {
         if agrees(all, sightings) {
