@@ -104,6 +104,11 @@ fn main() -> u8 {
   // The exit code is never 0 once an example has hung, crashed or failed in any other way.
   claim if result == 0 { manual.has_no_failure() }
 
+  // The options that `run`'s claims speak of are the user's.
+  claim before run(given) {
+    last cli.read<Options>(_, _, _, _, _) returned asked and asked == given
+  }
+
   options = cli.read<Options>("stay-true") catch e { return cli.report(e) }
   (exit_code, received) = sockets.until_signal([:int, :term, :hup], 5s, () => run(options))
   if received is some(signal) { Signals.exit_with_signal(signal) }
