@@ -26,6 +26,17 @@ pub fn reported_statuses(output: [u8]) -> List<Int> {
   statuses
 }
 
+// Whether the latest report was made while a command still ran, and not at the shell's prompt.
+pub fn last_report_is_midway(output: [u8]) -> Bool {
+  var is_midway = false, rest = output
+  while rest.cut_bytes(report_start).1 is some(after) {
+    is_midway = after.cut(0x07).0.ends_with(" midway")
+    rest = after
+  }
+
+  is_midway
+}
+
 // The status after SIGPIPE, which is how `yes | head` is meant to end.
 pub const broken_pipe = 141
 

@@ -15,7 +15,8 @@ _st_previous=       # the same for the step before
 _st_options=        # the example's own `set` commands
 _st_owns_err=yes    # empty once the ERR trap isn't ours
 
-_st_report() { builtin printf '\033]stay-true;%s\007' "$@" >/dev/tty || :; }
+# The word tells these reports from those that come with a prompt.
+_st_report() { builtin printf '\033]stay-true;%s midway\007' "$@" >/dev/tty || :; }
 
 # Takes the evidence, the statuses and the command.
 _st_report_failure() {

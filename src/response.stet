@@ -12,6 +12,7 @@ pub data Response {
   stop: Stop,
   statuses: List<Int> = [],
   failures: List<Failure> = [],
+  is_midway: Bool = false,  // the command went on after those statuses
 }
 
 // Why the response ended.
@@ -86,10 +87,16 @@ pub fn read_response(output: [u8], echo: Echo, stop: Stop) -> Response {
     statuses.append(failure.statuses.filter(status => crashes.is_crash(status)))
   }
 
-  Response { lines, stop, statuses, failures: reported }
+  Response {
+    lines,
+    stop,
+    statuses,
+    failures: reported,
+    is_midway: crashes.last_report_is_midway(output),
+  }
 }
 
-pub fn Response.has_status(self) -> Bool { not @statuses.is_empty() }
+pub fn Response.ends_command(self) -> Bool { not @statuses.is_empty() and not @is_midway }
 
 // Python's prompt gives no status, but an exception starts with these words. They may follow an
 // unfinished line, or "Exception Group".
@@ -99,7 +106,7 @@ pub fn Response.is_error(self) -> Bool {
   }
 
   if @lines.any(line => line.ends_with("Traceback (most recent call last):")) { return true }
-  if not @has_status() { return is_syntax_error(@lines) }
+  if @statuses.is_empty() { return is_syntax_error(@lines) }
 
   @statuses.any(status => failures.is_failure(status))
     or @lines.any(line => failures.is_job_notice(line))

@@ -81,9 +81,13 @@ pub spec fn Transcript.has_only_old_errors(self, example: Example, fit: Fit) -> 
 // Two responses are parts of one command's if a shell's prompt comes before them, and none between.
 spec fn Transcript.is_same_command(self, one: Int, other: Int) -> Bool {
   one == other
-    or ((any at, response in @responses { at < min(one, other) and response.statuses.size > 0 })
+    or ((any at, response in @responses {
+      at < min(one, other) and response.statuses.size > 0 and not response.is_midway
+    })
       and every at, response in @responses {
-        if min(one, other) <= at < max(one, other) { response.statuses.size == 0 }
+        if min(one, other) <= at < max(one, other) {
+          response.statuses.size == 0 or response.is_midway
+        }
       })
 }
 
@@ -93,15 +97,15 @@ fn Transcript.is_error(self, at: Int, example: Example) -> Bool {
 }
 
 // Returns the first and the last response of the shell command that this one belongs to. It has
-// several if it asks questions, and only the shell's own prompt comes with a status.
+// several if it asks questions, and ends with the status at the shell's own prompt.
 fn Transcript.command_around(self, at: Int) -> (Int, Int) {
   claim every part in 0..@responses.size {
     if at < @responses.size { (result.0 <= part <= result.1) == @is_same_command(at, part) }
   }
 
   prompted =
-    @responses[..at].find_last_where(response => response.has_status()) else return (at, at)
-  rest = @responses[at..].find_where(response => response.has_status())
+    @responses[..at].find_last_where(response => response.ends_command()) else return (at, at)
+  rest = @responses[at..].find_where(response => response.ends_command())
   (prompted + 1, if rest is some(count) { at + count } else { @responses.size - 1 })
 }
 

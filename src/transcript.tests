@@ -2,10 +2,11 @@ import ./failures { Failure }
 import ./fit { best_fit }
 import ./helpers { example_of }
 
-// One response of a program. Only a shell's own prompt comes with a status.
+// One response of a program. A question has no status, unless a pipe broke before it.
 table Turn | statuses: List<Int> | has_failure: Bool | is_failure: Bool {
   question | []                  | false             | false
   slip     | []                  | true              | true  // a command failed before a question
+  pipe     | [141, 0]            | false             | false
   success  | [0]                 | false             | false
   failure  | [0, 1]              | false             | true
 }
@@ -24,6 +25,7 @@ fn has_new_error(greeting: List<Int>, turns: Turns) -> Bool {
       stop: :prompt("$ "),
       statuses: turn.statuses,
       failures: if turn.has_failure { [failed] } else { [] },
+      is_midway: turn is :pipe,
     }
 
     transcript.add(response, example)

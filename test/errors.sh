@@ -153,9 +153,16 @@ asking() { console "$@" | sed '1s/$/ prompt="Sure? "/'; }
 {
   asking "sh -c 'echo no config; printf \"Sure? \"; read x; exit 1'" 'config read' 'Sure? y'
   asking "cd missing 2>/dev/null; read -p 'Sure? '; echo new" 'Sure? y' old
+  asking "yes | head -1; echo new; read -p 'Sure? '; false" y old 'Sure? y'
 } > manual.md
 expect_exit 1 --update manual.md
-expect_count 2 'not updated: a command failed'
+expect_count 3 'not updated: a command failed'
+
+{
+  console 'yes | head -1; false' y '$ echo new' old
+  console "PS1='% '; yes | head -1; false" y '% echo new' old | sed '1s/$/ prompt="% "/'
+} > manual.md
+expect_exit 0 --update manual.md
 
 asking false "\$ echo new; read -p 'Sure? '; echo new" old 'Sure? y' old '$ false' > manual.md
 expect_exit 0 --update manual.md
