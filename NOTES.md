@@ -11,6 +11,9 @@ SPEC.md is a short brief. These are the larger decisions that it leaves open.
 - **What is a crash?** A program or a shell command that dies of a signal. One that exits with an
   error may be just what a manual wants to show, so that can pass, but it only becomes the new text
   if the author asks.
+- **Does a crash count if the manual's reply already has its notice?** Not if the notice is its only
+  sign, since a manual may print a log. So an update can add a second "Segmentation fault" to such a
+  reply. Saying yes would stop those logs from being updated.
 - **What is the smallest update?** The one that keeps the most of the author's lines, and then adds
   the fewest. So a line that still fits is kept, even if many new lines are needed to reach it.
 

@@ -78,7 +78,8 @@ is waiting for input, so programs need prompts, and full-screen ones aren't supp
 - Anything, if the manual was edited while its examples ran.
 
 Some crashes and failures leave no sign, so **an update can write their replies.** A crash among
-these is still seen if a shell prints a notice such as "Segmentation fault".
+these is still seen if a shell prints a notice such as "Segmentation fault", unless the manual's
+reply already has those words, or it's a bare "Killed" or "Aborted" after an unfinished line.
 - One inside a separate script or `sh -c` that goes on.
 - In a shell that `run=` names, one before the input's last command. At other prompts, any error
   but Python's, and in Python one that's reported with no place, such as a bare `MemoryError`.
@@ -89,15 +90,42 @@ these is still seen if a shell prints a notice such as "Segmentation fault".
   since the default shell is watched by those.
 
 ## How sure it is
-**Proved**
-- A check never saves the manual. An update saves the bytes that it read, and replaces only the
-  lines of examples that it judged to need that. Finding where those lines are is only tested.
-- A run's record, which all new text comes from, never has a reply that timed out, flooded, was
-  killed or reported a crash's status. An example is only updated if no run of it broke down, and
-  the last one passed. Noticing a crash is only tested.
-- The step that accepts the placeholders' values gives each name one text, which is what every use
-  of it showed, and text that has been typed for a name never changes. Finding what each use showed
+**Proved,** each with where its proof stops
+- **An update changes no byte outside the examples that failed.** Without `--update`, nothing is
+  saved. What's saved is the manual as it was read, with new bytes only between an example's opening
+  fence and the first line that closes it. Which lines count as fences is only tested.
+- **The text that's saved passed a second run.** Those bytes are exactly the lines that the first
+  run proposed and that the second run's example was read from. An example only counts as updated
+  once they're saved. Reading lines as inputs and replies is only tested, and so is that the saved
+  manual divides into the same blocks.
+- **A placeholder stands for one text** in all the lines of an example that pass or are kept, and in
+  its inputs. Each of those real lines is its pattern with that text put in, and anything in its
+  gaps. A line that an update rewords is covered by the second run. That `{{name}}` is just one word
   is only tested.
+- **A failed command's new reply is only written with `--accept-errors`.** Without it, no example is
+  updated if a reply that differs has a traceback, or if its command ended with a status other than
+  0 and 141, or had a failure that was noticed. New text is only taken from the replies that differ.
+  Getting statuses from the shell, noticing other failures, telling whether the input tests them,
+  and putting the new text in place are only tested.
+- **A hang or a crash is a failure.** If a reply in any run timed out, flooded, was killed or
+  reported a crash's status, its example neither passes nor is updated, and the exit code isn't 0.
+  Nor is it 0 if any other example fails, and each failing verdict is printed. Noticing a hang or a
+  crash, and the report's words, are only tested.
+- **Each program is started as a tree of processes, and each run ends with a call to stop it.** That
+  nothing survives that is only tested.
+- **A manual is only saved by a call that refuses if it has changed** since before its examples ran.
+  That the call refuses, and saves all or nothing, is only tested here. Another program's edit in
+  the instant between its last look and its write can still be lost.
+
+These say what never happens. That a true example passes, and that an outdated one does get its
+update, is only tested. The proofs assume Stet's library, and say nothing of what an example's own
+programs write, or of a call that panics.
+
+**Checked on every call**
+- Before an example passes, a separate check makes sure that each of its lines has a real line of
+  its own, in order, and that only gaps cover the other real lines. If not, the checker panics. It's
+  proved that no pass skips this check, and the check itself is tested.
+- The stretches that an update replaces are in order, and inside the manual.
 
 **Tested**
 - Matching, and that an update removes and adds the fewest lines that any values allow, against a
@@ -107,6 +135,9 @@ these is still seen if a shell prints a notice such as "Segmentation fault".
 - Noticing a crash or a failure, and whether the input tests it, in some 900 shapes of input to bash
   5.2, and in Python 3.11.
 - Carrying a placeholder into a reworded line, which is a guess that the second run then checks.
+- Whole manuals that mix passes, updates, errors, hangs and crashes, in lists and quotations and
+  with either line ending, byte for byte.
+- Turning a terminal's output into lines, without the echo and the prompt.
 - Kills, power losses, failing disks and two updates at once, on a simulated machine.
 - Real bash, sh and Python: hangs, crashes, false prompts, leftover processes, and replies of
   200,000 lines. Only x86-64 was tried.
