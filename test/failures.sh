@@ -53,6 +53,8 @@ expect_failure 'console timeout=1s' 'cat' 'hung: no prompt came in time'
 expect_failure 'console timeout=1s' 'printf "$ "; sleep 60' 'hung: no prompt came in time'
 expect_failure 'console timeout=1s' 'while echo tick; do sleep 0.01; done' 'hung: no prompt'
 expect_failure 'console timeout=1s' 'exec sleep 60 <&- >&- 2>&-' 'hung: no prompt came in time'
+expect_failure 'console prompt="Sure? "' 'read -p "Sure? "; echo done' 'hung: the program is waiting'
+expect_failure console 'printf "Amount in $ "; read x; echo done' 'hung: the program is waiting'
 expect_failure console 'yes' 'hung: the output went past --max-output'
 expect_failure 'console run=no-such-program' 'ls' 'exited with status 127'
 
