@@ -52,3 +52,50 @@ test "another program's exit status only counts against its last reply" {
   expect not has_new_error([], [(:question, true), (:failure, false)])
   expect has_new_error([], [(:question, false), (:failure, true)])
 }
+
+// What the user does next in a shell: runs a command, perhaps answers it, or uses a REPL.
+type Errand = command | answered_question | visit_to_repl | visit_to_plain_shell
+type Errands = List<Errand> where it.size <= 4
+
+// How the last command goes. The prompt of a shell that reports statuses is "$ " too.
+table Ending       | prompts: List<Text>        | is_stuck: Bool {
+  done             | ["shell"]                  | false
+  answered         | ["Sure? ", "shell"]        | false
+  in_repl          | [">>> ", ">>> "]           | false
+  answered_in_repl | [">>> ", "Sure? ", ">>> "] | false
+  in_plain_shell   | ["$ ", "$ "]               | false
+  asks             | ["Sure? "]                 | true
+  asks_for_dollars | ["$ "]                     | true
+  asks_more        | ["Name: ", "Sure? "]       | true
+  asks_in_repl     | [">>> ", "Sure? "]         | true
+}
+
+test "an example has hung if its last input is still asking, whatever was answered before" (
+  errands: Errands,
+  ending: Ending,
+) {
+  earlier: List<Text> = errands.flat_map(errand => match errand {
+    :command => [copy "shell"]
+    :answered_question => [copy "Sure? ", copy "shell"]
+    :visit_to_repl => [copy ">>> ", copy ">>> ", copy "shell"]
+    :visit_to_plain_shell => [copy "$ ", copy "shell"]
+  })
+
+  prompts = [copy "shell"] + earlier + ending.prompts
+  shown = prompts.map(prompt => prompt.replace("shell", "$ "))
+  example = example_of(
+    shown[..shown.size - 1].map(prompt => "{prompt}x").join("|"),
+    info: `console prompt="Sure? " prompt="Name: " prompt=">>> "`,
+  )
+
+  var transcript = Transcript.new()
+  for at, prompt in shown {
+    statuses: List<Int> = if prompts[at] == "shell" { [0] } else { [] }
+    transcript.add(Response { lines: [], stop: :prompt(prompt), statuses }, example) catch trouble {
+      expect ending.is_stuck and at == shown.size - 1 and trouble == :unfinished_input(prompt)
+      return
+    }
+  }
+
+  expect not ending.is_stuck
+}
