@@ -36,6 +36,9 @@ SPEC.md is a short brief. These are the larger decisions that it leaves open.
 - What a program prints before its first prompt only counts if the example shows some of it.
 - A `more=` prompt only marks an input straight after another input. An example that ends at one has
   hung, and one whose program shows another prompt than the manual's fails and isn't updated.
+- An example has also hung if its last input leads to a new prompt, such as a question. It may end
+  at a shell's own prompt, or at one where it has typed to a program that's still running. To end at
+  another, show that prompt on a last line, which types Enter.
 - A block that has prompts and no input is a mistake. So is an input with a gap, a control character
   or a placeholder that no earlier reply shows. The manual's other examples still run.
 - Fences count inside lists, quotations and HTML comments, at any indentation. Unknown words in a

@@ -4,7 +4,7 @@ import ./example { Example }
 import ./failures
 import ./fit { Fit }
 import ./pattern { Values }
-import ./response { Response, Trouble }
+import ./response { Response, Stop, Trouble }
 
 pub type Transcript { pub readonly responses: List<Response>, pub readonly typed: Values }
   // Nothing that hung or crashed is on the record.
@@ -23,6 +23,9 @@ pub fn Transcript.new() -> Transcript { Transcript { responses: [], typed: Map()
 pub fn Transcript.add(edit self, take response: Response, example: Example) {
   next = example.inputs.get(@responses.size)
   if response.trouble(copy next?.prompt, example.setup) is some(trouble) { fail trouble }
+  if next is none and @question_in(response) is some(prompt) {
+    fail Trouble.unfinished_input(prompt)
+  }
 
   // A notice that the author wrote out is just text, as when a manual prints a log.
   for line in response.lines {
@@ -31,6 +34,22 @@ pub fn Transcript.add(edit self, take response: Response, example: Example) {
   }
 
   @responses.push(response)
+}
+
+// Returns the prompt that follows an input if it's a new one: neither a shell's own, nor one that a
+// program that's still running has shown before. What a program showed is forgotten once the prompt
+// that started it comes back.
+fn Transcript.question_in(self, response: Response) -> Text? {
+  :prompt(shown) = response.stop else return none
+  if @responses.is_empty() or response.ends_command() { return none }
+
+  var open = List<(Stop, Bool)>()
+  for earlier in @responses {
+    level = (earlier.stop, earlier.ends_command())
+    if open.find(level) is some(at) { open.truncate(at + 1) } else { open.push(level) }
+  }
+
+  if open.has((response.stop, false)) { none } else { copy shown }
 }
 
 pub fn Transcript.note_typed(edit self, name: Str, value: Str) {

@@ -15,7 +15,8 @@ type Turns = List<(Turn, Bool)> where 1 <= it.size <= 6
 
 // Each turn comes with whether its reply has changed. The greeting has these statuses.
 fn has_new_error(greeting: List<Int>, turns: Turns) -> Bool {
-  example = example_of(turns.map(_ => copy "$ run|same").join("|"))
+  // One more input follows, so that the last turn may be a question.
+  example = example_of(turns.map(_ => copy "$ run|same|").join("") + "$ more")
   var transcript = Transcript.new()
   transcript.add(Response { lines: [], stop: :prompt("$ "), statuses: greeting }, example)
   for (turn, has_changed) in turns {
@@ -31,7 +32,8 @@ fn has_new_error(greeting: List<Int>, turns: Turns) -> Bool {
     transcript.add(response, example)
   }
 
-  transcript.has_new_error(example, best_fit(example.replies, transcript.outputs(example), Map()))
+  outputs = transcript.outputs(example)
+  transcript.has_new_error(example, best_fit(example.replies[..outputs.size], outputs, Map()))
 }
 
 test "a shell command's reply lasts through its questions, until the shell's next prompt" (
