@@ -2,6 +2,7 @@
 # A command that dies of a signal is a crash wherever it stands, and a broken pipe never is.
 set -eu
 . "$(dirname "$0")/helpers.sh"
+ulimit -c 0
 
 # In each of these, @ stands for a command.
 cat > places <<'END'
@@ -42,3 +43,13 @@ expect_count 100 'crashed with SIGTERM'
 
 examples_with 'yes | head -1' > manual.md
 expect_exit 0 manual.md
+
+# No status shows these, so their notices have to.
+{
+  console "{ sh -c 'sleep 0.1; kill -ABRT \$\$' & } 2>/dev/null; wait" old
+  console "sh -c 'kill -HUP \$\$'" old
+  console "sh -c 'sh -c \"kill -SYS \\\$\\\$\"; echo done'" done
+  console "find . -maxdepth 0 -exec sh -c 'kill -SEGV \$\$' ';'" old
+} > manual.md
+expect_exit 1 --update --accept-errors manual.md
+expect_count 4 'crashed: the reply says'
