@@ -53,3 +53,23 @@ expect_exit 0 manual.md
 } > manual.md
 expect_exit 1 --update --accept-errors manual.md
 expect_count 4 'crashed: the reply says'
+
+# So does the notice of any signal that ends a command, however a shell lays it out. Shells print
+# none for SIGINT or SIGPIPE, and SIGTERM is how a manual stops a background job.
+echo 'sleep "${2-0}"; kill -"$1" $$' > victim
+for signal in 1 $(seq 3 12) 14 15 16 24 25 26 27 29 30 31 34 64; do
+  victim="sh \"\$MANUAL_DIR/victim\" $signal"
+  console "sh -c '$victim; :'" '{{...}}'
+  console "bash -c '$victim; :'" '{{...}}'
+  console "bash -c ': | $victim; :'" '{{...}}'
+  [ "$signal" = 15 ] || console "$victim 0.1 & wait" '{{...}}'
+done > manual.md
+expect_exit 1 manual.md
+expect_count 91 'crashed: the reply says'
+
+{
+  console 'sleep 60 & sleep 0.2; kill %1; wait' '{{...}}'
+  console "find . -maxdepth 0 -exec yes ';' | head -1" '{{...}}'
+  console "printf '%s\\n' 'Quit the editor' 'State: Terminated' 'a: line 3: Killed'" '{{...}}'
+} > manual.md
+expect_exit 0 manual.md
