@@ -49,6 +49,8 @@ SPEC.md is a short brief. These are the larger decisions that it leaves open.
   such as "Segmentation fault", unless the manual's reply has those words. In the default shell,
   that holds inside `$(…)`, backquotes, parentheses and functions too, even if the input tests the
   command.
+- Every signal's notice counts, and so does "terminated by signal" from find, xargs or time, apart
+  from SIGPIPE and a background job's "Terminated", which is what `kill %1` gives.
 - The default shell is watched by traps, which leave `$?`, `$_` and `$PIPESTATUS` alone. They show
   in `trap`, `set` and `$-`, and their names begin with `_st_`.
 - A failed command is one with any other status but 0 and 141, a background job that a shell

@@ -52,11 +52,31 @@ const notices: List<Text> = [
   "Illegal instruction",
   "Floating point exception",
   "Trace/breakpoint trap",
+  "Bad system call",
+  "CPU time limit exceeded",
+  "File size limit exceeded",
+  "Virtual timer expired",
+  "Profiling timer expired",
+  "User defined signal",
+  "Real-time signal",
   "core dumped",
 ]
 
-// These are ordinary words too, so they only count alone, or after a process ID.
-const short_notices: List<Text> = ["Aborted", "Killed"]
+// These are ordinary words too, so they only count where a shell would put them.
+const short_notices: List<Text> = [
+  "Aborted",
+  "Killed",
+  "Terminated",
+  "Hangup",
+  "Quit",
+  "Alarm clock",
+  "Stack fault",
+  "I/O possible",
+  "Power failure",
+]
+
+// What find, xargs and time print, before the signal's number.
+const runner_notice = "terminated by signal"
 
 pub fn notice_in(line: Str) -> Str? {
   for notice in notices {
@@ -64,10 +84,29 @@ pub fn notice_in(line: Str) -> Str? {
   }
 
   for notice in short_notices {
-    (before, some(_)) = line.cut_text(notice) else continue
-    follows_id = before.contains(": line ") and before.words().last()?.to_int() is not none
-    if line == notice or follows_id { return notice[..] }
+    (before, some(after)) = line.cut_text(notice) else continue
+    if line == notice or is_about_process(before, after) { return notice[..] }
+
+    // A plain `kill` is how a manual stops its background job.
+    if ends_with_job(before) and after.starts_with("  ") and notice != "Terminated" {
+      return notice[..]
+    }
   }
 
-  none
+  signal = try (try line.cut_text(runner_notice).1).trim().to_int()
+  if signal == broken_pipe - 128 { none } else { runner_notice }
 }
+
+// As in "./x: line 3:  4711 Killed  tool", or "  4712 Killed  | tool" for the rest of a pipeline.
+fn is_about_process(before: Str, after: Str) -> Bool {
+  before.words().last()?.to_int() is not none
+    and (before.contains(": line ") or after.trim_start().starts_with("| "))
+}
+
+// As in "[1]+  ", which starts a notice about a background job. It may follow an unfinished line.
+pub fn ends_with_job(text: Str) -> Bool {
+  (_, some(job)) = text.cut_last('[') else return false
+  job.trim_chars(job_marks).to_int() is not none
+}
+
+const job_marks = ascii_set("]+- ")

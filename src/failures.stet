@@ -43,14 +43,9 @@ fn read_report(report: Str) -> Failure? {
 // That may follow an unfinished line.
 pub fn is_job_notice(line: Str) -> Bool {
   (before, some(after)) = line.cut_text("  Exit ") else return false
-  (_, some(job)) = before.cut_last('[') else return false
   [number, _, ..] = after.words().list() else return false
-  job.trim_chars(job_marks).to_int() is not none
-    and number.to_int() is some(status)
-    and is_failure(status)
+  crashes.ends_with_job(before) and number.to_int() is some(status) and is_failure(status)
 }
-
-const job_marks = ascii_set("]+- ")
 
 // `inputs` are all that have been typed, since an earlier one may have defined a function.
 pub fn any_untested(failures: [Failure], inputs: [Text]) -> Bool {
