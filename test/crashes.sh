@@ -73,3 +73,12 @@ expect_count 91 'crashed: the reply says'
   console "printf '%s\\n' 'Quit the editor' 'State: Terminated' 'a: line 3: Killed'" '{{...}}'
 } > manual.md
 expect_exit 0 manual.md
+
+# A manual that shows a notice's words, as in a log, doesn't excuse a crash beside them.
+crash="sh -c 'sh -c \"kill -SEGV \\\$\\\$\"; :'"
+{
+  console "echo '09:00 Segmentation fault in worker'; $crash" '09:00 Segmentation fault in worker'
+  console "$crash" 'No Segmentation fault was found'
+} > manual.md
+expect_exit 1 --update --accept-errors manual.md
+expect_count 2 'crashed: the reply says'
