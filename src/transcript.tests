@@ -101,3 +101,33 @@ test "an example has hung if its last input is still asking, whatever was answer
 
   expect not ending.is_stuck
 }
+
+// A line that the manual shows, and what the program prints in its place.
+table Logged    | shown: Str                        | real: Str                     | is_crash: Bool {
+  plain         | "started"                         | "stopped"                     | false
+  same_log      | "09:00 Bus error in worker"       | "09:00 Bus error in worker"   | false
+  changed_log   | "09:00 Bus error in worker"       | "09:01 Bus error in worker"   | false
+  same_notice   | "Killed"                          | "Killed"                      | false
+  marked_notice | `x: line 3: {{id}} Aborted  tool` | "x: line 3: 71 Aborted  tool" | false
+  new_crash     | "done"                            | "Bus error"                   | true
+  crash_midline | "half done"                       | "halfBus error"               | true
+  crash_in_gap  | `{{...}}`                         | "Killed"                      | true
+  crash_for_log | "no Segmentation fault"           | "Segmentation fault"          | true
+  job_for_log   | "Hangup is handled"               | "[1]+  Hangup  tool"          | true
+  core_for_log  | "no core dumped"                  | "Quit (core dumped)"          | true
+}
+
+test "a crash is noticed whatever else the reply shows, and a log may still change" (
+  lines: List<Logged>,
+) {
+  example = example_of("$ run" + lines.map(line => "|{line.shown}").join(""))
+  var transcript = Transcript.new()
+  transcript.add(Response { lines: [], stop: :prompt("$ ") }, example)
+
+  response = Response { lines: lines.map(line => copy line.real), stop: :prompt("$ ") }
+  if lines.any(line => line.is_crash) {
+    expect transcript.add(response, example) fails Trouble.crash_notice(_)
+  } else {
+    transcript.add(response, example)
+  }
+}
