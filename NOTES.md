@@ -11,9 +11,6 @@ SPEC.md is a short brief. These are the larger decisions that it leaves open.
 - **What is a crash?** A program or a shell command that dies of a signal. One that exits with an
   error may be just what a manual wants to show, so that can pass, but it only becomes the new text
   if the author asks.
-- **Does a crash count if the manual's reply already has its notice?** Not if the notice is its only
-  sign, since a manual may print a log. So an update can add a second "Segmentation fault" to such a
-  reply. Saying yes would stop those logs from being updated.
 - **What is the smallest update?** The one that keeps the most of the author's lines, and then adds
   the fewest. So a line that still fits is kept, even if many new lines are needed to reach it.
 
@@ -46,9 +43,10 @@ SPEC.md is a short brief. These are the larger decisions that it leaves open.
 - The terminal has 80 columns and 24 rows. TERM is dumb, PAGER and GIT_PAGER are cat, PS1 and PS2
   are set, and bash reads no startup files and saves no history.
 - A shell's status from 130 to 192, other than SIGPIPE's 141, is a crash. So is a shell's notice
-  such as "Segmentation fault", unless the manual's reply has those words. In the default shell,
-  that holds inside `$(…)`, backquotes, parentheses and functions too, even if the input tests the
-  command.
+  such as "Segmentation fault". In the default shell, that holds inside `$(…)`, backquotes,
+  parentheses and functions too, even if the input tests the command.
+- A manual may show a notice, as in a log. A reply can then have as many lines with those words as
+  the manual has, and an update can change them, but not to a line that's laid out as a shell's.
 - Every signal's notice counts, and so does "terminated by signal" from find, xargs or time, apart
   from SIGPIPE and a background job's "Terminated", which is what `kill %1` gives.
 - The default shell is watched by traps, which leave `$?`, `$_` and `$PIPESTATUS` alone. They show

@@ -78,8 +78,8 @@ is waiting for input, so programs need prompts, and full-screen ones aren't supp
 - Anything, if the manual was edited while its examples ran.
 
 Some crashes and failures leave no sign, so **an update can write their replies.** A crash among
-these is still seen if a shell prints a notice such as "Segmentation fault", unless the manual's
-reply already has those words, or it's a bare "Killed" or "Aborted" after an unfinished line.
+these is still seen if a shell prints a notice such as "Segmentation fault", unless the manual already
+shows that line, or it's a short one such as "Killed" after an unfinished line.
 - One inside a separate script or `sh -c` that goes on.
 - In a shell that `run=` names, one before the input's last command. At other prompts, any error
   but Python's, and in Python one that's reported with no place, such as a bare `MemoryError`.

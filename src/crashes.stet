@@ -97,6 +97,15 @@ pub fn notice_in(line: Str) -> Str? {
   if signal == broken_pipe - 128 { none } else { runner_notice }
 }
 
+// Whether a line that has this notice is laid out as a shell would print it.
+pub fn is_from_shell(line: Str, notice: Str) -> Bool {
+  (before, after) = line.cut_text(notice)
+  line == notice
+    or line.contains("(core dumped)")
+    or ends_with_job(before)
+    or is_about_process(before, after else panic("the line has the notice"))
+}
+
 // As in "./x: line 3:  4711 Killed  tool", or "  4712 Killed  | tool" for the rest of a pipeline.
 fn is_about_process(before: Str, after: Str) -> Bool {
   before.words().last()?.to_int() is not none

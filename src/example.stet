@@ -61,8 +61,9 @@ pub fn Reply.names(self) -> List<Text> {
   @items.flat_map(item => item.members.flat_map(member => member.pattern.names()))
 }
 
-pub fn Reply.mentions(self, words: Str) -> Bool {
-  @items.any(item => item.members.any(member => member.pattern.mentions(words)))
+pub fn Reply.lines_with(self, words: Str) -> List<Pattern> {
+  patterns = @items.flat_map(item => item.members.map(member => copy member.pattern))
+  patterns.filter(pattern => pattern.mentions(words))
 }
 
 pub fn is_marker_line(content: Str) -> Bool {

@@ -1,9 +1,9 @@
 // The record of a run. New text for a manual comes only from here.
 import ./crashes
-import ./example { Example }
+import ./example { Example, Reply }
 import ./failures
 import ./fit { Fit }
-import ./pattern { Values }
+import ./pattern { Pattern, Values }
 import ./response { Response, Stop, Trouble }
 
 pub type Transcript { pub readonly responses: List<Response>, pub readonly typed: Values }
@@ -27,13 +27,29 @@ pub fn Transcript.add(edit self, take response: Response, example: Example) {
     fail Trouble.unfinished_input(prompt)
   }
 
-  // A notice that the author wrote out is just text, as when a manual prints a log.
-  for line in response.lines {
-    notice = crashes.notice_in(line) else continue
-    if not example.replies[@responses.size].mentions(notice) { fail Trouble.crash_notice(notice) }
+  if crash_notice_in(response.lines, example.replies[@responses.size]) is some(notice) {
+    fail Trouble.crash_notice(notice)
   }
 
   @responses.push(response)
+}
+
+// A notice that the author wrote out is just text, as when a manual prints a log. So each one needs
+// a line of the manual with its words, and one that's laid out as a shell's needs a line that fits.
+fn crash_notice_in(lines: [Text], reply: Reply) -> Text? {
+  var counts = Map<Text, Int>(), shown = Map<Text, List<Pattern>>()
+  for line in lines {
+    notice = crashes.notice_in(line) else continue
+    counts.increment(notice)
+
+    patterns = shown.get_or_insert_by(notice, () => reply.lines_with(notice))
+    if counts[notice] > patterns.size { return copy notice }
+    if crashes.is_from_shell(line, notice) and not patterns.any(one => one.fits(line, Map())) {
+      return copy notice
+    }
+  }
+
+  none
 }
 
 // Returns the prompt that follows an input if it's a new one: neither a shell's own, nor one that a
