@@ -105,3 +105,16 @@ mkdir work
 printf '```console\n$ touch made\n```\n' > folder.md
 expect_exit 0 --folder work folder.md
 test -f work/made
+
+# All of the line that run= gives is run.
+cat > line.md <<'END'
+```text run="echo a; echo b"
+a
+b
+```
+```console run="cd / && sh"
+$ pwd
+/
+```
+END
+expect_exit 0 line.md
