@@ -118,3 +118,39 @@ $ pwd
 ```
 END
 expect_exit 0 line.md
+
+# Whatever its shape, the line prints what it does for sh itself, and its crash is a failure.
+cat > shapes <<'END'
+@
+X=';' @ 2>&1
+: && @
+false || @
+cd /; @
+@; echo after
+@ | cat
+@ & wait
+(@)
+{ @; }
+! @
+if :; then @; fi
+for x in a b; do @; done
+echo "$(@)"
+eval "@"
+exec @
+command @
+. "$MANUAL_DIR/@"
+END
+export MANUAL_DIR="$PWD" PATH="$PWD:$PATH"
+printf '#!/bin/sh\necho "hello $X"\n' > greet
+chmod +x greet
+echo greet | put_in shapes | while IFS= read -r line; do
+  printf '~~~text run="%s"\n' "$(printf %s "$line" | sed 's/["$]/\\&/g')"
+  sh -c "$line" || :
+  echo '~~~'
+done > shapes.md
+expect_exit 0 shapes.md
+
+# A shell says nothing of a background job's crash, unless it's interactive.
+printf '#!/bin/sh\nkill -TERM $$\n' > greet
+expect_exit 1 shapes.md
+expect_count 17 ': crashed'
