@@ -81,8 +81,9 @@ Some crashes and failures leave no sign, so **an update can write their replies.
 these is still seen if a shell prints a notice such as "Segmentation fault", unless the manual already
 shows that line, or it's a short one such as "Killed" after an unfinished line.
 - One inside a separate script or `sh -c` that goes on.
-- In a shell that `run=` names, one before the input's last command. At other prompts, any error
-  but Python's, and in Python one that's reported with no place, such as a bare `MemoryError`.
+- In a shell that `run=` names or that an example starts, one before the input's last command, and
+  likewise in the line that `run=` gives. At other prompts, any error but Python's, and in Python
+  one that's reported with no place, such as a bare `MemoryError`.
 - In a `$(…)` whose own status is thrown away, as by `echo`: one that ends it by `exec` or kills
   that subshell itself, a missing file in `$(<file)`, and a crash in `$( (command) && …)`.
 - A background job's last command, unless the shell's notice "Exit" is in the same reply.

@@ -29,6 +29,23 @@ pub fn commands_in(input: Str) -> List<Command> {
   reader.commands
 }
 
+// Whether the line just starts a program, which can then take the place of the shell. If in doubt,
+// it says no.
+pub fn is_one_program(line: Str) -> Bool {
+  if line.words().any(word => word is "." | "!" | "command" | "eval" | "exec") { return false }
+
+  var is_quoted = false, rest = line
+  while not rest.is_empty() {
+    token = rest[..token_size(rest, is_quoted)]
+    if token is "$(" | "`" or (not is_quoted and operators.has(token[0])) { return false }
+    if token == "\"" { is_quoted = not is_quoted }
+    rest = rest[token.size..]
+  }
+
+  true
+}
+
+const operators = ascii_set(";&|()#\n")
 const word_ends = ascii_set(" \t\n;&|()<>`$\"'\\")
 const pairs: List<Text> = ["&&", "||", "|&", ">&", "<&", "&>", ">|", "$(", "$#", "()"]
 

@@ -26,3 +26,6 @@ expect key_of(`cut -d$'\t'`) == key_of("cut -d'")
 test "any text can be read" (input: Text) {
   expect commands_in(input).all(command => command.is_tested or not command.is_negated)
 }
+
+expect is_one_program(`X=1 python3 -c 'a; b' "c | d" \; 2>&1`)
+expect not is_one_program(`a "$(b "c")"`) and not is_one_program(`"a"#b; c`)

@@ -13,7 +13,7 @@ const hooks: Str = embed "hooks.bash"
 // Passing $PROMPT_COMMAND in the environment would be simpler, but then bash 5.2 leaves $PIPESTATUS
 // empty for good.
 pub fn reporting_bash() -> Text {
-  "ENV=/dev/fd/3 bash --posix --noediting 3<<'END'\n{hooks}END"
+  "exec env ENV=/dev/fd/3 bash --posix --noediting 3<<'END'\n{hooks}END"
 }
 
 pub fn reported_statuses(output: [u8]) -> List<Int> {

@@ -4,6 +4,7 @@ import net
 import system
 import tasks
 import ./activity
+import ./commands
 import ./crashes
 import ./response { Echo, Response, Stop, Trouble }
 import ./screen
@@ -46,8 +47,11 @@ pub fn Terminal.start(setup: Setup, place: Place, allowance: Allowance) -> Termi
     ],
   }
 
+  // A program takes the shell's place where it can, so that its end is seen directly.
+  launch = if commands.is_one_program(setup.command) { "exec env " } else { "" }
+
   // The prompts are set here, since a shell that isn't interactive may drop inherited ones.
-  script = "export PS1='{crashes.reporting_prompt()}' PS2='> '; exec env {setup.command}"
+  script = "export PS1='{crashes.reporting_prompt()}' PS2='> '; {launch}{setup.command}"
   child = match exec.start(exec.any_program("sh", ["-c", script]), options) {
     :started(started) => started
     :not_runnable => fail Trouble.not_started("the command can't be run")
