@@ -83,3 +83,27 @@ before=$(stat -c '%i %y' manual.md)
 expect_exit 1 --update manual.md
 expect_text '8 examples: 3 passed, 5 failed'
 test "$(stat -c '%i %y' manual.md)" = "$before"
+
+# A block ends with its list item, so the text after a forgotten fence is no reply.
+cat > manual.md <<'END'
+- Greet:
+
+  ```console
+  $ echo hello
+  hello
+
+# The next chapter
+
+```
+code
+```
+END
+cp manual.md before.md
+expect_exit 1 --update manual.md
+expect_text 'manual.md:3: this fence is never closed'
+cmp manual.md before.md
+
+# A fence that a tab indents closes nothing, so the example after it is still found.
+{ printf '```make\nreadme:\n\t```\n```\n'; console 'echo new' old; } > manual.md
+expect_exit 1 manual.md
+expect_text 'manual.md:5: outdated'
