@@ -41,3 +41,55 @@ test "a block's lines are the bytes between its fences" (fragments: List<Fragmen
     done = block.end()
   }
 }
+
+// What comes before a block's opening fence, what its lines start with, and what starts a line
+// that's outside its list item or quotation.
+table Nest         | before: Str            | margin: Str | outside: Str? {
+  top              | ""                     | ""          | none
+  indented         | "  "                   | "  "        | none
+  after_list       | "- a\n\nb\n\n  "       | "  "        | none
+  bullet           | "- "                   | "  "        | ""
+  below_bullet     | "- a\n\n  "            | "  "        | " "
+  below_number     | "10. a\n    b\n\n    " | "    "      | "   "
+  second_item      | "- a\n- b\n  "         | "  "        | "- "
+  inner_list       | "- a\n  - b\n\n    "   | "    "      | "  "
+  outer_list       | "- a\n  - b\n\n  "     | "  "        | ""
+  tabbed           | "1. a\n\n\t"           | "\t"        | ""
+  quotation        | "> "                   | "> "        | ""
+  quoted_list      | "> - a\n>\n>   "       | ">   "      | "> "
+  quote_after_list | "- "                   | "  "        | "> "
+}
+
+// Lines that a block may hold, after its margin.
+table Held     | text: Str {
+  word         | "a"
+  blank        | ""
+  bullet       | "- a"
+  prompt       | ">>> a"
+  deep_fence   | "    ```"
+  tabbed_fence | "\t\t```"
+}
+
+test "a block has its own lines, and never those after its list item or quotation" (
+  parts: List<(Nest, List<Held>, Bool)>,
+) {
+  var document = "", expected = List<Text>()
+  for (nest, held, is_forgotten) in parts {
+    document.add("{nest.before}```\n")
+    for line in held { document.add("{"{nest.margin}{line.text}".trim_end()}\n") }
+
+    if is_forgotten and nest.outside is some(outside) {
+      document.add("{outside}prose\n")
+    } else {
+      document.add("{nest.margin}```\n")
+      expected.push(held.map(line => line.text).join("|"))
+    }
+
+    document.add("\nprose\n\n")
+  }
+
+  expect contents(document) == expected
+}
+
+// Outside a list, a block's lines needn't be indented as its fence is.
+expect contents("- a\n\nb\n\n  ```\nc\n  ```\n") == ["c"]
