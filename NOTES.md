@@ -40,6 +40,8 @@ SPEC.md is a short brief. These are the larger decisions that it leaves open.
   or a placeholder that no earlier reply shows. The manual's other examples still run.
 - Fences count inside lists, quotations and HTML comments, at any indentation. Unknown words in a
   fence are ignored.
+- A block ends with its list item or quotation, and an example that ends so is a mistake. A closing
+  fence that's indented less than its list item still closes it.
 - The terminal has 80 columns and 24 rows. TERM is dumb, PAGER and GIT_PAGER are cat, PS1 and PS2
   are set, and bash reads no startup files and saves no history.
 - A shell's status from 130 to 192, other than SIGPIPE's 141, is a crash. So is a shell's notice

@@ -66,6 +66,7 @@ pub fn find_blocks(document: [u8]) -> List<Block> {
   }
 
   var blocks = List<Block>(), is_inside = false, end = 0, line_number = 0
+  var lists = Lists {}
   while end < document.size {
     invariant 0 <= end <= document.size
     invariant end == 0 or end == document.size or document[end - 1] == '\n'
@@ -89,7 +90,7 @@ pub fn find_blocks(document: [u8]) -> List<Block> {
       edit block = blocks[blocks.size - 1]
       spec fence = Block { ..block, lines: [], is_closed: false }
       prove is_fenced(document, block)
-      if block.is_left_by(line) {
+      if block.is_left_by(line, lists) {
         is_inside = false
       } else if block.is_closed_by(line) {
         prove fence.is_closed_by(line)
@@ -107,6 +108,7 @@ pub fn find_blocks(document: [u8]) -> List<Block> {
       if is_inside or block.is_closed { continue }
     }
 
+    lists.read(line)
     if opened_block(line, line_number, end) is some(opened) {
       prove opened.start == end
         and opened.line_number == line_number
@@ -144,16 +146,54 @@ pub fn Block.line_for(self, content: Str) -> List<u8> {
   system.raw_name_bytes("{margin}{content}{@line_ending}")
 }
 
-pub fn Block.is_closing_fence(self, content: Str) -> Bool {
+pub fn Block.is_closing_fence(self, content: Str) -> Bool { @is_closed_by(@line_for(content)) }
+
+fn Block.is_closed_by(self, line: [u8]) -> Bool {
+  content = @content(line)
   marks = content.trim()
-  indent = content.size - content.trim_start().size
-  indent <= 3 and marks.starts_with(@fence) and marks.bytes.all(mark => mark == @fence[0])
+  marks.starts_with(@fence)
+    and marks.bytes.all(mark => mark == @fence[0])
+    and indentation(line).size <= indentation(@margin).size + 3
 }
 
-fn Block.is_closed_by(self, line: [u8]) -> Bool { @is_closing_fence(@content(line)) }
+// A block ends with its quotation or its list item, even if it has no closing fence. But a closing
+// fence that's indented too little is still taken as one.
+fn Block.is_left_by(self, line: [u8], lists: Lists) -> Bool {
+  not line.starts_with(@margin.trim_end()) or (lists.is_left_by(line) and not @is_closed_by(line))
+}
 
-// A block in a quotation ends with the quotation, even if it has no closing fence.
-fn Block.is_left_by(self, line: [u8]) -> Bool { not line.starts_with(@margin.trim_end()) }
+// The margins of the list items that are open, from the outermost in.
+type Lists { margins: List<Text> = [] }
+
+// Takes a line that's in no block, or opens one.
+fn Lists.read(edit self, line: [u8]) {
+  while @is_left_by(line) { _ = @margins.pop() }
+
+  text = system.decode_file_name(line.strip_prefix(byte_order_mark) else line)
+  (margin, _) = split_margin(text)
+  has_marker = margin.size > text.bytes.skip(0, margin_bytes)
+  if has_marker { @margins.push(indentation(margin)) }
+}
+
+fn Lists.is_left_by(self, line: [u8]) -> Bool {
+  margin = @margins.last() else return false
+  is_blank = line[line.skip(0, margin_bytes)..].trim().is_empty()
+  not is_blank and not indentation(line).starts_with(margin)
+}
+
+// Returns the white space and marks of quotation that a line starts with, with spaces for its tabs.
+fn indentation(line: [u8]) -> Text {
+  var text = ""
+  for byte in line[..line.skip(0, margin_bytes)] {
+    match byte {
+      '\t' => text.add(" ".repeat(4 - text.size % 4))
+      '>' => text.add(">")
+      else => text.add(" ")
+    }
+  }
+
+  text
+}
 
 fn first_line(bytes: [u8]) -> [u8] {
   if bytes.find('\n') is some(at) { bytes[..at + 1] } else { bytes }
