@@ -154,3 +154,18 @@ expect_exit 0 shapes.md
 printf '#!/bin/sh\nkill -TERM $$\n' > greet
 expect_exit 1 shapes.md
 expect_count 17 ': crashed'
+
+# A program that reads keys as they come needn't echo them, and then its first line is no echo.
+cat > raw <<'END'
+stty -icanon -echo
+while printf '> '; read -r line; do echo "unknown: $line"; done
+END
+cat > raw.md <<'END'
+```text run="sh $MANUAL_DIR/raw" prompt="> "
+> hello
+unknown: hello
+> an input that takes up more than half of the terminal's width
+unknown: {{...}}
+```
+END
+expect_exit 0 raw.md
