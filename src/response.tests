@@ -43,3 +43,36 @@ test "a syntax error is a failure at Python's prompt, and its name alone isn't" 
   expect not Response { lines: lines[1..], stop: :prompt(">>> ") }.is_error()
   expect not Response { lines, stop: :prompt("$ "), statuses: [0] }.is_error()
 }
+
+table Typed | text: Str {
+  short     | "ls"
+  indented  | "\tprint(1)"
+  tabbed    | "print(1)\t# one"
+  accented  | "say(`é`) and then enough other words to fill half of a row"
+  long      | "words that go on and on, until they are a good deal more than a row of the terminal has room for"
+}
+
+type Editor = absent | silent | plain | redraws | scrolls | wraps
+
+// Returns what an editor prints as the line is typed and entered.
+fn Editor.echo_of(self, typed: Str) -> Text {
+  shown = typed.replace("\t", "    ")
+  match self {
+    :absent => ""
+    :silent => "\r\n"
+    :scrolls if shown.size > 78 => "{shown[..77]}\r<{shown[60..]}\u{1b}[K\r\n"
+    :wraps if shown.size > 78 => "{shown[..78]} \r{shown[78..]}\r\n"
+    :redraws => "\u{1b}[1G\u{1b}[0Jtool$ {shown}\r\r\n"
+    else => "{shown}\r\n"
+  }
+}
+
+test "whatever a raw terminal's program echoes, the reply is just what follows that" (
+  typed: Typed,
+  editor: Editor,
+) {
+  first =
+    each("ok", "unknown: {typed.text}", "\u{1b}[31merror\u{1b}[0m", "{typed.text.last_bytes(2)}!")
+  expect lines_of("{editor.echo_of(typed.text)}{first}\r\nend\r\n$ ", :by_program(typed.text))
+    == [screen.render(first).last_line, "end"]
+}
