@@ -30,6 +30,8 @@ SPEC.md is a short brief. These are the larger decisions that it leaves open.
 ## Other rules
 - White space at the end of a line, blank lines at the end of a reply, colors and titles don't
   count. A redrawn line counts in its last state.
+- If the terminal doesn't echo, a reply's first line is taken for the echo if it's blank, or if the
+  terminal is raw and the line looks like an editor's copy of the input.
 - What a program prints before its first prompt only counts if the example shows some of it.
 - A `more=` prompt only marks an input straight after another input. An example that ends at one has
   hung, and one whose program shows another prompt than the manual's fails and isn't updated.

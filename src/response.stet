@@ -71,7 +71,9 @@ pub fn prompt_in(output: [u8], echo: Echo, setup: Setup) -> Prompt? {
 pub fn read_response(output: [u8], echo: Echo, stop: Stop) -> Response {
   shown = screen.render(output)
   var lines = copy shown.lines
-  if lines.first() is some(first) and echo.accounts_for(first) { _ = lines.remove(0) }
+  if lines.first() is some(first) and echo.accounts_for(output.cut('\n').0, first) {
+    _ = lines.remove(0)
+  }
 
   // If the output didn't end its last line, the prompt is on that line.
   last = if stop is :prompt(prompt) { shown.last_line.trim_suffix(prompt) } else { shown.last_line }
@@ -138,17 +140,30 @@ pub fn Response.trouble(self, next: Prompt?, setup: Setup) -> Trouble? {
   }
 }
 
-fn Echo.accounts_for(self, first_line: Str) -> Bool {
+// Takes the first line of the output, as it was written and as it's shown.
+fn Echo.accounts_for(self, written: [u8], shown: Str) -> Bool {
   match self {
     :absent => false
     :by_terminal => true
-    :hidden => first_line.is_empty()
+    :hidden => shown.is_empty()
     :by_program(typed) => {
-      // An editor may scroll or wrap a long line, and expands a tab.
-      may_be_redrawn = typed.size > screen.columns / 2 or typed.has('\t')
-      may_be_redrawn or first_line.is_empty() or is_copy(first_line, typed)
+      if shown.is_empty() { return true }
+      if not screen.is_redrawn(written) { return is_plain_echo(shown, typed) }
+
+      // An editor may scroll a long line, and expands a tab.
+      typed.size > screen.columns / 2 or typed.has('\t') or is_copy(shown, typed)
     }
   }
+}
+
+// An editor may break a long line, and shows tabs and other special bytes in its own way.
+fn is_plain_echo(line: Str, typed: Str) -> Bool {
+  (shown, wanted) = (line.trim(), typed.trim())
+  if wanted.bytes.find_where(byte => byte is not ' '..='~') is some(special) {
+    return shown.bytes.starts_with(wanted.bytes[..special])
+  }
+
+  shown == wanted or (shown.size > screen.columns / 2 and wanted.starts_with(shown))
 }
 
 // An editor may draw its prompt again before the line.

@@ -27,7 +27,10 @@ pub fn render(output: [u8]) -> Screen {
   }
 }
 
-type Line { cells: List<Char> = [], cursor: Size = 0 }
+// Whether the cursor goes back before the line's end, as it has to for an editor to redraw it.
+pub fn is_redrawn(line: [u8]) -> Bool { draw(line.trim_end()).has_gone_back }
+
+type Line { cells: List<Char> = [], cursor: Size = 0, has_gone_back: Bool = false }
 
 fn Line.text(self) -> Text { text_of(@cells) }
 
@@ -64,6 +67,7 @@ fn Line.write(edit self, bytes: [u8]) {
 
 // As on a terminal, the cursor stops at the edges.
 fn Line.move_to(edit self, column: Int) {
+  if column <= @cursor { @has_gone_back = true }
   @cursor = column.clamp(0, max(@cells.size, columns - 1))
   @cells.grow_to(@cursor, ' ')
 }
