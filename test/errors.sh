@@ -166,3 +166,8 @@ expect_exit 0 --update manual.md
 
 asking false "\$ echo new; read -p 'Sure? '; echo new" old 'Sure? y' old '$ false' > manual.md
 expect_exit 0 --update manual.md
+
+# Bash gives no status for an input that it can't expand, but that has failed too.
+console 'echo "hello!world"' 'hello!world' > manual.md
+expect_exit 1 --update manual.md
+expect_text 'not updated: a command failed'
