@@ -171,3 +171,24 @@ expect_exit 0 --update manual.md
 console 'echo "hello!world"' 'hello!world' > manual.md
 expect_exit 1 --update manual.md
 expect_text 'not updated: a command failed'
+
+# Bash refuses each of these in a way of its own.
+while IFS= read -r input; do console 'true a' "\$ $input" old; done > manual.md <<'END'
+echo !missing
+echo !!:9
+echo !!:z
+echo !!:&
+^missing^x
+echo `echo a )`
+printf half; echo `echo "a`
+echo a )
+echo $((1 / 0))
+echo ${missing?}
+echo ${a b}
+echo a > missing/file; :
+END
+expect_exit 1 --update manual.md
+expect_count 12 'not updated: a command failed'
+
+console 'true a' '$ echo !!:1 event not found' old > manual.md
+expect_exit 0 --update manual.md
