@@ -56,8 +56,8 @@ SPEC.md is a short brief. These are the larger decisions that it leaves open.
 - The default shell is watched by traps, which leave `$?`, `$_` and `$PIPESTATUS` alone. They show
   in `trap`, `set` and `$-`, and their names begin with `_st_`.
 - A failed command is one with any other status but 0 and 141, a background job that a shell
-  reports with "Exit", a Python traceback, or Python's report of an input that it refuses. Other
-  prompts give no status, so their error messages are ordinary replies.
+  reports with "Exit", a Python traceback, or bash's or Python's report of an input that it refuses.
+  Other prompts give no status, so their error messages are ordinary replies.
 - In the default shell, a failed command counts wherever it stands in the input, unless the input
   tests it, or something that it's in, by `if`, `while`, `until`, `!`, `&&` or `||`. Tested or not,
   the statuses that an input ends with count, and so does a top-level pipeline that has a broken

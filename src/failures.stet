@@ -47,6 +47,20 @@ pub fn is_job_notice(line: Str) -> Bool {
   crashes.ends_with_job(before) and number.to_int() is some(status) and is_failure(status)
 }
 
+// Bash gives no status for a history expansion that fails, or for a syntax error in backquotes.
+pub fn is_refusal(line: Str) -> Bool {
+  line.contains("bash: command substitution: line ")
+    or (line.starts_with("bash: ") and history_errors.any(error => line.ends_with(error)))
+}
+
+const history_errors: List<Text> = [
+  ": event not found",
+  ": bad word specifier",
+  ": unrecognized history modifier",
+  ": no previous substitution",
+  ": substitution failed",
+]
+
 // `inputs` are all that have been typed, since an earlier one may have defined a function.
 pub fn any_untested(failures: [Failure], inputs: [Text]) -> Bool {
   latest = inputs.last_items(1).flat_map(input => commands_in(input))

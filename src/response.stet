@@ -111,7 +111,7 @@ pub fn Response.is_error(self) -> Bool {
   if @statuses.is_empty() { return is_syntax_error(@lines) }
 
   @statuses.any(status => failures.is_failure(status))
-    or @lines.any(line => failures.is_job_notice(line))
+    or @lines.any(line => failures.is_job_notice(line) or failures.is_refusal(line))
 }
 
 // An input that Python refuses gets no traceback, but a place with no function, and then the error.
