@@ -32,6 +32,10 @@ test "only the lines that differ change" {
   expect update(`{{"a"}}|{{x}} b|c`, "a|1 b") == `{{"a"}}|{{x}} b`
 }
 
+test "a gap at a line's end may be empty, though the space before it has been trimmed away" {
+  expect update(`Name: {{...}}`, "Name:") == `Name: {{...}}`
+}
+
 test "a gap stays, and doesn't swallow a line that has changed" {
   expect update(`v1|{{...}}|OK`, "v2|a|b|FAILED") == `v2|{{...}}|FAILED`
   expect update(`{{...}}|5 files copied|{{...}}`, "a|no files|6 files copied|b")
