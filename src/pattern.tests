@@ -62,3 +62,21 @@ test "a line fits just when some way to cut it does" (parts: List<Part>, letters
   expect pattern.fits(line, values) == fits_slowly(few, line)
   expect (pattern.sightings(line, values) is not none) == fits_slowly(few, line)
 }
+
+test "a line that a pattern stands for still fits once its end is trimmed" (
+  parts: List<(Part, List<Letter>)>,
+) {
+  var pieces = List<Piece>(), line = ""
+  for (part, letters) in parts.first_items(6) {
+    markup.add_piece(edit pieces, part.piece)
+    line.add(match part {
+      :letter | :word => "a"
+      :space => " "
+      :gap => letters.first_items(2).map(letter => letter.text).join("")
+      :phrase => "a a"
+      :known => "7"
+    })
+  }
+
+  expect fits(markup.spell(Pattern { pieces }).trim_end(), line.trim_end())
+}
