@@ -15,9 +15,16 @@ pub type Values = Map<Text, Text>
 pub data Sighting { name: Text, value: Text }
 
 // Whether the line is just these pieces, in order, if a gap stands for any text, and a placeholder
-// for its value and nothing else.
+// for its value and nothing else. If the last is a gap, the line may lack white space at its end.
 pub spec fn Pattern.stands_for(self, line: Str, values: Values) -> Bool {
   spells(@pieces, 0, line.bytes, 0, values)
+    or (@pieces.last() is some(:gap) and any whole: List<u8> {
+      only_adds_space(line.bytes, whole) and spells(@pieces, 0, whole, 0, values)
+    })
+}
+
+spec fn only_adds_space(line: [u8], whole: [u8]) -> Bool {
+  line.is_prefix_of(whole) and every at in line.size..whole.size { whole[at].is_space() }
 }
 
 // The same, of the pieces from the index `first` on, and the bytes from `start` on.
@@ -86,17 +93,20 @@ pub fn Pattern.fill(self, values: Values) -> Text? {
 }
 
 // Whether the line fits. Each use of a placeholder that has no value may stand for different text.
-pub fn Pattern.fits(self, line: Str, values: Values) -> Bool { fits_from(@pieces, line, 0, values) }
+pub fn Pattern.fits(self, line: Str, values: Values) -> Bool {
+  fits_from(@pieces, @padded(line), 0, values)
+}
 
 // Returns what the placeholders cover in one of the ways that the line fits, from left to right.
-pub fn Pattern.sightings(self, line: Str, values: Values) -> List<Sighting>? {
+pub fn Pattern.sightings(self, real: Str, values: Values) -> List<Sighting>? {
   // No use of a placeholder is missed or misread.
   claim if result is some(seen) {
     every all: Values {
-      if agrees(all, seen) { @stands_for(line, all) }
+      if agrees(all, seen) { @stands_for(real, all) }
     }
   }
 
+  line = @padded(real)
   starts = piece_starts(@pieces, line, 0, values)
   if starts.last()?.last() != line.size { return none }
 
@@ -118,7 +128,8 @@ pub fn Pattern.sightings(self, line: Str, values: Values) -> List<Sighting>? {
 }
 
 // Returns all that the first use of `name` covers, in any of the ways that the line fits.
-pub fn Pattern.possible_values(self, name: Str, line: Str, values: Values) -> List<Text> {
+pub fn Pattern.possible_values(self, name: Str, real: Str, values: Values) -> List<Text> {
+  line = @padded(real)
   at = @pieces.find_where(piece => piece is :placeholder(used) and used == name) else return []
   starts = piece_starts(@pieces, line, 0, values)
   if starts.last()?.last() != line.size { return [] }
@@ -132,6 +143,26 @@ pub fn Pattern.possible_values(self, name: Str, line: Str, values: Values) -> Li
   }
 
   found
+}
+
+// A real line has lost the white space at its end, as "Name: " has. If the pattern ends with a gap,
+// this adds what the pattern has before it. Where the line didn't need that, the gap takes it.
+fn Pattern.padded(self, line: Str) -> Text {
+  claim @pieces.last() is some(:gap) or result == line
+  claim only_adds_space(line.bytes, result.bytes)
+
+  var padding = ""
+  if @pieces.last() is some(:gap) {
+    for piece in reverse @pieces {
+      if piece is :gap { continue }
+
+      :text(text) = piece else break
+      padding = text[text.trim_end().size..] + padding
+      if not text.is_blank() { break }
+    }
+  }
+
+  line + padding
 }
 
 fn Piece.known_text(self, values: Values) -> Str? {

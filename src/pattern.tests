@@ -59,8 +59,12 @@ test "a line fits just when some way to cut it does" (parts: List<Part>, letters
   pattern = Pattern { pieces: few.map(part => part.piece) }
   line = letters.first_items(9).map(letter => letter.text).join("")
   values: Values = Map.of_pairs([("known", "7")])
-  expect pattern.fits(line, values) == fits_slowly(few, line)
-  expect (pattern.sightings(line, values) is not none) == fits_slowly(few, line)
+
+  // Before a last gap, the line may have lost spaces at its end.
+  most_lost = if few.last() is some(:gap) { few.size } else { 0 }
+  is_fitting = any lost in 0..=most_lost { fits_slowly(few, line + " ".repeat(lost)) }
+  expect pattern.fits(line, values) == is_fitting
+  expect (pattern.sightings(line, values) is not none) == is_fitting
 }
 
 test "a line that a pattern stands for still fits once its end is trimmed" (
