@@ -23,6 +23,8 @@ test "a later reply settles what an earlier one leaves open" {
   expect fit_of(`$ a|{{...}}|{{x}}|{{...}}|$ b|{{x}}`, ["1|2|3", "2"]).cost.is_zero()
 }
 
+expect fit_of(`$ a|{{...}}{{id}}`, ["job 4711"]).values["id"] == "4711"
+
 test "the value that suits the most lines wins, unless another was typed" {
   source = `$ a|{{id}}|$ b|{{id}}|$ c|{{id}}`
   expect fit_of(source, ["1", "2", "2"]).values["id"] == "2"
