@@ -84,3 +84,16 @@ test "a line that a pattern stands for still fits once its end is trimmed" (
 
   expect fits(markup.spell(Pattern { pieces }).trim_end(), line.trim_end())
 }
+
+test "a gap never takes a part of the word beside it" (before: List<Letter>, after: List<Letter>) {
+  (start, end) = (before.map(one => one.text).join(""), after.map(one => one.text).join(""))
+  (source, line) = each(
+    (`{{...}}{{id}}`, "{start} 47é1"),
+    (`{{...}}{{id}}!{{...}}`, "{start} 47é1!{end}"),
+    (`{{id}}{{...}}`, "47é1 {end}"),
+    (`{{...}}={{id}}{{...}}`, "{start}=47é1 {end}"),
+    (`{{...}}{{id}}{{...}}`, "{start} 47é1"),
+  )
+
+  expect parse(source).sightings(line, Map()) == [Sighting { name: "id", value: "47é1" }]
+}
