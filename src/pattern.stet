@@ -117,8 +117,14 @@ pub fn Pattern.sightings(self, real: Str, values: Values) -> List<Sighting>? {
       if agrees(all, found) { spells(@pieces, at, line.bytes, end, all) }
     }
 
-    start = starts[at].last_where(from => piece.covers(line, from, end, values))
-      else panic("a piece only ends where one of its starts leads")
+    // A gap leaves a placeholder all that it can cover, and not just its last character.
+    is_greedy = piece is :placeholder(_) and @pieces.get(at - 1) is some(:gap)
+    start = (if is_greedy {
+      starts[at].first_where(from => piece.covers(line, from, end, values))
+    } else {
+      starts[at].last_where(from => piece.covers(line, from, end, values))
+    }) else panic("a piece only ends where one of its starts leads")
+
     if piece is :placeholder(name) { found.push(Sighting { name, value: line[start..end] }) }
     end = start
   }
