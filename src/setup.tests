@@ -1,5 +1,6 @@
 expect read_setup("") is none and read_setup("python it's") is none
 expect read_setup("console skip") is none
+expect read_setup(`python title="how to use run=x"`) is none
 expect read_setup("pycon title=x")?.command == "python3 -q"
 expect read_setup(`console prompt="Name: "`)?.prompts == ["$ ", "Name: "]
 
