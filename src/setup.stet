@@ -18,10 +18,13 @@ pub data BadSetup { message: Text }
 // since it may be for the program that publishes the manual.
 pub fn read_setup(info: Str) -> Setup? {
   preset = preset_for(info.words().first() else "")
+
+  // Another block's fence may have a quote that isn't closed.
   if preset is none and not info.words().any(word => word.starts_with("run=")) { return none }
 
   words = shlex.split(info) else fail BadSetup { message: "a quote in the fence isn't closed" }
   if words.has("skip") { return none }
+  if preset is none and not words.any(word => word.starts_with("run=")) { return none }
 
   var setup = preset else Setup {}
   for word in words {
