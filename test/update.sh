@@ -107,3 +107,10 @@ cmp manual.md before.md
 { printf '```make\nreadme:\n\t```\n```\n'; console 'echo new' old; } > manual.md
 expect_exit 1 manual.md
 expect_text 'manual.md:5: outdated'
+
+# What a prompt gains in front, as from a virtual environment, is no part of a reply.
+console 'PS1="(venv) $PS1"' '(venv) $ echo hello' hello > manual.md
+cp manual.md before.md
+expect_exit 1 --update manual.md
+expect_text 'prompt is "(venv) $ ", not "$ "'
+cmp manual.md before.md
