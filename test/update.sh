@@ -114,3 +114,19 @@ cp manual.md before.md
 expect_exit 1 --update manual.md
 expect_text 'prompt is "(venv) $ ", not "$ "'
 cmp manual.md before.md
+
+# However the prompt is changed, it passes if the fence names it, and fails if not. Text that a
+# command leaves before it is still the reply.
+for change in 'PS1="(v) $PS1"' "PS1='(v) \$ '" "PS1='\\[\\e[1m\\](v)\\[\\e[0m\\] \$ '" \
+  'PS1="(v) $PS1"; printf half' 'PS1="(v) $PS1"; yes | head -1'; do
+  {
+    console "$change" '{{...}}'
+    console "$change" '{{...}}' '$ echo new' old
+  } > manual.md
+  expect_exit 1 --update --accept-errors manual.md
+  expect_count 2 'prompt is "(v) $ ", not "$ "'
+
+  console "$change" '{{...}}' '(v) $ printf "(v) half"' '(v) half' |
+    sed '1s/$/ prompt="(v) $ "/' > manual.md
+  expect_exit 0 manual.md
+done
