@@ -34,7 +34,8 @@ SPEC.md is a short brief. These are the larger decisions that it leaves open.
   terminal is raw and the line looks like an editor's copy of the input.
 - What a program prints before its first prompt only counts if the example shows some of it.
 - A `more=` prompt only marks an input straight after another input. An example that ends at one has
-  hung, and one whose program shows another prompt than the manual's fails and isn't updated.
+  hung, and one whose program shows another prompt than the manual's fails and isn't updated. In
+  the default shell, `(venv) $ ` is another prompt than `$ `. Elsewhere only a prompt's end is seen.
 - An example has also hung if its last input leads to a new prompt, such as a question. It may end
   at a shell's own prompt, or at one where it has typed to a program that's still running. To end at
   another, show that prompt on a last line, which types Enter.

@@ -37,6 +37,18 @@ pub fn last_report_is_midway(output: [u8]) -> Bool {
   is_midway
 }
 
+// Returns the bytes of the default shell's prompt, if it starts on this line.
+pub fn prompt_on(line: [u8]) -> [u8]? {
+  var prompt: [u8]? = none, rest = line
+  while rest.cut_bytes(report_start).1 is some(after) {
+    (report, following) = after.cut(0x07)
+    if report.ends_with(" prompt") { prompt = following }
+    rest = after
+  }
+
+  prompt
+}
+
 // The status after SIGPIPE, which is how `yes | head` is meant to end.
 pub const broken_pipe = 141
 

@@ -64,7 +64,12 @@ pub fn prompt_in(output: [u8], echo: Echo, setup: Setup) -> Prompt? {
 
   line = screen.render(last else output).last_line
   if last is none and echo is :by_program(typed) and typed.starts_with(line) { return none }
-  setup.prompt_ending(line)
+  known = try setup.prompt_ending(line)
+
+  // The default shell says where its prompt starts, so "(venv) $ " isn't taken for "$ ".
+  written = crashes.prompt_on(last else output) else return known
+  whole = screen.render(written).last_line
+  if whole.ends_with(known) { Prompt.of(whole) } else { known }
 }
 
 // Leaves out the echo, the prompt, and blank lines at the end.
@@ -135,7 +140,11 @@ pub fn Response.trouble(self, next: Prompt?, setup: Setup) -> Trouble? {
     :exited(status) => if next is none { none } else { :exited_early(status) }
     :prompt(shown) => match next {
       some(expected) => if shown == expected { none } else { :wrong_prompt(expected, shown) }
-      none => if setup.prompts.has(shown) { none } else { :unfinished_input(shown) }
+      none if setup.prompts.has(shown) => none
+      none => match setup.prompts.first() {
+        some(usual) if not setup.continuations.has(shown) => :wrong_prompt(usual, shown)
+        else => :unfinished_input(shown)
+      }
     }
   }
 }
