@@ -81,8 +81,15 @@ fn run(options: Options) -> u8 {
 
   claim if result == 0 { manual.has_no_failure() }
 
+  // No manual is passed over.
+  claim if result == 0 {
+    every file in options.files { manual.check(file, _, _) returned _ }
+  }
+
   var tally = Tally {}, had_trouble = false
-  for file in options.files {
+  for at, file in options.files {
+    invariant had_trouble
+      or every done in options.files[..at] { manual.check(done, _, _) returned _ }
     invariant tally.failed >= 0
     invariant had_trouble or tally.failed > 0 or manual.has_no_failure()
 

@@ -37,6 +37,9 @@ pub type Objection = error | unreadable(Text) | varies | broke(Trouble) | not_sa
 pub fn judge(block: Block, conditions: Conditions) -> Verdict? {
   claim if conditions.mode is :check and succeeds { result is not some(:updated(_)) }
 
+  // No example is taken for another kind of block.
+  claim if succeeds and result is none { last read_example(given) returned none and given == block }
+
   // An example only passes if its own run finds nothing to change.
   claim if succeeds and result is some(:passed) {
     last run(only, _) returned none and only.block == block
