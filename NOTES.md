@@ -11,6 +11,17 @@ SPEC.md is a short brief. These are the larger decisions that it leaves open.
 - **What is a crash?** A program or a shell command that dies of a signal. One that exits with an
   error may be just what a manual wants to show, so that can pass, but it only becomes the new text
   if the author asks.
+- **Has an example hung if it ends at a new prompt?** Yes, since a question looks just like that.
+  So one that ends by starting a REPL, or by changing its prompt, needs one more input there. But a
+  question that repeats the prompt before it can't be told from a REPL's, and still counts as an end.
+  Saying which prompts are questions would take a new word in the fence.
+- **Should a one-key answer be typed without Enter?** Every input ends with Enter. After
+  `read -n1`, that's left for the next reader, and an update writes the extra prompt as a reply.
+  Leaving it out would need a way to mark such inputs.
+- **Is a bare "Killed" or "Aborted" after an unfinished line a crash?** No, so it can be written.
+  Saying yes would fail replies such as "OOMKilled". Nor is a background job's "Terminated".
+- **Should Python be watched by a hook, as bash is?** It isn't, so an error with no place, such as a
+  bare `MemoryError`, can be written without `--accept-errors`. A hook would show in the session.
 - **What is the smallest update?** The one that keeps the most of the author's lines, and then adds
   the fewest. So a line that still fits is kept, even if many new lines are needed to reach it.
 
@@ -29,7 +40,8 @@ SPEC.md is a short brief. These are the larger decisions that it leaves open.
 
 ## Other rules
 - White space at the end of a line, blank lines at the end of a reply, colors and titles don't
-  count. A redrawn line counts in its last state.
+  count. So a blank line before a reply's last gap needs a real line after it. A redrawn line counts
+  in its last state.
 - If the terminal doesn't echo, a reply's first line is taken for the echo if it's blank, or if the
   terminal is raw and the line looks like an editor's copy of the input.
 - What a program prints before its first prompt only counts if the example shows some of it.
@@ -45,6 +57,7 @@ SPEC.md is a short brief. These are the larger decisions that it leaves open.
   fence are ignored.
 - A block ends with its list item or quotation, and an example that ends so is a mistake. A closing
   fence that's indented less than its list item still closes it.
+- An update saves a new file under the manual's name, so another hard link keeps the old text.
 - The terminal has 80 columns and 24 rows. TERM is dumb, PAGER and GIT_PAGER are cat, PS1 and PS2
   are set, and bash reads no startup files and saves no history.
 - A shell's status from 130 to 192, other than SIGPIPE's 141, is a crash. So is a shell's notice
@@ -55,7 +68,7 @@ SPEC.md is a short brief. These are the larger decisions that it leaves open.
 - Every signal's notice counts, and so does "terminated by signal" from find, xargs or time, apart
   from SIGPIPE and a background job's "Terminated", which is what `kill %1` gives.
 - The default shell is watched by traps, which leave `$?`, `$_` and `$PIPESTATUS` alone. They show
-  in `trap`, `set` and `$-`, and their names begin with `_st_`.
+  in `trap`, `set` and `$-`, and after `set -v`, and their names begin with `_st_`.
 - A failed command is one with any other status but 0 and 141, a background job that a shell
   reports with "Exit", a Python traceback, or bash's or Python's report of an input that it refuses.
   Other prompts give no status, so their error messages are ordinary replies.
@@ -78,6 +91,7 @@ SPEC.md is a short brief. These are the larger decisions that it leaves open.
 - A changed line beside a gap is replaced by the real line that's most like it. If that would break
   rule 8, a nearer line is taken. In a group or between two gaps, one that's like none is just
   removed.
+- A placeholder beside a gap takes all of its word.
 - A new line gets a placeholder wherever it has that placeholder's value, if that's 4 bytes or more.
 - After 1,000 tries at values for placeholders that conflict, an update is the smallest found so
   far. An example fails, and isn't updated, if aligning it takes 10 s, or its time limit if that's

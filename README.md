@@ -64,7 +64,8 @@ up to the next one are its reply.
 
 Each example gets a new process and an empty folder, unless you pass `--folder DIR`. `$MANUAL_DIR`
 is the manual's folder. A reply ends when a prompt is showing and the kernel says that the program
-is waiting for input, so programs need prompts, and full-screen ones aren't supported.
+is waiting for input, so programs need prompts. Each input ends with Enter, so full-screen programs
+and questions that take one key aren't supported.
 
 ## What an update won't write
 - An example that hangs or crashes, even if the crash is that of a command inside the shell. In the
@@ -90,19 +91,23 @@ shows that line, or it's a short one such as "Killed" after an unfinished line.
 - Some of those in subshells and pipelines, once an example sets its own ERR, DEBUG or RETURN trap,
   since the default shell is watched by those.
 
+A hang leaves no sign either if a command waits at text that looks like the next input's prompt, or
+at the example's end, like a prompt that it has just been answered at.
+
 ## How sure it is
 **Proved,** each with where its proof stops
 - **An update changes no byte outside the examples that failed.** Without `--update`, nothing is
   saved. What's saved is the manual as it was read, with new bytes only between an example's opening
-  fence and the first line that closes it. Which lines count as fences is only tested.
+  fence and the first line that closes it. Which lines count as fences, and where a list item or a
+  quotation ends, is only tested.
 - **The text that's saved passed a second run.** Those bytes are exactly the lines that the first
   run proposed and that the second run's example was read from. An example only counts as updated
   once they're saved. Reading lines as inputs and replies is only tested, and so is that the saved
   manual divides into the same blocks.
 - **A placeholder stands for one text** in all the lines of an example that pass or are kept, and in
   its inputs. Each of those real lines is its pattern with that text put in, and anything in its
-  gaps. A line that an update rewords is covered by the second run. That `{{name}}` is just one word
-  is only tested.
+  gaps, apart from white space before a last gap. A line that an update rewords is covered by the
+  second run. That `{{name}}` is just one word is only tested.
 - **A failed command's new reply is only written with `--accept-errors`.** Without it, no example is
   updated if a reply that differs has a traceback, or if its command ended with a status other than
   0 and 141, or had a failure that was noticed. New text is only taken from the replies that differ.
@@ -110,8 +115,9 @@ shows that line, or it's a short one such as "Killed" after an unfinished line.
   and putting the new text in place are only tested.
 - **A hang or a crash is a failure.** If a reply in any run timed out, flooded, was killed or
   reported a crash's status, its example neither passes nor is updated, and the exit code isn't 0.
-  Nor is it 0 if any other example fails, and each failing verdict is printed. Noticing a hang or a
-  crash, and the report's words, are only tested.
+  Nor is it 0 if any other example fails, or unless each block of each manual was judged. Each
+  failing verdict is printed. Noticing a hang or a crash, which includes reading a shell's notices
+  and telling an unanswered question from an end, is only tested, and so are the report's words.
 - **Each program is started as a tree of processes, and each run ends with a call to stop it.** That
   nothing survives that is only tested.
 - **A manual is only saved by a call that refuses if it has changed** since before its examples ran.
@@ -134,7 +140,8 @@ programs write, or of a call that panics.
 - That it writes only the lines that are needed, and at most one more for each that it removes,
   against the same model.
 - Noticing a crash or a failure, and whether the input tests it, in some 900 shapes of input to bash
-  5.2, and in Python 3.11.
+  5.2, and in Python 3.11. The notices of 23 signals, from bash and sh.
+- That a `run=` line does what it does for `sh`, in 18 shapes.
 - Carrying a placeholder into a reworded line, which is a guess that the second run then checks.
 - Whole manuals that mix passes, updates, errors, hangs and crashes, in lists and quotations and
   with either line ending, byte for byte.
