@@ -96,7 +96,8 @@ _st_make_way() {
 }
 
 # The word marks where the prompt starts.
-PROMPT_COMMAND='{ builtin printf "\033]stay-true;%s prompt\007" "${PIPESTATUS[@]}" >/dev/tty; } 2>&-'
+PROMPT_COMMAND='{ builtin printf "\033]stay-true;%s prompt\007" \
+  "${PIPESTATUS[@]}" >/dev/tty; } 2>&-'
 
 # Functions and subshells inherit these traps. The one for ERR also keeps `$(command)` from
 # replacing its subshell with the command. It calls no function, whose commands would each take a

@@ -94,6 +94,9 @@ pub fn Pattern.fill(self, values: Values) -> Text? {
 
 // Whether the line fits. Each use of a placeholder that has no value may stand for different text.
 pub fn Pattern.fits(self, line: Str, values: Values) -> Bool {
+  // Most lines differ from the start, and that's quick to see.
+  if @pieces.first() is some(:text(text)) and not line.starts_with(text.trim_end()) { return false }
+
   fits_from(@pieces, @padded(line), 0, values)
 }
 
@@ -118,13 +121,14 @@ pub fn Pattern.sightings(self, real: Str, values: Values) -> List<Sighting>? {
     }
 
     // A gap leaves a placeholder all that it can cover, and not just its last character.
-    is_greedy = piece is :placeholder(_) and @pieces.get(at - 1) is some(:gap)
-    start = (if is_greedy {
-      starts[at].first_where(from => piece.covers(line, from, end, values))
+    chosen = if piece is :placeholder(name) and @pieces.get(at - 1) is some(:gap) {
+      earliest = if is_phrase(name) { 0 } else { start_of_last_word(line.bytes[..end]) }
+      starts[at].first_where(from => from >= earliest and piece.covers(line, from, end, values))
     } else {
       starts[at].last_where(from => piece.covers(line, from, end, values))
-    }) else panic("a piece only ends where one of its starts leads")
+    }
 
+    start = chosen else panic("a piece only ends where one of its starts leads")
     if piece is :placeholder(name) { found.push(Sighting { name, value: line[start..end] }) }
     end = start
   }
@@ -186,6 +190,10 @@ fn Piece.covers(self, line: Str, start: Int, end: Int, values: Values) -> Bool {
 
   if part.is_empty() or part.trim() != part { return false }
   is_phrase(name) or not part.bytes.any(byte => byte.is_space())
+}
+
+fn start_of_last_word(line: [u8]) -> Int {
+  line.find_last_where(byte => byte.is_space()).map(at => at + 1) else 0
 }
 
 fn fits_from(pieces: [Piece], line: Str, start: Int, values: Values) -> Bool {

@@ -33,6 +33,12 @@ expect_update
 yes | head -3000 | example 'yes | head -3000' > expected.md
 expect_update
 
+# A log that's full of notices, and a long word before a placeholder's.
+log='x: line 1: %g Killed  tool'
+seq -f "$log" 10000 | example "seq -f '$log' 10000" > manual.md
+echo '{{...}}{{id}}' | example 'printf "%01000000d b"' >> manual.md
+expect_exit 0 manual.md
+
 for n in $(seq 100); do echo 0 | example "echo $n"; done > manual.md
 for n in $(seq 100); do echo "$n" | example "echo $n"; done > expected.md
 expect_update
