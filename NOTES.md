@@ -12,8 +12,8 @@ SPEC.md is a short brief. These are the larger decisions that it leaves open.
   error may be just what a manual wants to show, so that can pass, but it only becomes the new text
   if the author asks.
 - **Has an example hung if it ends at a new prompt?** Yes, since a question looks just like that.
-  So one that ends by starting a REPL, or by changing its prompt, needs one more input there. But a
-  question that repeats the prompt before it can't be told from a REPL's, and still counts as an end.
+  So one that ends by starting a REPL, or by changing a REPL's prompt, needs one more input there.
+  But a question that's asked again can't be told from a REPL's prompt, and still counts as an end.
   Saying which prompts are questions would take a new word in the fence.
 - **Should a one-key answer be typed without Enter?** Every input ends with Enter. After
   `read -n1`, that's left for the next reader, and an update writes the extra prompt as a reply.

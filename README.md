@@ -79,8 +79,8 @@ and questions that take one key aren't supported.
 - Anything, if the manual was edited while its examples ran.
 
 Some crashes and failures leave no sign, so **an update can write their replies.** A crash among
-these is still seen if a shell prints a notice such as "Segmentation fault", unless the manual already
-shows that line, or it's a short one such as "Killed" after an unfinished line.
+these is still seen if a shell prints a notice such as "Segmentation fault", unless the manual
+already shows that line, or it's a short one such as "Killed" after an unfinished line.
 - One inside a separate script or `sh -c` that goes on.
 - In a shell that `run=` names or that an example starts, one before the input's last command, and
   likewise in the line that `run=` gives. At other prompts, any error but Python's, and in Python
