@@ -1,29 +1,7 @@
 # Notes
 
 ## Open questions about the spec
-SPEC.md is a short brief. These are the larger decisions that it leaves open.
-- **Should a gap beside an unordered group also cover lines on the group's far side, or among its
-  own?** It doesn't. The fifth case in the ticket on updates assumes that it does: a group with just
-  `port 81`, then a gap, for the reply `log line`, `port 81`. That manual fails a check, so by rules
-  4 and 5 it isn't written, and the group gets `log line`. Saying yes would make checks more
-  lenient.
-- **What is a text document?** Markdown's fenced blocks mark the examples, whatever the file's name.
-- **What is a crash?** A program or a shell command that dies of a signal. One that exits with an
-  error may be just what a manual wants to show, so that can pass, but it only becomes the new text
-  if the author asks.
-- **Has an example hung if it ends at a new prompt?** Yes, since a question looks just like that.
-  So one that ends by starting a REPL, or by changing a REPL's prompt, needs one more input there.
-  But a question that's asked again can't be told from a REPL's prompt, and still counts as an end.
-  Saying which prompts are questions would take a new word in the fence.
-- **Should a one-key answer be typed without Enter?** Every input ends with Enter. After
-  `read -n1`, that's left for the next reader, and an update writes the extra prompt as a reply.
-  Leaving it out would need a way to mark such inputs.
-- **Is a bare "Killed" or "Aborted" after an unfinished line a crash?** No, so it can be written.
-  Saying yes would fail replies such as "OOMKilled". Nor is a background job's "Terminated".
-- **Should Python be watched by a hook, as bash is?** It isn't, so an error with no place, such as a
-  bare `MemoryError`, can be written without `--accept-errors`. A hook would show in the session.
-- **What is the smallest update?** The one that keeps the most of the author's lines, and then adds
-  the fewest. So a line that still fits is kept, even if many new lines are needed to reach it.
+None.
 
 ## Rules that must always hold
 1. A named placeholder stands for the same text throughout an example.
@@ -39,6 +17,12 @@ SPEC.md is a short brief. These are the larger decisions that it leaves open.
 9. A failed command's new reply is written only if I ask for that.
 
 ## Other rules
+- Markdown's fenced blocks mark the examples, whatever the file's name.
+- A crash is a program or a shell command that dies of a signal. One that exits with an error can
+  pass, since that may be just what a manual wants to show.
+- The smallest update is the one that keeps the most of the author's lines, and then adds the
+  fewest. So a line that still fits is kept, even if many new lines are needed to reach it.
+- A gap beside an unordered group doesn't cover lines on the group's far side, or among its own.
 - White space at the end of a line, blank lines at the end of a reply, colors and titles don't
   count. So a blank line before a reply's last gap needs a real line after it. A redrawn line counts
   in its last state.
@@ -66,7 +50,9 @@ SPEC.md is a short brief. These are the larger decisions that it leaves open.
 - A manual may show a notice, as in a log. A reply can then have as many lines with those words as
   the manual has, and an update can change them, but not to a line that's laid out as a shell's.
 - Every signal's notice counts, and so does "terminated by signal" from find, xargs or time, apart
-  from SIGPIPE and a background job's "Terminated", which is what `kill %1` gives.
+  from SIGPIPE and a background job's "Terminated", which is what `kill %1` gives. A bare "Killed"
+  or "Aborted" after an unfinished line doesn't count, or "OOMKilled" would.
+- Python's errors aren't watched by a hook, since that would show in the session.
 - The default shell is watched by traps, which leave `$?`, `$_` and `$PIPESTATUS` alone. They show
   in `trap`, `set` and `$-`, and after `set -v`, and their names begin with `_st_`.
 - A failed command is one with any other status but 0 and 141, a background job that a shell
