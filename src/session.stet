@@ -48,6 +48,11 @@ pub fn record(example: Example, place: Place, allowance: Allowance) -> Transcrip
     Terminal.ask.calls.size == example.inputs.size and is_on_record(example, result)
   }
 
+  // A run that ends at a question that the fence names leaves no record to pass or update from.
+  claim if succeeds and result.responses[example.inputs.size].stop is :prompt(shown) {
+    not example.setup.questions.has(shown)
+  }
+
   var session = Session { example, allowance, line_number: example.block.line_number }
   session.run(place) catch Trouble(trouble) {
     fail Breakdown { line_number: session.line_number, trouble, last_lines: session.last_lines }

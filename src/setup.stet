@@ -9,6 +9,7 @@ pub data Setup {
   command: Text = "",
   prompts: List<Prompt> = [],
   continuations: List<Prompt> = [],  // prompts that ask for the rest of an unfinished input
+  questions: List<Prompt> = [],      // those of the prompts at which an example can't end
   timeout: Duration? = none,
 }
 
@@ -32,6 +33,11 @@ pub fn read_setup(info: Str) -> Setup? {
     match key {
       "run" => setup.command = value
       "prompt" => setup.prompts.push(read_prompt(value))
+      "ask" => {
+        question = read_prompt(value)
+        setup.prompts.push(question)
+        setup.questions.push(question)
+      }
       "more" => setup.continuations.push(read_prompt(value))
       "timeout" => setup.timeout = read_timeout(value)
       else => {}

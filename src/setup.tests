@@ -7,8 +7,11 @@ expect read_setup(`console prompt="Name: "`)?.prompts == ["$ ", "Name: "]
 expect read_setup(`sql run="sqlite3 -box" prompt="sqlite> " more="...> " timeout=2m`)
   == Setup { command: "sqlite3 -box", prompts: ["sqlite> "], continuations: ["...> "], timeout: 2m }
 
+expect read_setup(`text run=tool ask="Name? " prompt="> " ask="Age? "`)
+  == Setup { command: "tool", prompts: ["Name? ", "> ", "Age? "], questions: ["Name? ", "Age? "] }
+
 test "a bad setting is refused" {
-  setting = each(`run="x`, "run=", `prompt=" "`, "more=", "timeout=soon", "timeout=0s")
+  setting = each(`run="x`, "run=", `prompt=" "`, `ask=" "`, "more=", "timeout=soon", "timeout=0s")
   expect read_setup("console {setting}") fails BadSetup { .. }
 }
 

@@ -1,6 +1,7 @@
 import ./failures { Failure }
 import ./fit { best_fit }
 import ./helpers { example_of }
+import ./setup { Prompt }
 
 // One response of a program. A question has no status, unless a pipe broke before it.
 table Turn | statuses: List<Int> | has_failure: Bool | is_failure: Bool {
@@ -100,6 +101,39 @@ test "an example has hung if its last input is still asking, whatever was answer
   }
 
   expect not ending.is_stuck
+}
+
+// A prompt that a program shows, and whether the fence below names it as a question.
+table Wait   | prompt: Prompt | statuses: List<Int> | is_question: Bool {
+  shell      | "$ "           | [0]                 | false
+  repl       | ">>> "         | []                  | false
+  question   | "Port? "       | []                  | true
+  after_pipe | "Port? "       | [141, 0]            | true
+  named_both | "Name? "       | []                  | true
+}
+
+type Waits = List<Wait> where it.size <= 5
+
+test "an example can't end at a named question, whatever came before" (earlier: Waits, last: Wait) {
+  // The last prompt has been answered before, as a REPL's would have been.
+  answered = earlier + [last]
+  example = example_of(
+    answered.map(wait => "{wait.prompt}x").join("|"),
+    info: `console prompt=">>> " ask="Port? " prompt="Name? " ask="Name? "`,
+  )
+
+  var transcript = Transcript.new()
+  for wait in answered { transcript.add(wait.response(), example) }
+
+  if last.is_question {
+    expect transcript.add(last.response(), example) fails Trouble.unfinished_input(_)
+  } else {
+    transcript.add(last.response(), example)
+  }
+}
+
+fn Wait.response(self) -> Response {
+  Response { lines: [], stop: :prompt(@prompt), statuses: @statuses }
 }
 
 // A line that the manual shows, and what the program prints in its place.
