@@ -15,6 +15,8 @@ None.
 8. An update adds only the lines that the example needs to pass, and at most one more for each line
    that it removes.
 9. A failed command's new reply is written only if I ask for that.
+10. An example that ends at a question that I've named is reported as hung, and never becomes the
+    new text.
 
 ## Other rules
 - Markdown's fenced blocks mark the examples, whatever the file's name.
@@ -35,6 +37,8 @@ None.
 - An example has also hung if its last input leads to a new prompt, such as a question. It may end
   at a shell's own prompt, or at one where it has typed to a program that's still running. To end at
   another, show that prompt on a last line, which types Enter.
+- A question is known by its text alone, so with `ask="$ "` an example can't end at the shell's own
+  prompt. If a line ends with several prompts or questions, the longest is the one that's showing.
 - A block that has prompts and no input is a mistake. So is an input with a gap, a control character
   or a placeholder that no earlier reply shows. The manual's other examples still run.
 - Fences count inside lists, quotations and HTML comments, at any indentation. Unknown words in a

@@ -57,7 +57,8 @@ up to the next one are its reply.
 | After the language | Means |
 |-|-|
 | `run="sqlite3 -box"` | The program, as a line for `sh` |
-| `prompt="sqlite> "` | A prompt. Repeat it for others, such as a question that the program asks |
+| `prompt="sqlite> "` | A prompt. Repeat it for others |
+| `ask="Port? "` | A question: a prompt at which the example can't end. Repeat it for others |
 | `more="   ...> "` | A prompt that continues an unfinished input |
 | `timeout=30s` | How long each reply may take, in place of `--timeout` (10s) |
 | `skip` | Don't run this block |
@@ -66,6 +67,11 @@ Each example gets a new process and an empty folder, unless you pass `--folder D
 is the manual's folder. A reply ends when a prompt is showing and the kernel says that the program
 is waiting for input, so programs need prompts. Each input ends with Enter, so full-screen programs
 and questions that take one key aren't supported.
+
+**Use `ask=` for questions.** An example that ends while its program waits at one has hung, however
+often it was answered before, and even if `prompt=` gives the same text. With just `prompt=`, a
+question that's asked again looks like a REPL's prompt, where an example may end. That hang goes
+unnoticed, and an update writes the refusal in place of the real reply.
 
 ## What an update won't write
 - An example that hangs or crashes, even if the crash is that of a command inside the shell. In the
@@ -92,7 +98,7 @@ already shows that line, or it's a short one such as "Killed" after an unfinishe
   since the default shell is watched by those.
 
 A hang leaves no sign either if a command waits at text that looks like the next input's prompt, or
-at the example's end, like a prompt that it has just been answered at.
+at the example's end, like a `prompt=` that it has just been answered at.
 
 ## How sure it is
 **Proved,** each with where its proof stops
@@ -118,6 +124,8 @@ at the example's end, like a prompt that it has just been answered at.
   Nor is it 0 if any other example fails, or unless each block of each manual was judged. Each
   failing verdict is printed. Noticing a hang or a crash, which includes reading a shell's notices
   and telling an unanswered question from an end, is only tested, and so are the report's words.
+- **An example that ends at a question that `ask=` names neither passes nor is updated,** in either
+  run. Reading the fence, and seeing which prompt a terminal shows, are only tested.
 - **Each program is started as a tree of processes, and each run ends with a call to stop it.** That
   nothing survives that is only tested.
 - **A manual is only saved by a call that refuses if it has changed** since before its examples ran.

@@ -140,6 +140,7 @@ pub fn Response.trouble(self, next: Prompt?, setup: Setup) -> Trouble? {
     :exited(status) => if next is none { none } else { :exited_early(status) }
     :prompt(shown) => match next {
       some(expected) => if shown == expected { none } else { :wrong_prompt(expected, shown) }
+      none if setup.questions.has(shown) => :unfinished_input(shown)
       none if setup.prompts.has(shown) => none
       none => match setup.prompts.first() {
         some(usual) if not setup.continuations.has(shown) => :wrong_prompt(usual, shown)

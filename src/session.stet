@@ -41,6 +41,13 @@ spec fn is_on_record(example: Example, transcript: Transcript) -> Bool {
   }
 }
 
+// Whether the last input's reply, if it's on record, ended anywhere but at a named question.
+spec fn leaves_no_question(example: Example, transcript: Transcript) -> Bool {
+  if transcript.responses.get(example.inputs.size)?.stop is some(:prompt(shown)) {
+    not example.setup.questions.has(shown)
+  }
+}
+
 pub fn record(example: Example, place: Place, allowance: Allowance) -> Transcript {
   claim if succeeds { all_replies_ended() and Transcript.add never failed }
   claim if succeeds { result.responses.size == example.inputs.size + 1 }
@@ -49,9 +56,7 @@ pub fn record(example: Example, place: Place, allowance: Allowance) -> Transcrip
   }
 
   // A run that ends at a question that the fence names leaves no record to pass or update from.
-  claim if succeeds and result.responses[example.inputs.size].stop is :prompt(shown) {
-    not example.setup.questions.has(shown)
-  }
+  claim if succeeds { leaves_no_question(example, result) }
 
   var session = Session { example, allowance, line_number: example.block.line_number }
   session.run(place) catch Trouble(trouble) {
@@ -90,6 +95,10 @@ fn Session.run(edit self, place: Place) {
     Terminal.ask.calls.size == @example.inputs.size and is_on_record(@example, @transcript)
   }
 
+  claim if succeeds and old @transcript.responses.size == 0 {
+    leaves_no_question(@example, @transcript)
+  }
+
   // However the run ends, its program is stopped.
   claim after Terminal.start returned _ { exec.stop called }
 
@@ -108,11 +117,16 @@ fn Session.converse(edit self, program: Terminal) {
     Terminal.ask.calls.size == @example.inputs.size and is_on_record(@example, @transcript)
   }
 
+  claim if succeeds and old @transcript.responses.size == 0 {
+    leaves_no_question(@example, @transcript)
+  }
+
   @hear(program.greeting())
   for at, input in @example.inputs {
     invariant Terminal.ask.calls.size == at
     invariant @transcript.responses.size == old @transcript.responses.size + 1 + at
     invariant if old @transcript.responses.size == 0 { is_on_record(@example, @transcript) }
+    invariant if old @transcript.responses.size == 0 { leaves_no_question(@example, @transcript) }
     invariant all_replies_ended() and Transcript.add never failed
 
     @line_number = @example.block.number_of(input.at)

@@ -91,3 +91,26 @@ import traceback; traceback.print_stack(); print("SyntaxError: none")
 END
 console 'echo "1 +* 2" | python3 || true' old >> manual.md
 expect_exit 0 --update manual.md
+
+# Python may ask questions too, and an example that names some may still end inside the REPL.
+cat > manual.md <<'END'
+```pycon ask="Name? " ask="Age? " timeout=60s
+>>> input('Name? ') + input('Age? ')
+Name? Bo
+Age? 7
+'Bo 7'
+```
+```console ask=" "
+$ true
+```
+```console prompt=">>> " ask="Sure? " timeout=60s
+$ python3 -q
+>>> 1+1
+3
+```
+END
+sed -e 's/Bo 7/Bo7/' -e 's/^3$/2/' manual.md > expected.md
+expect_exit 1 --update manual.md
+expect_text "manual.md:7: a prompt can't be blank"
+expect_text '3 examples: 0 passed, 2 updated, 1 failed'
+cmp manual.md expected.md

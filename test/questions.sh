@@ -27,3 +27,37 @@ m.md:3: hung: the program is waiting at "Port? " for more input
     | Too low.
 1 example: 0 passed, 1 failed
 END
+
+# The question is the only prompt of a program that run= names.
+cat > m.md <<'END'
+```text run="while printf 'Port? '; read p; do echo 'Too low.'; done" prompt="Port? " ask="Port? "
+Port? 80
+Too low.
+```
+END
+expect_refusal
+expect_output <<'END'
+m.md:2: hung: the program is waiting at "Port? " for more input
+    | Port? 80
+    | Too low.
+1 example: 0 passed, 1 failed
+END
+
+# Any text would do here, and the last answer is just Enter.
+console_with 'ask="Port? "' "$port" 'Port? 80' '{{...}}' 'Port?' '{{...}}' > m.md
+expect_exit 1 m.md
+expect_text 'm.md:5: hung: the program is waiting at "Port? " for more input'
+
+# Only the second run asks again.
+console_with 'ask="Port? "' \
+  'read -p "Port? "; if test -e taken; then read -p "Port? "; fi; touch taken; echo new' \
+  'Port? 80' old > m.md
+mkdir work
+expect_refusal --folder work
+expect_text 'not updated: in a second run, hung: the program is waiting at "Port? " for more input'
+
+# In every other way a question is a prompt.
+console_with 'ask="Port? "' "$port" 'Port? 80' 'Too small.' 'Port? 8080' Saved. > m.md
+sed 's/Too small/Too low/' m.md > expected.md
+expect_exit 0 --update m.md
+cmp m.md expected.md
