@@ -61,3 +61,33 @@ console_with 'ask="Port? "' "$port" 'Port? 80' 'Too small.' 'Port? 8080' Saved. 
 sed 's/Too small/Too low/' m.md > expected.md
 expect_exit 0 --update m.md
 cmp m.md expected.md
+
+# A question that takes one key leaves the Enter for the shell, which prompts again.
+one_key="read -n1 -p 'Sure? ' k; echo \"got \$k\""
+refusal="not updated: the shell prompted twice after one input;"
+refusal="$refusal a question that takes one key isn't supported"
+
+console_with 'prompt="Sure? "' "$one_key" 'Sure? y' 'got y' > m.md
+expect_refusal --accept-errors
+expect_output <<END
+m.md:1: $refusal
+     3   Sure? y
+     4   got y
+       + {{""}}\$
+1 example: 0 passed, 1 failed
+END
+
+expect_exit 1 m.md
+expect_output <<'END'
+m.md:1: outdated
+     3   Sure? y
+     4   got y
+       + {{""}}$
+1 example: 0 passed, 1 failed
+END
+
+# If a gap covers that prompt, the other replies can be updated.
+console_with 'prompt="Sure? "' "$one_key" 'Sure? y' 'got y' '{{...}}' '$ echo new' old > m.md
+sed 's/^old$/new/' m.md > expected.md
+expect_exit 0 --update m.md
+cmp m.md expected.md
