@@ -91,3 +91,41 @@ console_with 'prompt="Sure? "' "$one_key" 'Sure? y' 'got y' '{{...}}' '$ echo ne
 sed 's/^old$/new/' m.md > expected.md
 expect_exit 0 --update m.md
 cmp m.md expected.md
+
+# Takes a command that sets the shell up, its prompt after that, a question and an answer.
+answered() {
+  console_with 'ask="Sure? " prompt="% " prompt="(v) $ "' "$1" "$2$3; echo new" "Sure? $4" old
+}
+
+# No prompt is written, however the key is read, whatever the shell makes of the rest of the answer,
+# and whether or not a command fails.
+{
+  for question in "read -n1 -p 'Sure? '" "read -sn1 -p 'Sure? '" "read -N1 -p 'Sure? '; false" \
+    "bash -c \"read -n1 -p 'Sure? '\"" "printf 'Sure? '; dd bs=1 count=1 status=none"; do
+    answered : '$ ' "$question" y
+  done
+  for answer in y yes 'y#' 'y)' yexit; do
+    answered : '$ ' "read -n1 -p 'Sure? '" "$answer"
+    answered 'PS1="(v) $PS1"' '(v) $ ' "read -n1 -p 'Sure? '" "$answer"
+    answered "PS1='% '" '% ' "read -n1 -p 'Sure? '" "$answer"
+    answered PROMPT_COMMAND=: '$ ' "read -n1 -p 'Sure? '" "$answer"
+  done
+  answered : '$ ' "read -n1 -p 'Sure? '" 'y!x'
+  answered : '$ ' "read -n1 -p 'Sure? '" "yecho; read -p 'Sure? '" | sed '/^old$/a Sure? y'
+} > m.md
+expect_refusal
+expect_count 27 "$refusal"
+expect_refusal --accept-errors
+expect_count 27 "$refusal"
+
+# These only look like that, or are some other shell's prompts.
+{
+  console "printf '\$ \n\$ '" old
+  console 'echo "$PS1"' old
+  console 'echo "echo new" | bash --norc --noediting -i' old
+  console "PS1='top\n\$ '" old
+  answered : '$ ' "read -n1 -p 'Sure? '" ''
+  answered : '$ ' "read -n1 -p 'Sure? '; read" y
+} > m.md
+expect_exit 0 --update m.md
+expect_text '6 examples: 0 passed, 6 updated'
