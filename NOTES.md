@@ -1,7 +1,9 @@
 # Notes
 
 ## Open questions about the spec
-None.
+- **Does rule 11 cover the upper lines of a prompt that takes several,** as after `PS1='\w\n$ '`?
+  It's taken not to. The shell prompts once, a reader sees those lines, and a manual can only show
+  them as a reply. So they're written, and refusing would leave such an example with no updates.
 
 ## Rules that must always hold
 1. A named placeholder stands for the same text throughout an example.
@@ -17,6 +19,7 @@ None.
 9. A failed command's new reply is written only if I ask for that.
 10. An example that ends at a question that I've named is reported as hung, and never becomes the
     new text.
+11. An update never writes the default shell's own prompt as part of a reply.
 
 ## Other rules
 - Markdown's fenced blocks mark the examples, whatever the file's name.
@@ -39,6 +42,8 @@ None.
   another, show that prompt on a last line, which types Enter.
 - A question is known by its text alone, so with `ask="$ "` an example can't end at the shell's own
   prompt. If a line ends with several prompts or questions, the longest is the one that's showing.
+- The refusal that says "the shell prompted twice" is given for either run, and also if the default
+  shell prompted once and then exited or went on, or if a command printed its prompt by `${PS1@P}`.
 - A block that has prompts and no input is a mistake. So is an input with a gap, a control character
   or a placeholder that no earlier reply shows. The manual's other examples still run.
 - Fences count inside lists, quotations and HTML comments, at any indentation. Unknown words in a
@@ -58,7 +63,7 @@ None.
   or "Aborted" after an unfinished line doesn't count, or "OOMKilled" would.
 - Python's errors aren't watched by a hook, since that would show in the session.
 - The default shell is watched by traps, which leave `$?`, `$_` and `$PIPESTATUS` alone. They show
-  in `trap`, `set` and `$-`, and after `set -v`, and their names begin with `_st_`.
+  in `trap`, `set` and `$-`, and after `set -v`, and their names begin with `_st`.
 - A failed command is one with any other status but 0 and 141, a background job that a shell
   reports with "Exit", a Python traceback, or bash's or Python's report of an input that it refuses.
   Other prompts give no status, so their error messages are ordinary replies.

@@ -81,6 +81,9 @@ unnoticed, and an update writes the refusal in place of the real reply.
   `--accept-errors`. In the default shell, it counts wherever it stands in the input, unless the
   input tests it by `if`, `while`, `until`, `!`, `&&` or `||`. In Python, an exception counts, and
   so does an input that the interpreter refuses.
+- The default shell's own prompt, even with `--accept-errors`. After a question that takes one key,
+  the shell reads the Enter and prompts twice. If that reply differs from the manual's, the example
+  isn't updated. If it still fits, as it may with a gap, the other replies can be.
 - Lines that a gap covers, apart from one for each changed line that's replaced.
 - Anything, if the manual was edited while its examples ran.
 
@@ -99,6 +102,11 @@ already shows that line, or it's a short one such as "Killed" after an unfinishe
 
 A hang leaves no sign either if a command waits at text that looks like the next input's prompt, or
 at the example's end, like a `prompt=` that it has just been answered at.
+
+A stray prompt can still be written if it's that of a shell that `run=` names or that an example
+starts, or if the example replaces both `PS1` and `PROMPT_COMMAND`. With just `PS1` replaced, it's
+missed if the rest of a one-key answer runs something that prompts, or is a history expansion that
+fails. If an example's prompt takes several lines, all but the last count as a reply.
 
 ## How sure it is
 **Proved,** each with where its proof stops
@@ -119,6 +127,8 @@ at the example's end, like a `prompt=` that it has just been answered at.
   0 and 141, or had a failure that was noticed. New text is only taken from the replies that differ.
   Getting statuses from the shell, noticing other failures, telling whether the input tests them,
   and putting the new text in place are only tested.
+- **No example is updated if a reply that differs was seen to have the default shell's prompt.**
+  Seeing that prompt is only tested.
 - **A hang or a crash is a failure.** If a reply in any run timed out, flooded, was killed or
   reported a crash's status, its example neither passes nor is updated, and the exit code isn't 0.
   Nor is it 0 if any other example fails, or unless each block of each manual was judged. Each
@@ -149,6 +159,7 @@ programs write, or of a call that panics.
   against the same model.
 - Noticing a crash or a failure, and whether the input tests it, in some 900 shapes of input to bash
   5.2, and in Python 3.11. The notices of 23 signals, from bash and sh.
+- That a one-key answer gets no prompt written, in 27 shapes.
 - That a `run=` line does what it does for `sh`, in 18 shapes.
 - Carrying a placeholder into a reworded line, which is a guess that the second run then checks.
 - Whole manuals that mix passes, updates, errors, hangs and crashes, in lists and quotations and

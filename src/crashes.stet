@@ -49,6 +49,27 @@ pub fn prompt_on(line: [u8]) -> [u8]? {
   prompt
 }
 
+// Whether the default shell showed its own prompt anywhere but at the output's end. An example may
+// replace $PROMPT_COMMAND or $PS1, so the marks of both are looked for. Only the one in $PS1 has to
+// be on the last line, since the other comes before all of a prompt that takes several.
+pub fn has_stray_prompt(output: [u8], ends_at_prompt: Bool) -> Bool {
+  expected = if ends_at_prompt { 1 } else { 0 }
+  (ended, last) = output.cut_last('\n')
+  count_reports(output, " prompt") > expected
+    or count_reports(output, " own") > expected
+    or (last is not none and count_reports(ended, " own") > 0)
+}
+
+fn count_reports(output: [u8], ending: Str) -> Int {
+  var count = 0, rest = output
+  while rest.cut_bytes(report_start).1 is some(after) {
+    if after.cut(0x07).0.ends_with(ending) { count += 1 }
+    rest = after
+  }
+
+  count
+}
+
 // The status after SIGPIPE, which is how `yes | head` is meant to end.
 pub const broken_pipe = 141
 

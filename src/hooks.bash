@@ -95,9 +95,14 @@ _st_make_way() {
   esac
 }
 
-# The word marks where the prompt starts.
-PROMPT_COMMAND='{ builtin printf "\033]stay-true;%s prompt\007" \
-  "${PIPESTATUS[@]}" >/dev/tty; } 2>&-'
+# After a report for each status, one more marks where the prompt starts.
+PROMPT_COMMAND='{ builtin printf "\033]stay-true;%s\007" \
+  "${PIPESTATUS[@]}" " prompt" >/dev/tty; } 2>&-'
+
+# A shell that an example starts inherits $PS1, but not this array, so only this one's report ends
+# with the word.
+declare -a _stay_true=yes
+PS1=${PS1/'$?'/'$?${_stay_true+ own}'}
 
 # Functions and subshells inherit these traps. The one for ERR also keeps `$(command)` from
 # replacing its subshell with the command. It calls no function, whose commands would each take a

@@ -128,6 +128,20 @@ test "an error is only written on request" {
   })
 }
 
+test "the shell's own prompt in either run's reply is refused, even if errors are accepted" {
+  prompt = "\u{1b}]stay-true;1\u{7}\u{1b}]stay-true; prompt\u{7}$ "
+  stray: List<ScriptStep> = [:stdout("hi\r\n{prompt}{prompt}")]
+  good: List<ScriptStep> = [:stdout("hi\r\n$ ")]
+  (first, second) = each((stray, good), (good, stray))
+  with_program(second, () => {
+    Exec.register_once("sh", replying(first))
+    updated = run_command("--update {each("", "--accept-errors ")}manual.md")
+    expect updated.exit_code == 1
+      and updated.stdout.contains("not updated: the shell prompted twice")
+    expect read_file("manual.md") == original
+  })
+}
+
 test "an edit that's made while the examples run isn't lost" {
   with_program([:sleep(2s), :stdout("hi\r\n$ ")], () => {
     checker = start_command("--update manual.md")

@@ -45,6 +45,9 @@ pub fn describe(file: Str, block: Block, verdict: Verdict) -> List<Text> {
 
 fn explain(objection: Objection) -> Text {
   match objection {
+    :stray_prompt => {
+      "the shell prompted twice after one input; a question that takes one key isn't supported"
+    }
     :error => "a command failed; if the manual should show that, add --accept-errors"
     :unreadable(message) => "with these changes, {message}"
     :varies => "a second run gave other replies; mark what varies with a placeholder or a gap"

@@ -12,7 +12,8 @@ pub data Response {
   stop: Stop,
   statuses: List<Int> = [],
   failures: List<Failure> = [],
-  is_midway: Bool = false,  // the command went on after those statuses
+  is_midway: Bool = false,         // the command went on after those statuses
+  has_stray_prompt: Bool = false,  // the default shell's own prompt is among the lines
 }
 
 // Why the response ended.
@@ -100,6 +101,7 @@ pub fn read_response(output: [u8], echo: Echo, stop: Stop) -> Response {
     statuses,
     failures: reported,
     is_midway: crashes.last_report_is_midway(output),
+    has_stray_prompt: crashes.has_stray_prompt(output, ends_at_prompt: stop is :prompt(_)),
   }
 }
 

@@ -86,6 +86,11 @@ pub fn Transcript.outputs(self, example: Example) -> List<List<Text>> {
   outputs
 }
 
+// Whether a reply that differs from the manual's has the default shell's own prompt in it.
+pub fn Transcript.has_new_stray_prompt(self, fit: Fit) -> Bool {
+  any at, response in @responses { response.has_stray_prompt and fit.differs(at) }
+}
+
 // Whether a reply that differs from the manual's comes from a command that failed.
 pub fn Transcript.has_new_error(self, example: Example, fit: Fit) -> Bool {
   claim result or @has_only_old_errors(example, fit)

@@ -28,10 +28,11 @@ pub type Verdict =
   | broken(Breakdown)
   | unreadable(Mistake)
 
-// The lines that a block should have, and whether a reply that has changed is that of an error.
-pub data Proposal { lines: List<List<u8>>, has_error: Bool }
+// The lines that a block should have, and whether a reply that has changed is that of an error, or
+// has the shell's own prompt in it.
+pub data Proposal { lines: List<List<u8>>, has_error: Bool, has_stray_prompt: Bool }
 
-pub type Objection = error | unreadable(Text) | varies | broke(Trouble) | not_saved
+pub type Objection = stray_prompt | error | unreadable(Text) | varies | broke(Trouble) | not_saved
 
 // Returns none for a block that isn't an example.
 pub fn judge(block: Block, conditions: Conditions) -> Verdict? {
@@ -73,6 +74,9 @@ pub fn judge(block: Block, conditions: Conditions) -> Verdict? {
     conditions.mode is :update_even_errors or not proposal.has_error
   }
 
+  // One that has the shell's own prompt is never written.
+  claim if succeeds and result is some(:updated(proposal)) { not proposal.has_stray_prompt }
+
   found = try (read_example(block) catch Mistake(mistake) { return :unreadable(mistake) })
   proposal = (run(found, conditions) catch Breakdown(breakdown) { return :broken(breakdown) })
     else return :passed
@@ -87,6 +91,7 @@ pub fn judge(block: Block, conditions: Conditions) -> Verdict? {
 // A proposal is only good if it passes a run of its own. That keeps out output that differs each
 // time, a program that crashes now and then, and a wrong guess about a placeholder.
 fn objection_to(proposal: Proposal, block: Block, conditions: Conditions) -> Objection? {
+  if proposal.has_stray_prompt { return :stray_prompt }
   if proposal.has_error and conditions.mode is not :update_even_errors { return :error }
 
   revised = (read_example(Block { ..block, lines: proposal.lines }) catch Mistake(mistake) {
@@ -94,7 +99,7 @@ fn objection_to(proposal: Proposal, block: Block, conditions: Conditions) -> Obj
   }) else panic("the fence is the same")
 
   further = run(revised, conditions) catch Breakdown(breakdown) { return :broke(breakdown.trouble) }
-  if further is none { none } else { :varies }
+  if (try further).has_stray_prompt { :stray_prompt } else { :varies }
 }
 
 // Returns none if the example passes.
@@ -137,6 +142,13 @@ fn propose(example: Example, transcript: Transcript) -> Proposal? {
       and (proposal.has_error or transcript.has_only_old_errors(example, found))
   }
 
+  // A proposal is marked just when it takes new text from a reply that has the shell's own prompt.
+  claim if result is some(proposal) {
+    proposal.has_stray_prompt == any at, response in transcript.responses {
+      response.has_stray_prompt and found.has_changes_in(at)
+    }
+  }
+
   outputs = transcript.outputs(example)
   best = fit.best_fit(example.replies, outputs, transcript.typed)
   if best.cost.is_zero() {
@@ -147,8 +159,11 @@ fn propose(example: Example, transcript: Transcript) -> Proposal? {
     return none
   }
 
-  lines = revise.revise(example, outputs, best).lines(example)
-  Proposal { lines, has_error: transcript.has_new_error(example, best) }
+  Proposal {
+    lines: revise.revise(example, outputs, best).lines(example),
+    has_error: transcript.has_new_error(example, best),
+    has_stray_prompt: transcript.has_new_stray_prompt(best),
+  }
 }
 
 fn leaves_nothing_over(example: Example, outputs: [List<Text>], best: Fit) -> Bool {

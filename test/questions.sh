@@ -122,10 +122,11 @@ expect_count 27 "$refusal"
 {
   console "printf '\$ \n\$ '" old
   console 'echo "$PS1"' old
+  console 'echo new | cat | cat' old
   console 'echo "echo new" | bash --norc --noediting -i' old
   console "PS1='top\n\$ '" old
   answered : '$ ' "read -n1 -p 'Sure? '" ''
   answered : '$ ' "read -n1 -p 'Sure? '; read" y
 } > m.md
 expect_exit 0 --update m.md
-expect_text '6 examples: 0 passed, 6 updated'
+expect_text '7 examples: 0 passed, 7 updated'
