@@ -26,3 +26,104 @@ False
 END
 expect_exit 0 m.md
 [ ! -e home/.python_history ] || fail 'a history was created'
+
+# Each example sees only its own input in the history, and then ends in its own way. An example that
+# ends at the prompt is hung up on.
+while IFS= read -r ending; do
+  printf '```pycon timeout=60s\n'
+  printf '>>> import os, sys, readline; readline.get_current_history_length()\n1\n'
+  printf '>>> %s\n```\n' "$ending"
+done > endings.md <<'END'
+pass
+exit()
+raise SystemExit(3)
+os._exit(0)
+os.close(0)
+import signal; _ = signal.signal(signal.SIGHUP, signal.SIG_IGN)
+import atexit; atexit._run_exitfuncs()
+globals().clear(); __import__('sys').exit()
+END
+
+# Python's manual suggests the last two of these startup files.
+mkdir startup
+echo 'from os import *; greeting = "hello"' > startup/names.py
+echo 'half = 1; 1 / 0' > startup/broken.py
+echo 'import sys; del sys.__interactivehook__' > startup/no_hook.py
+cat > startup/saves.py <<'END'
+import atexit, os, readline
+history = os.path.expanduser("~/.python_history")
+try:
+    readline.read_history_file(history)
+except FileNotFoundError:
+    pass
+atexit.register(readline.write_history_file, history)
+END
+cat > startup/appends.py <<'END'
+import atexit, os, readline
+history = os.path.expanduser("~/.python_history")
+try:
+    readline.read_history_file(history)
+except FileNotFoundError:
+    open(history, "wb").close()
+def save():
+    readline.append_history_file(1, history)
+atexit.register(save)
+END
+
+# Runs a command with no $PYTHONSTARTUP, and then with each kind.
+with_each_startup() {
+  "$@"
+  for file in '' "$PWD"/startup/*.py "$PWD/missing.py"; do
+    (export PYTHONSTARTUP="$file"; "$@")
+  done
+}
+
+describe_home() { find home -mindepth 1 -printf '%p %i %s %T@ %A@\n'; }
+
+# The home folder stays as it was, with a history or without. The old time would show a read.
+expect_home_untouched() {
+  for has_history in yes no; do
+    rm -f home/.python_history
+    if [ $has_history = yes ]; then
+      echo 'mine = 1' > home/.python_history
+      touch -d 2000-01-01 home/.python_history
+    fi
+
+    describe_home > before
+    expect_exit 0 endings.md
+    describe_home | diff before - || fail "the history was used, with ${PYTHONSTARTUP-}"
+  done
+}
+with_each_startup expect_home_untouched
+
+# All else is as in a Python that run= names, whose replies are taken here as the right ones.
+printf '"~": "40 + 2"\n' > home/.inputrc
+cat > probes <<'END'
+>>> dir()
+>>> __name__, __doc__, __spec__, type(__loader__), getattr(__loader__, 'path', None)
+>>> import builtins, os, sys, readline
+>>> dir(builtins), sorted(sys.modules), sys.path, sys.argv, sys.flags
+>>> sorted(os.environ), os.getenv('HOME'), os.getenv('PYTHONSTARTUP')
+>>> os.listdir(), os.listdir('/proc/self/fd'), getattr(sys, 'last_type', None) is ZeroDivisionError
+>>> getattr(sys, '__interactivehook__', print).__qualname__, readline.read_history_file
+>>> ~
+>>> sys.byteor	
+>>> readline.write_history_file('own'); 'own' in os.listdir()
+END
+expect_usual_python() {
+  { echo '```pycon run="python3 -q" timeout=60s'; cat probes; echo '```'; } > usual.md
+  expect_exit 0 --update --accept-errors usual.md
+  grep -qx 42 usual.md || fail 'the probes were not answered'
+  sed '1s/ run="[^"]*"//' usual.md > m.md
+  expect_exit 0 m.md
+}
+with_each_startup expect_usual_python
+
+# A Python that an example starts for itself keeps a history as usual.
+for fence in 'pycon run="python3 -q"' 'console prompt=">>> "'; do
+  rm -f home/.python_history
+  { echo "\`\`\`$fence timeout=60s"; printf '%s\n' '$ python3 -q' '>>> own = 1' '>>> exit()' '```'; } |
+    sed '/^```pycon/{n;d}' > m.md
+  expect_exit 0 m.md
+  grep -qx 'own = 1' home/.python_history || fail "there is no history with $fence"
+done
