@@ -20,6 +20,7 @@
 10. An example that ends at a question that I've named is reported as hung, and never becomes the
     new text.
 11. An update never writes the default shell's own prompt as part of a reply.
+12. A `pycon` example leaves my Python history as it was, unless its own inputs write to it.
 
 ## Other rules
 - Markdown's fenced blocks mark the examples, whatever the file's name.
@@ -53,6 +54,8 @@
 - An update saves a new file under the manual's name, so another hard link keeps the old text.
 - The terminal has 80 columns and 24 rows. TERM is dumb, PAGER and GIT_PAGER are cat, PS1 and PS2
   are set, and bash reads no startup files and saves no history.
+- In `pycon`, a history that `$PYTHONSTARTUP` keeps under another name is left alone too. If that
+  file is missing or fails, the traceback before the first prompt has frames of the checker's own.
 - A shell's status from 130 to 192, other than SIGPIPE's 141, is a crash. So is a shell's notice
   such as "Segmentation fault". In the default shell, that holds inside `$(…)`, backquotes,
   parentheses and functions too, even if the input tests the command.

@@ -68,6 +68,12 @@ is the manual's folder. A reply ends when a prompt is showing and the kernel say
 is waiting for input, so programs need prompts. Each input ends with Enter, so full-screen programs
 and questions that take one key aren't supported.
 
+The Python that `pycon` starts doesn't read or write your history. It still runs your
+`$PYTHONSTARTUP`, but readline's functions for history files only work for the example's own inputs.
+A startup file that opens the history in some other way isn't stopped, and nor is a read by
+`sitecustomize`, though the example doesn't see those lines. A Python that `run=` names or a shell
+starts keeps its history as usual.
+
 **Use `ask=` for questions.** An example that ends while its program waits at one has hung, however
 often it was answered before, and even if `prompt=` gives the same text. With just `prompt=`, a
 question that's asked again looks like a REPL's prompt, where an example may end. That hang goes
@@ -160,6 +166,8 @@ programs write, or of a call that panics.
 - Noticing a crash or a failure, and whether the input tests it, in some 900 shapes of input to bash
   5.2, and in Python 3.11. The notices of 23 signals, from bash and sh.
 - That a one-key answer gets no prompt written, in 27 shapes.
+- That `pycon` leaves the home folder alone, for 8 endings and several kinds of startup file, and
+  that its names, modules, variables and line editor are otherwise those of a plain `python3 -q`.
 - That a `run=` line does what it does for `sh`, in 18 shapes.
 - Carrying a placeholder into a reworded line, which is a guess that the second run then checks.
 - Whole manuals that mix passes, updates, errors, hangs and crashes, in lists and quotations and

@@ -71,9 +71,22 @@ fn preset_for(language: Str) -> Setup? {
       prompts: ["$ "],
       continuations: ["> "],
     }
-    "pycon" => Setup { command: "python3 -q", prompts: [">>> "], continuations: ["... "] }
+    "pycon" => Setup {
+      command: python_without_history(),
+      prompts: [">>> "],
+      continuations: ["... "],
+    }
     else => none
   }
+}
+
+const python_hooks: Str = embed "hooks.py"
+
+// The hooks take the place of the user's $PYTHONSTARTUP, and then run it. Passing them by -i and -c
+// would show in sys.argv and sys.flags.
+fn python_without_history() -> Text {
+  variables = `${PYTHONSTARTUP+"_st_startup=$PYTHONSTARTUP"} PYTHONSTARTUP=/dev/fd/3`
+  "exec env {variables} python3 -q 3<<'END'\nexec(r'''{python_hooks}''', \{})\nEND"
 }
 
 fn read_prompt(text: Str) -> Prompt {

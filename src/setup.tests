@@ -1,7 +1,7 @@
 expect read_setup("") is none and read_setup("python it's") is none
 expect read_setup("console skip") is none
 expect read_setup(`python title="how to use run=x"`) is none
-expect read_setup("pycon title=x")?.command == "python3 -q"
+expect read_setup("pycon title=x")?.command == python_without_history()
 expect read_setup(`console prompt="Name: "`)?.prompts == ["$ ", "Name: "]
 
 expect read_setup(`sql run="sqlite3 -box" prompt="sqlite> " more="...> " timeout=2m`)

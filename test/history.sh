@@ -32,16 +32,16 @@ expect_exit 0 m.md
 while IFS= read -r ending; do
   printf '```pycon timeout=60s\n'
   printf '>>> import os, sys, readline; readline.get_current_history_length()\n1\n'
-  printf '>>> %s\n```\n' "$ending"
+  printf '>>> %b\n```\n' "$ending"
 done > endings.md <<'END'
 pass
 exit()
 raise SystemExit(3)
 os._exit(0)
-os.close(0)
+os.close(0)\n{{""}}>>>
 import signal; _ = signal.signal(signal.SIGHUP, signal.SIG_IGN)
 import atexit; atexit._run_exitfuncs()
-globals().clear(); __import__('sys').exit()
+setattr = getattr = vars = None; exit()
 END
 
 # Python's manual suggests the last two of these startup files.
@@ -96,11 +96,18 @@ expect_home_untouched() {
 }
 with_each_startup expect_home_untouched
 
+# The same lines may be in a module that Python runs before any startup file.
+mkdir site
+cp startup/saves.py site/sitecustomize.py
+echo 'mine = 1' > home/.python_history
+(export PYTHONPATH="$PWD/site"; expect_exit 0 endings.md)
+[ "$(cat home/.python_history)" = 'mine = 1' ] || fail 'sitecustomize saved the history'
+
 # All else is as in a Python that run= names, whose replies are taken here as the right ones.
 printf '"~": "40 + 2"\n' > home/.inputrc
 cat > probes <<'END'
 >>> dir()
->>> __name__, __doc__, __spec__, type(__loader__), getattr(__loader__, 'path', None)
+>>> __name__, __doc__, type(__spec__), type(__loader__), getattr(__loader__, 'path', None)
 >>> import builtins, os, sys, readline
 >>> dir(builtins), sorted(sys.modules), sys.path, sys.argv, sys.flags
 >>> sorted(os.environ), os.getenv('HOME'), os.getenv('PYTHONSTARTUP')
