@@ -77,7 +77,7 @@ starts keeps its history as usual.
 **Use `ask=` for questions.** An example that ends while its program waits at one has hung, however
 often it was answered before, and even if `prompt=` gives the same text. With just `prompt=`, a
 question that's asked again looks like a REPL's prompt, where an example may end. That hang goes
-unnoticed, and an update writes the refusal in place of the real reply.
+unnoticed, so an update can replace "Saved." with the program's complaint about the answer.
 
 ## What an update won't write
 - An example that hangs or crashes, even if the crash is that of a command inside the shell. In the
