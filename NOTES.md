@@ -1,13 +1,14 @@
 # Notes
 
 ## Open questions about the spec
-- **Does rule 11 cover the upper lines of a prompt that takes several,** as after `PS1='\w\n$ '`?
-  It's taken not to. The shell prompts once, a reader sees those lines, and a manual can only show
-  them as a reply. So they're written, and refusing would leave such an example with no updates.
+- **May a session's first block show just a greeting, with the inputs in later blocks?** It may if
+  `run=` names the program. Otherwise it's still the mistake "no line starts with a prompt", since
+  the default shell and Python print no greeting, and an update would erase the block.
 
 ## Rules that must always hold
-1. A named placeholder stands for the same text throughout an example.
-2. Updating changes no byte outside the failing examples, and checking changes none at all.
+1. A named placeholder stands for the same text throughout an example, and so in all the blocks of a
+   session.
+2. Updating changes no byte of a manual outside the failing examples, and checking changes none.
 3. An example that hangs or crashes is reported as a failure, and never becomes the new expected
    text.
 4. An example passes only if the program's replies are what the manual shows.
@@ -19,8 +20,12 @@
 9. A failed command's new reply is written only if I ask for that.
 10. An example that ends at a question that I've named is reported as hung, and never becomes the
     new text.
-11. An update never writes the default shell's own prompt as part of a reply.
+11. An update never writes the default shell's own prompt as part of a reply. The upper lines of a
+    prompt that takes several count as a reply.
 12. A `pycon` example leaves my Python history as it was, unless its own inputs write to it.
+13. A session is one example, so each of these rules holds for the whole of it. It's updated whole
+    or not at all, and no byte changes outside its blocks whose replies differ.
+14. A file block never writes outside its session's folder, or over a manual that's being checked.
 
 ## Other rules
 - Markdown's fenced blocks mark the examples, whatever the file's name.
@@ -45,8 +50,8 @@
   prompt. If a line ends with several prompts or questions, the longest is the one that's showing.
 - The refusal that says "the shell prompted twice" is given for either run, and also if the default
   shell prompted once and then exited or went on, or if a command printed its prompt by `${PS1@P}`.
-- A block that has prompts and no input is a mistake. So is an input with a gap, a control character
-  or a placeholder that no earlier reply shows. The manual's other examples still run.
+- An example that has prompts and no input is a mistake. So is an input with a gap, a control
+  character or a placeholder that no earlier reply shows. The manual's other examples still run.
 - Fences count inside lists, quotations and HTML comments, at any indentation. Unknown words in a
   fence are ignored.
 - A block ends with its list item or quotation, and an example that ends so is a mistake. A closing
@@ -92,5 +97,21 @@
 - A placeholder beside a gap takes all of its word.
 - A new line gets a placeholder wherever it has that placeholder's value, if that's 4 bytes or more.
 - After 1,000 tries at values for placeholders that conflict, an update is the smallest found so
-  far. An example fails, and isn't updated, if aligning it takes 10 s, or its time limit if that's
-  longer.
+  far. An example fails, and isn't updated, if aligning it takes 10 s, or its longest time limit if
+  that's longer.
+- A session is run and reported in its first block's turn, and counts once. Each block with changes
+  gets its own heading, and a refusal gives the same reason in each, even for a second run's hang.
+  Trouble before the first input is reported at the fence that first names the program.
+- One mistake fails a whole session before it runs, and those in fences are found first. A blank
+  `session=` fails alone. A later block that's empty doesn't begin with an input. A placeholder
+  that's spelled in two ways is reported at the block that first has the second.
+- Two fences name the same program if their `run=` is the same text, or they have none and their
+  languages start the same one. So a plain `console` can't follow `console run=sh`, though `text`
+  can. A file's language and `run=` name no program.
+- A file's path can't be blank or absolute, or have a `..` part. One that ends with `/` or names a
+  folder or a pipe can't be written. A link is followed if it ends inside the folder, even at a
+  missing file, unless it gets there through another folder's links.
+- A file is replaced by a new one, so another hard link keeps the old text. A hard link to a manual
+  counts as that manual. If it can't be told whether a file is one of the manuals, it isn't written.
+- Files after a session's last input are written too. With `--folder`, files stay after the run,
+  even a check's.
