@@ -1,21 +1,21 @@
-// Reads a block as an example: what to type, and the replies to expect. Lines are counted from the
-// block's first, which is 0.
+// Reads blocks as an example: what to type, and the replies to expect. A `part` is the index of one
+// of its blocks, and lines are counted from that block's first, which is 0.
 import ./blocks { Block }
 import ./markup
 import ./pattern { Pattern }
 import ./setup { BadSetup, Prompt, Setup, read_setup }
 
 pub data Example {
-  block: Block,
+  blocks: List<Block>,
   setup: Setup,
   inputs: List<Input>,
   replies: List<Reply>,  // the program's greeting, and then one for each input
 }
 
-pub data Input { prompt: Prompt, pattern: Pattern, at: Int }
+pub data Input { prompt: Prompt, pattern: Pattern, part: Int, at: Int }
 
 // `end` is the line after its last item. Blank lines from there on just separate the inputs.
-pub data Reply { items: List<Item> = [], end: Int }
+pub data Reply { items: List<Item> = [], part: Int, end: Int }
 
 pub type ItemKind = line | gap | unordered
 
@@ -27,9 +27,12 @@ pub data Expected { pattern: Pattern, at: Int }
 pub data Mistake { line_number: Int, message: Text }
 
 // Returns none for a block that isn't an example.
-pub fn read_example(block: Block) -> Example? {
-  claim if succeeds and result is some(found) { found.block == block and block.is_closed }
+pub fn read_example(blocks: [Block]) -> Example? {
+  claim if succeeds and result is some(found) {
+    found.blocks == blocks and every block in blocks { block.is_closed }
+  }
 
+  [block] = blocks else panic("each example has one block so far")
   setup =
     try (read_setup(block.info) catch BadSetup(bad) { fail fence_mistake(block, bad.message) })
   if not block.is_closed { fail fence_mistake(block, "this fence is never closed") }
@@ -41,7 +44,13 @@ pub fn read_example(block: Block) -> Example? {
       setup.prompt_starting(content, follows_input: at > 0 and at == reply_start) else continue
 
     replies.push(read_reply(block, reply_start, at))
-    inputs.push(Input { prompt, pattern: markup.parse(content.strip_prefix(prompt) else ""), at })
+    inputs.push(Input {
+      prompt,
+      pattern: markup.parse(content.strip_prefix(prompt) else ""),
+      part: 0,
+      at,
+    })
+
     reply_start = at + 1
   }
 
@@ -51,10 +60,13 @@ pub fn read_example(block: Block) -> Example? {
   }
 
   replies.push(read_reply(block, reply_start, block.lines.size))
-  example = Example { block, setup, inputs, replies }
+  example = Example { blocks, setup, inputs, replies }
   check_names(example)
   example
 }
+
+// The line number of the fence that starts the program.
+pub fn Example.line_number(self) -> Int { @blocks[@replies[0].part].line_number }
 
 // Returns the placeholders' names, once for each use.
 pub fn Reply.names(self) -> List<Text> {
@@ -81,7 +93,7 @@ fn read_reply(block: Block, start: Int, limit: Int) -> Reply {
     items.push(item)
   }
 
-  Reply { items, end }
+  Reply { items, part: 0, end }
 }
 
 fn read_item(block: Block, start: Int, limit: Int) -> Item {
@@ -121,7 +133,7 @@ fn check_names(example: Example) {
   var shown = Set.of(example.replies[0].names())
   for index, input in example.inputs {
     if why_untypable(input.pattern, shown) is some(reason) {
-      fail mistake(example.block, input.at, reason)
+      fail mistake(example.blocks[input.part], input.at, reason)
     }
 
     shown.extend(example.replies[index + 1].names())
@@ -130,7 +142,7 @@ fn check_names(example: Example) {
   for name in shown {
     if shown.has("{name}...") {
       both = "{markup.placeholder(name)} and {markup.placeholder("{name}...")}"
-      fail fence_mistake(example.block, "a placeholder is spelled both as {both}")
+      fail fence_mistake(example.blocks[0], "a placeholder is spelled both as {both}")
     }
   }
 }

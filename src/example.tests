@@ -40,5 +40,5 @@ test "a mistake is reported with its line" {
   expect false
 }
 
-expect read_example(find_blocks("```console\n$ ls\n")[0]) fails Mistake { line_number: 1, .. }
-expect read_example(find_blocks("```c\nint x;\n")[0]) is none
+expect read_example(find_blocks("```console\n$ ls\n")) fails Mistake { line_number: 1, .. }
+expect read_example(find_blocks("```c\nint x;\n")) is none

@@ -4,5 +4,5 @@ import ./example { Example, read_example }
 // Reads a console example whose lines are separated by bars.
 pub fn example_of(lines: Str, info: Str = "console") -> Example {
   document = "```{info}\n{lines.replace("|", "\n")}\n```\n"
-  read_example(find_blocks(document)[0]) else panic("it's an example")
+  read_example(find_blocks(document)) else panic("it's an example")
 }

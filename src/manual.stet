@@ -8,12 +8,13 @@ import ./session
 import ./splice { Splice }
 import ./verdict { Conditions, Proposal, Verdict }
 
-data Update { block: Block, proposal: Proposal }
+data Update { group: List<Block>, proposal: Proposal }
 
-spec fn is_splice_for(change: Splice, block: Block, proposal: Proposal) -> Bool {
+spec fn is_splice_for(change: Splice, block: Block, revised: Block?) -> Bool {
   change.start == block.start
     and change.end == blocks.end_of(block)
-    and change.bytes == proposal.lines.join([])
+    and revised is some(new)
+    and change.bytes == new.lines.join([])
 }
 
 // Whether each example so far has passed or been judged right to update, and none has hung or
@@ -43,19 +44,23 @@ pub fn check(file: cli.File, conditions: Conditions, edit tally: Tally) {
   // with the lines that were judged to be right.
   claim before splice.apply(original, splices) {
     every change in splices {
-      any verdict.judge(block, _) returned some(:updated(proposal)) {
-        blocks.is_fenced(original, block)
-          and block.is_closed
-          and is_splice_for(change, block, proposal)
+      any verdict.judge(group, _) returned some(:updated(proposal)) {
+        any part, block in group {
+          blocks.is_fenced(original, block)
+            and block.is_closed
+            and is_splice_for(change, block, proposal.blocks.get(part))
+        }
       }
     }
   }
 
-  // Each example that was judged to need a splice has one.
+  // Each example that was judged to need an update has a splice for every one of its blocks.
   claim before splice.apply(_, splices) {
-    every verdict.judge(block, _) returned judged {
+    every verdict.judge(group, _) returned judged {
       if judged is some(:updated(proposal)) {
-        any change in splices { is_splice_for(change, block, proposal) }
+        every part, block in group {
+          any change in splices { is_splice_for(change, block, proposal.blocks.get(part)) }
+        }
       }
     }
   }
@@ -65,8 +70,8 @@ pub fn check(file: cli.File, conditions: Conditions, edit tally: Tally) {
   claim if succeeds and tally.failed == old tally.failed { has_no_failure() }
 
   // Each failure is printed, and an update only once the manual has been saved.
-  claim after verdict.judge(block, _) returned some(found) {
-    found is :updated(_) or announce(_, block, found, _) called
+  claim after verdict.judge(group, _) returned some(found) {
+    found is :updated(_) or announce(_, group, found, _) called
   }
 
   claim before announce(_, _, said, _) {
@@ -92,18 +97,18 @@ pub fn check(file: cli.File, conditions: Conditions, edit tally: Tally) {
     invariant verdict.judge.calls.size == at
     invariant every verdict.judge(earlier, _) returned judged {
       if judged is some(:updated(proposal)) {
-        any update in updates { update.block == earlier and update.proposal == proposal }
+        any update in updates { update.group == earlier and update.proposal == proposal }
       }
     }
 
     invariant every update in updates {
       any verdict.judge(judged, _) returned some(:updated(proposal)) {
-        judged == update.block and proposal == update.proposal
+        judged == update.group and proposal == update.proposal
       }
     }
 
     invariant every update in updates {
-      blocks.is_fenced(document, update.block) and update.block.is_closed
+      every one in update.group { blocks.is_fenced(document, one) and one.is_closed }
     }
 
     invariant tally.failed >= old tally.failed
@@ -114,9 +119,10 @@ pub fn check(file: cli.File, conditions: Conditions, edit tally: Tally) {
 
     invariant not updates.is_empty() or verdict.judge never returned some(:updated(_))
 
-    match verdict.judge(block, conditions) {
-      some(:updated(proposal)) => updates.push(Update { block, proposal })
-      some(other) => announce(file, block, other, edit tally)
+    group: List<Block> = [block]
+    match verdict.judge(group, conditions) {
+      some(:updated(proposal)) => updates.push(Update { group, proposal })
+      some(other) => announce(file, group, other, edit tally)
       none => {}
     }
   }
@@ -124,28 +130,38 @@ pub fn check(file: cli.File, conditions: Conditions, edit tally: Tally) {
   if updates.is_empty() { return }
 
   // An update is only announced once it's known whether it was saved.
-  updated = splice.apply(document, updates.map(update => update.splice()))
+  updated = splice.apply(document, splices_for(updates))
   snapshot.replace_if_unchanged(file.path(), updated) catch error {
     for update in updates {
-      announce(file, update.block, :not_updated(update.proposal, :not_saved), edit tally)
+      announce(file, update.group, :not_updated(update.proposal, :not_saved), edit tally)
     }
 
     fail error
   }
 
   for update in updates {
-    announce(file, update.block, :updated(update.proposal), edit tally)
+    announce(file, update.group, :updated(update.proposal), edit tally)
   }
 }
 
-fn Update.splice(self) -> Splice {
-  Splice { start: @block.start, end: @block.end(), bytes: @proposal.lines.join([]) }
+// The blocks of two examples may alternate.
+fn splices_for(updates: [Update]) -> List<Splice> {
+  var splices = List<Splice>()
+  for update in updates {
+    for part, block in update.group {
+      bytes = update.proposal.blocks[part].lines.join([])
+      splices.push(Splice { start: block.start, end: block.end(), bytes })
+    }
+  }
+
+  splices.sort_by(change => change.start)
+  splices
 }
 
-fn announce(file: cli.File, block: Block, verdict: Verdict, edit tally: Tally) {
+fn announce(file: cli.File, group: [Block], verdict: Verdict, edit tally: Tally) {
   claim tally.failed == old tally.failed + if verdict is :passed | :updated(_) { 0 } else { 1 }
   claim verdict is :passed or Console.print called
 
   tally.add(verdict)
-  for line in report.describe(file.text(), block, verdict) { Console.print(line) }
+  for line in report.describe(file.text(), group, verdict) { Console.print(line) }
 }

@@ -23,15 +23,15 @@ pub fn Tally.summary(self) -> Text {
 }
 
 // Returns lines that are safe to print, whatever the manual and the program put in them.
-pub fn describe(file: Str, block: Block, verdict: Verdict) -> List<Text> {
+pub fn describe(file: Str, blocks: [Block], verdict: Verdict) -> List<Text> {
   claim result.is_empty() == (verdict is :passed)
 
   lines: List<Text> = match verdict {
     :passed => []
-    :outdated(proposal) => ["{file}:{block.line_number}: outdated"] + changes(block, proposal)
-    :updated(proposal) => ["{file}:{block.line_number}: updated"] + changes(block, proposal)
+    :outdated(proposal) => changed_blocks(file, blocks, proposal, "outdated")
+    :updated(proposal) => changed_blocks(file, blocks, proposal, "updated")
     :not_updated(proposal, objection) => {
-      ["{file}:{block.line_number}: not updated: {explain(objection)}"] + changes(block, proposal)
+      changed_blocks(file, blocks, proposal, "not updated: {explain(objection)}")
     }
     :unreadable(mistake) => ["{file}:{mistake.line_number}: {mistake.message}"]
     :broken(breakdown) => {
@@ -56,9 +56,23 @@ fn explain(objection: Objection) -> Text {
   }
 }
 
+// Gives each block that changes a heading. If none does, the verdict still needs one.
+fn changed_blocks(file: Str, blocks: [Block], proposal: Proposal, heading: Str) -> List<Text> {
+  var lines = List<Text>()
+  for part, block in blocks {
+    revised = proposal.blocks[part]
+    if revised == block { continue }
+
+    lines.push("{file}:{block.line_number}: {heading}")
+    lines.append(changes(block, revised))
+  }
+
+  if lines.is_empty() { ["{file}:{blocks[0].line_number}: {heading}"] } else { lines }
+}
+
 // Shows each change among the lines around it. An old line has its number in the manual.
-fn changes(block: Block, proposal: Proposal) -> List<Text> {
-  rows = diff.lines(block.lines.join([]), proposal.lines.join([]), context_lines)
+fn changes(block: Block, revised: Block) -> List<Text> {
+  rows = diff.lines(block.lines.join([]), revised.lines.join([]), context_lines)
   rows.filter(row => row.kind is not :collapsed).map(row => {
     number = if row.kind is :added { "" } else { "{block.number_of(row.old_line - 1)}" }
     "{number.pad_start(6)} {row.kind.mark()} {block.content(row.text)}"

@@ -1,4 +1,5 @@
 // Writes the new lines of an outdated example. A line that still holds keeps its exact bytes.
+import ./blocks { Block }
 import ./example { Example, is_marker_line }
 import ./fit { Fit }
 import ./layout
@@ -6,13 +7,11 @@ import ./markup
 import ./pattern { Values }
 import ./reword { reword }
 
-// The changes to a block, by the indexes of its lines. `values` includes those of the placeholders
-// that were carried over to new lines.
-pub type Revision {
-  pub readonly values: Values,
-  removed: Set<Int> = Set(),
-  added_before: Map<Int, List<Text>> = Map(),
-}
+// The changes to an example, by the indexes of a block and of a line in it. `values` includes those
+// of the placeholders that were carried over to new lines.
+pub type Revision { pub readonly values: Values, edits: Map<Int, Edits> = Map() }
+
+type Edits { removed: Set<Int> = Set(), added_before: Map<Int, List<Text>> = Map() }
 
 // `outputs` has the real lines of the example's first replies, or of them all.
 pub fn revise(example: Example, outputs: [List<Text>], fit: Fit) -> Revision {
@@ -27,25 +26,34 @@ pub fn revise(example: Example, outputs: [List<Text>], fit: Fit) -> Revision {
   for at, lines in outputs {
     if not fit.differs(at) { continue }
 
+    edit edits = revision.edits.get_or_insert(example.replies[at].part, Edits {})
     plan = layout.lay_out(example.replies[at], lines, fit.alignments[at].pairs)
-    revision.removed.extend(plan.stale.map(expected => expected.at))
-    for group in plan.emptied_groups { revision.removed.extend([group.start, group.end - 1]) }
+    edits.removed.extend(plan.stale.map(expected => expected.at))
+    for group in plan.emptied_groups { edits.removed.extend([group.start, group.end - 1]) }
 
     stale = plan.stale.map(expected => expected.pattern)
     new_lines = plan.insertions.map(insertion => lines[insertion.line])
     for index, pattern in reword(stale, new_lines, edit revision.values) {
       before = plan.insertions[index].before
-      revision.added_before.get_or_insert(before, []).push(markup.spell(pattern))
+      edits.added_before.get_or_insert(before, []).push(markup.spell(pattern))
     }
   }
 
   revision
 }
 
-// Returns all the lines that the block should have.
-pub fn Revision.lines(self, example: Example) -> List<List<u8>> {
-  block = example.block
-  inputs = Set.of(example.inputs.map(input => input.at))
+// Returns the example's blocks, with the lines that they should have.
+pub fn Revision.blocks(self, example: Example) -> List<Block> {
+  List.filled_by(example.blocks.size, part => {
+    block = example.blocks[part]
+    edits = @edits.get(part) else return copy block
+    Block { ..block, lines: edits.lines(example, part) }
+  })
+}
+
+fn Edits.lines(self, example: Example, part: Int) -> List<List<u8>> {
+  block = example.blocks[part]
+  inputs = Set.of(example.inputs.filter(input => input.part == part).map(input => input.at))
   var lines = List<List<u8>>(), follows_input = false
   for at in 0..=block.lines.size {
     for content in @added_before.get(at) else [] {

@@ -1,5 +1,4 @@
 import system
-import ./blocks { Block }
 import ./example { Reply, read_example }
 import ./fit { best_fit }
 import ./helpers { example_of }
@@ -8,9 +7,12 @@ import ./model { Entries, Entry, Reals, Word }
 // Revises the example, and expects the result to pass with the same replies.
 fn revised(example: Example, replies: List<List<Text>>) -> Example {
   outputs = [List<Text>()] + replies
-  lines = revise(example, outputs, best_fit(example.replies, outputs, Map())).lines(example)
-  updated = read_example(Block { ..example.block, lines }) else panic("the fence is the same")
-  expect lines.all(line => not updated.block.is_closing_fence(updated.block.content(line)))
+  blocks = revise(example, outputs, best_fit(example.replies, outputs, Map())).blocks(example)
+  updated = read_example(blocks) else panic("the fences are the same")
+  for block in blocks {
+    expect block.lines.all(line => not block.is_closing_fence(block.content(line)))
+  }
+
   expect updated.inputs.map(input => input.pattern) == example.inputs.map(input => input.pattern)
   expect best_fit(updated.replies, outputs, Map()).cost.is_zero()
   updated
@@ -22,7 +24,7 @@ fn update(shown: Str, real: Str) -> Text {
     if reply.is_empty() { [] } else { reply.split('|').map(line => copy line) }
   })
 
-  block = revised(example_of("$ run|{shown.replace(" $ ", "|$ run|")}"), replies).block
+  block = revised(example_of("$ run|{shown.replace(" $ ", "|$ run|")}"), replies).blocks[0]
   block.lines[1..].map(line => block.content(line)).join("|").replace("|$ run|", " $ ")
 }
 
@@ -111,7 +113,7 @@ test "an update passes, and keeps each gap and each line that can be kept" (
   updated = revised(example, replies)
 
   fit = best_fit(example.replies, [List<Text>()] + replies, Map())
-  if fit.cost.is_zero() { expect updated.block.lines == example.block.lines }
+  if fit.cost.is_zero() { expect updated.blocks == example.blocks }
   for at, reply in example.replies {
     items = updated.replies[at].items
     expect items.count(item => item.kind is :gap) == reply.items.count(item => item.kind is :gap)

@@ -58,7 +58,7 @@ pub fn record(example: Example, place: Place, allowance: Allowance) -> Transcrip
   // A run that ends at a question that the fence names leaves no record to pass or update from.
   claim if succeeds { leaves_no_question(example, result) }
 
-  var session = Session { example, allowance, line_number: example.block.line_number }
+  var session = Session { example, allowance, line_number: example.line_number() }
   session.run(place) catch Trouble(trouble) {
     fail Breakdown { line_number: session.line_number, trouble, last_lines: session.last_lines }
   }
@@ -129,7 +129,7 @@ fn Session.converse(edit self, program: Terminal) {
     invariant if old @transcript.responses.size == 0 { leaves_no_question(@example, @transcript) }
     invariant all_replies_ended() and Transcript.add never failed
 
-    @line_number = @example.block.number_of(input.at)
+    @line_number = @example.blocks[input.part].number_of(input.at)
     line = @text_to_type(input.pattern)
     @remember(["{input.prompt}{line}"])
     @hear(program.ask(line))

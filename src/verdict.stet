@@ -1,4 +1,4 @@
-// Runs the example in a block, and decides what to say about it.
+// Runs the example in some blocks, and decides what to say about it.
 import io
 import ./blocks { Block }
 import ./example { Example, Mistake, read_example }
@@ -28,22 +28,24 @@ pub type Verdict =
   | broken(Breakdown)
   | unreadable(Mistake)
 
-// The lines that a block should have, and whether a reply that has changed is that of an error, or
-// has the shell's own prompt in it.
-pub data Proposal { lines: List<List<u8>>, has_error: Bool, has_stray_prompt: Bool }
+// An example's blocks with the lines that they should have, and whether a reply that has changed is
+// that of an error, or has the shell's own prompt in it.
+pub data Proposal { blocks: List<Block>, has_error: Bool, has_stray_prompt: Bool }
 
 pub type Objection = stray_prompt | error | unreadable(Text) | varies | broke(Trouble) | not_saved
 
 // Returns none for a block that isn't an example.
-pub fn judge(block: Block, conditions: Conditions) -> Verdict? {
+pub fn judge(blocks: [Block], conditions: Conditions) -> Verdict? {
   claim if conditions.mode is :check and succeeds { result is not some(:updated(_)) }
 
   // No example is taken for another kind of block.
-  claim if succeeds and result is none { last read_example(given) returned none and given == block }
+  claim if succeeds and result is none {
+    last read_example(given) returned none and given == blocks
+  }
 
   // An example only passes if its own run finds nothing to change.
   claim if succeeds and result is some(:passed) {
-    last run(only, _) returned none and only.block == block
+    last run(only, _) returned none and only.blocks == blocks
   }
 
   // An example is only updated if no run broke down, and the last run passed.
@@ -56,8 +58,8 @@ pub fn judge(block: Block, conditions: Conditions) -> Verdict? {
 
   // It's closed, and failed as it stood, and the new lines are those that its run proposed.
   claim if succeeds and result is some(:updated(proposal)) {
-    block.is_closed and any run(first, _) returned some(proposed) {
-      first.block == block and proposed == proposal
+    (every block in blocks { block.is_closed }) and any run(first, _) returned some(proposed) {
+      first.blocks == blocks and proposed == proposal
     }
   }
 
@@ -66,7 +68,7 @@ pub fn judge(block: Block, conditions: Conditions) -> Verdict? {
     last run(second, _) returned none
       and last read_example(revised) returned some(example)
       and example == second
-      and revised == Block { ..block, lines: proposal.lines }
+      and revised == proposal.blocks
   }
 
   // A failed command's new reply is only written on request.
@@ -77,12 +79,12 @@ pub fn judge(block: Block, conditions: Conditions) -> Verdict? {
   // One that has the shell's own prompt is never written.
   claim if succeeds and result is some(:updated(proposal)) { not proposal.has_stray_prompt }
 
-  found = try (read_example(block) catch Mistake(mistake) { return :unreadable(mistake) })
+  found = try (read_example(blocks) catch Mistake(mistake) { return :unreadable(mistake) })
   proposal = (run(found, conditions) catch Breakdown(breakdown) { return :broken(breakdown) })
     else return :passed
   if conditions.mode is :check { return :outdated(proposal) }
 
-  match objection_to(proposal, block, conditions) {
+  match objection_to(proposal, conditions) {
     some(objection) => :not_updated(proposal, objection)
     none => :updated(proposal)
   }
@@ -90,13 +92,13 @@ pub fn judge(block: Block, conditions: Conditions) -> Verdict? {
 
 // A proposal is only good if it passes a run of its own. That keeps out output that differs each
 // time, a program that crashes now and then, and a wrong guess about a placeholder.
-fn objection_to(proposal: Proposal, block: Block, conditions: Conditions) -> Objection? {
+fn objection_to(proposal: Proposal, conditions: Conditions) -> Objection? {
   if proposal.has_stray_prompt { return :stray_prompt }
   if proposal.has_error and conditions.mode is not :update_even_errors { return :error }
 
-  revised = (read_example(Block { ..block, lines: proposal.lines }) catch Mistake(mistake) {
+  revised = (read_example(proposal.blocks) catch Mistake(mistake) {
     return :unreadable(mistake.message)
-  }) else panic("the fence is the same")
+  }) else panic("the fences are the same")
 
   further = run(revised, conditions) catch Breakdown(breakdown) { return :broke(breakdown.trouble) }
   if (try further).has_stray_prompt { :stray_prompt } else { :varies }
@@ -121,7 +123,7 @@ fn run(example: Example, conditions: Conditions) -> Proposal? {
     allowance,
     () => propose(example, transcript),
   ) catch Trouble(trouble) {
-    fail Breakdown { line_number: example.block.line_number, trouble, last_lines: [] }
+    fail Breakdown { line_number: example.line_number(), trouble, last_lines: [] }
   }
 }
 
@@ -138,7 +140,7 @@ fn propose(example: Example, transcript: Transcript) -> Proposal? {
   }
 
   claim if result is some(proposal) {
-    proposal.lines == revise.revise(example, real, found).lines(example)
+    proposal.blocks == revise.revise(example, real, found).blocks(example)
       and (proposal.has_error or transcript.has_only_old_errors(example, found))
   }
 
@@ -160,7 +162,7 @@ fn propose(example: Example, transcript: Transcript) -> Proposal? {
   }
 
   Proposal {
-    lines: revise.revise(example, outputs, best).lines(example),
+    blocks: revise.revise(example, outputs, best).blocks(example),
     has_error: transcript.has_new_error(example, best),
     has_stray_prompt: transcript.has_new_stray_prompt(best),
   }
