@@ -3,7 +3,7 @@
 import ./blocks { Block }
 import ./markup
 import ./pattern { Pattern }
-import ./setup { BadSetup, Prompt, Setup, read_setup }
+import ./setup { BadSetup, Prompt, Setup, read_fence }
 
 pub data Example {
   blocks: List<Block>,
@@ -15,7 +15,7 @@ pub data Example {
 pub data Input { prompt: Prompt, pattern: Pattern, part: Int, at: Int }
 
 // `end` is the line after its last item. Blank lines from there on just separate the inputs.
-pub data Reply { items: List<Item> = [], part: Int, end: Int }
+pub data Reply { items: List<Item> = [], part: Int, end: Int, timeout: Duration? = none }
 
 pub type ItemKind = line | gap | unordered
 
@@ -33,10 +33,11 @@ pub fn read_example(blocks: [Block]) -> Example? {
   }
 
   [block] = blocks else panic("each example has one block so far")
-  setup =
-    try (read_setup(block.info) catch BadSetup(bad) { fail fence_mistake(block, bad.message) })
+  fence =
+    try (read_fence(block.info) catch BadSetup(bad) { fail fence_mistake(block, bad.message) })
   if not block.is_closed { fail fence_mistake(block, "this fence is never closed") }
 
+  setup = fence.setup
   var inputs = List<Input>(), replies = List<Reply>(), reply_start = 0
   for at, line in block.lines {
     content = block.content(line)
@@ -60,6 +61,8 @@ pub fn read_example(blocks: [Block]) -> Example? {
   }
 
   replies.push(read_reply(block, reply_start, block.lines.size))
+  for edit reply in replies { reply.timeout = fence.timeout }
+
   example = Example { blocks, setup, inputs, replies }
   check_names(example)
   example

@@ -1,7 +1,7 @@
 // Plays an example's inputs to its program, and records the replies.
 import exec
 import tasks
-import ./example { Example }
+import ./example { Example, Reply }
 import ./fit
 import ./markup
 import ./pattern { Pattern, Values, includes }
@@ -32,7 +32,7 @@ spec fn all_replies_ended() -> Bool {
 // Whether each line so far was an input, typed with the values on record, and its response is on
 // record as that input's reply.
 spec fn is_on_record(example: Example, transcript: Transcript) -> Bool {
-  every Terminal.ask(_, line) returned heard {
+  every Terminal.ask(_, line, _) returned heard {
     any at, input in example.inputs {
       transcript.responses.get(at + 1) == heard and every all: Values {
         if includes(all, transcript.typed) { input.pattern.stands_for(line, all) }
@@ -66,12 +66,20 @@ pub fn record(example: Example, place: Place, allowance: Allowance) -> Transcrip
   session.transcript
 }
 
+fn allowance_for(reply: Reply, usual: Allowance) -> Allowance {
+  Allowance { ..usual, time: reply.timeout else usual.time }
+}
+
 // Aligning may take exponential time, if many placeholders could stand for the same lines.
 pub fn within_time_to_align<R: Copy + Owned>(
+  example: Example,
   allowance: Allowance,
   work: concurrent fn() -> R,
 ) -> R {
-  limits = tasks.Limits { cpu: :total(max(allowance.time, least_time_to_align)) }
+  var time = least_time_to_align
+  for reply in example.replies { time = max(time, allowance_for(reply, allowance).time) }
+
+  limits = tasks.Limits { cpu: :total(time) }
   tasks.isolated(limits: limits, work) catch tasks.StopReport(report) {
     match report.reason {
       :cpu | :memory => fail Trouble.not_aligned
@@ -102,7 +110,7 @@ fn Session.run(edit self, place: Place) {
   // However the run ends, its program is stopped.
   claim after Terminal.start returned _ { exec.stop called }
 
-  program = Terminal.start(@example.setup, place, @allowance)
+  program = Terminal.start(@example.setup, place)
   @converse(program) catch failure {
     program.close()
     fail failure
@@ -121,7 +129,7 @@ fn Session.converse(edit self, program: Terminal) {
     leaves_no_question(@example, @transcript)
   }
 
-  @hear(program.greeting())
+  @hear(program.greeting(allowance_for(@example.replies[0], @allowance)))
   for at, input in @example.inputs {
     invariant Terminal.ask.calls.size == at
     invariant @transcript.responses.size == old @transcript.responses.size + 1 + at
@@ -132,7 +140,7 @@ fn Session.converse(edit self, program: Terminal) {
     @line_number = @example.blocks[input.part].number_of(input.at)
     line = @text_to_type(input.pattern)
     @remember(["{input.prompt}{line}"])
-    @hear(program.ask(line))
+    @hear(program.ask(line, allowance_for(@example.replies[at + 1], @allowance)))
   }
 }
 
@@ -156,7 +164,7 @@ fn Session.text_to_type(edit self, input: Pattern) -> Text {
 
   new_names = input.names().filter(name => not @transcript.typed.has(name))
   if not new_names.is_empty() {
-    values = within_time_to_align(@allowance, () => values_so_far(@example, @transcript))
+    values = within_time_to_align(@example, @allowance, () => values_so_far(@example, @transcript))
     for name in new_names {
       value = values.get(name) else fail Trouble.no_value(markup.placeholder(name))
       @transcript.note_typed(name, value)

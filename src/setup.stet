@@ -10,14 +10,15 @@ pub data Setup {
   prompts: List<Prompt> = [],
   continuations: List<Prompt> = [],  // prompts that ask for the rest of an unfinished input
   questions: List<Prompt> = [],      // those of the prompts at which an example can't end
-  timeout: Duration? = none,
 }
+
+pub data Fence { setup: Setup, timeout: Duration? = none }
 
 pub data BadSetup { message: Text }
 
 // Returns none for a block that isn't an example, or is to be skipped. An unknown word is ignored,
 // since it may be for the program that publishes the manual.
-pub fn read_setup(info: Str) -> Setup? {
+pub fn read_fence(info: Str) -> Fence? {
   preset = preset_for(info.words().first() else "")
 
   // Another block's fence may have a quote that isn't closed.
@@ -27,7 +28,7 @@ pub fn read_setup(info: Str) -> Setup? {
   if words.has("skip") { return none }
   if preset is none and not words.any(word => word.starts_with("run=")) { return none }
 
-  var setup = preset else Setup {}
+  var setup = preset else Setup {}, timeout: Duration? = none
   for word in words {
     (key, some(value)) = word.cut('=') else continue
     match key {
@@ -39,13 +40,13 @@ pub fn read_setup(info: Str) -> Setup? {
         setup.questions.push(question)
       }
       "more" => setup.continuations.push(read_prompt(value))
-      "timeout" => setup.timeout = read_timeout(value)
+      "timeout" => timeout = read_timeout(value)
       else => {}
     }
   }
 
   if setup.command.is_blank() { fail BadSetup { message: "run= needs a command" } }
-  setup
+  Fence { setup, timeout }
 }
 
 pub fn Setup.all_prompts(self) -> List<Prompt> { @prompts + @continuations }

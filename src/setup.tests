@@ -1,18 +1,20 @@
-expect read_setup("") is none and read_setup("python it's") is none
-expect read_setup("console skip") is none
-expect read_setup(`python title="how to use run=x"`) is none
-expect read_setup("pycon title=x")?.command == python_without_history()
-expect read_setup(`console prompt="Name: "`)?.prompts == ["$ ", "Name: "]
+expect read_fence("") is none and read_fence("python it's") is none
+expect read_fence("console skip") is none
+expect read_fence(`python title="how to use run=x"`) is none
+expect read_fence("pycon title=x")?.setup.command == python_without_history()
+expect read_fence(`console prompt="Name: "`)?.setup.prompts == ["$ ", "Name: "]
 
-expect read_setup(`sql run="sqlite3 -box" prompt="sqlite> " more="...> " timeout=2m`)
-  == Setup { command: "sqlite3 -box", prompts: ["sqlite> "], continuations: ["...> "], timeout: 2m }
+expect read_fence(`sql run="sqlite3 -box" prompt="sqlite> " more="...> " timeout=2m`) == Fence {
+  setup: Setup { command: "sqlite3 -box", prompts: ["sqlite> "], continuations: ["...> "] },
+  timeout: 2m,
+}
 
-expect read_setup(`text run=tool ask="Name? " prompt="> " ask="Age? "`)
+expect read_fence(`text run=tool ask="Name? " prompt="> " ask="Age? "`)?.setup
   == Setup { command: "tool", prompts: ["Name? ", "> ", "Age? "], questions: ["Name? ", "Age? "] }
 
 test "a bad setting is refused" {
   setting = each(`run="x`, "run=", `prompt=" "`, `ask=" "`, "more=", "timeout=soon", "timeout=0s")
-  expect read_setup("console {setting}") fails BadSetup { .. }
+  expect read_fence("console {setting}") fails BadSetup { .. }
 }
 
 test "the longest prompt wins" {

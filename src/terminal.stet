@@ -27,9 +27,9 @@ const longest_wait = 25ms
 // How long a program has to be silent after a prompt, if Linux can't say that it's reading.
 const settling_time = 50ms
 
-pub type Terminal { child: exec.Child, master: net.ConnId, setup: Setup, allowance: Allowance }
+pub type Terminal { child: exec.Child, master: net.ConnId, setup: Setup }
 
-pub fn Terminal.start(setup: Setup, place: Place, allowance: Allowance) -> Terminal {
+pub fn Terminal.start(setup: Setup, place: Place) -> Terminal {
   options = exec.Start {
     input: :terminal,
     output: :terminal,
@@ -60,20 +60,22 @@ pub fn Terminal.start(setup: Setup, place: Place, allowance: Allowance) -> Termi
   }
 
   master = Exec.stream(child, :input) else panic("the input is a terminal")
-  Terminal { child, master, setup, allowance }
+  Terminal { child, master, setup }
 }
 
 // Returns what the program prints before its first prompt.
-pub fn Terminal.greeting(self) -> Response { @exchange([], :absent) }
+pub fn Terminal.greeting(self, allowance: Allowance) -> Response {
+  @exchange([], :absent, allowance)
+}
 
 // Types a line and then Enter.
-pub fn Terminal.ask(self, line: Str) -> Response {
+pub fn Terminal.ask(self, line: Str, allowance: Allowance) -> Response {
   :ok(modes) = Exec.modes(@master) else fail Trouble.lost_terminal
   keys = concat([system.raw_name_bytes(line), "\r"])
   if modes.has(:icanon) and keys.size - 1 > max_line_bytes { fail Trouble.input_too_long }
 
   echo: Echo = if modes.has(:echo) { :by_terminal } else { :by_program(line) }
-  @exchange(keys, if modes.hides_lines() { :hidden } else { echo })
+  @exchange(keys, if modes.hides_lines() { :hidden } else { echo }, allowance)
 }
 
 // Hangs up, as closing a terminal's window does, and kills whatever outlasts that.
@@ -89,20 +91,26 @@ fn environment(place: Place) -> List<exec.Variable> {
   ]
 }
 
-fn Terminal.exchange(self, keys: [u8], echo: Echo) -> Response {
+fn Terminal.exchange(self, keys: [u8], echo: Echo, allowance: Allowance) -> Response {
   // Why the listening stopped is passed on as it is.
   claim if succeeds { last Terminal.listen returned ended and result.stop == ended }
 
   var output = List<u8>()
-  stop = @listen(keys, echo, edit output)
+  stop = @listen(keys, echo, allowance, edit output)
   response.read_response(output, echo, stop)
 }
 
-fn Terminal.listen(self, keys: [u8], echo: Echo, edit output: List<u8>) -> Stop {
+fn Terminal.listen(
+  self,
+  keys: [u8],
+  echo: Echo,
+  allowance: Allowance,
+  edit output: List<u8>,
+) -> Stop {
   started = Clock.monotonic()
   var unsent = keys, heard = started, wait = shortest_wait, prompt: Prompt? = none
-  while Clock.monotonic() - started < @allowance.time {
-    if output.size > @allowance.bytes { return :flooded }
+  while Clock.monotonic() - started < allowance.time {
+    if output.size > allowance.bytes { return :flooded }
 
     // A long input is sent in parts, since the program stops reading if nobody reads its echo.
     if not unsent.is_empty() and Net.write_some(@master, unsent) is :sent(count) {
@@ -119,10 +127,10 @@ fn Terminal.listen(self, keys: [u8], echo: Echo, edit output: List<u8>) -> Stop 
         wait = shortest_wait
         prompt = none
       }
-      :closed | :malformed => return @wait_for_end(@allowance.time - (Clock.monotonic() - started))
+      :closed | :malformed => return @wait_for_end(allowance.time - (Clock.monotonic() - started))
       :timed_out | :canceled => {
         if tasks.is_canceled() { fail Interrupted {} }
-        if has_ended { return @wait_for_end(@allowance.time) }
+        if has_ended { return @wait_for_end(allowance.time) }
         if is_ready and prompt is some(shown) { return :prompt(shown) }
 
         if wait == shortest_wait { prompt = response.prompt_in(output, echo, @setup) }

@@ -13,7 +13,7 @@ import ./transcript { Transcript }
 
 pub data Conditions {
   mode: Mode,
-  allowance: Allowance,  // unless the example has a time limit of its own
+  allowance: Allowance,  // unless a block has a time limit of its own
   folder: Path?,         // none for a new, empty one at each run
   manual_folder: Text,
 }
@@ -113,13 +113,13 @@ fn run(example: Example, conditions: Conditions) -> Proposal? {
       and result == propose(example, transcript)
   }
 
-  time = example.setup.timeout else conditions.allowance.time
-  allowance = Allowance { ..conditions.allowance, time }
+  allowance = conditions.allowance
   transcript = in_folder(conditions.folder, folder => {
     session.record(example, Place { folder, manual_folder: conditions.manual_folder }, allowance)
   })
 
   session.within_time_to_align(
+    example,
     allowance,
     () => propose(example, transcript),
   ) catch Trouble(trouble) {
