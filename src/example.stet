@@ -3,7 +3,7 @@
 import ./blocks { Block }
 import ./markup
 import ./pattern { Pattern }
-import ./setup { BadSetup, Prompt, Setup, read_fence }
+import ./setup { BadSetup, Fence, Prompt, Setup, read_fence }
 
 pub data Example {
   blocks: List<Block>,
@@ -26,44 +26,25 @@ pub data Expected { pattern: Pattern, at: Int }
 
 pub data Mistake { line_number: Int, message: Text }
 
-// Returns none for a block that isn't an example.
+// Takes one block, or those of a session. Returns none for a block that isn't an example.
 pub fn read_example(blocks: [Block]) -> Example? {
   claim if succeeds and result is some(found) {
     found.blocks == blocks and every block in blocks { block.is_closed }
   }
 
-  [block] = blocks else panic("each example has one block so far")
-  fence =
-    try (read_fence(block.info) catch BadSetup(bad) { fail fence_mistake(block, bad.message) })
-  if not block.is_closed { fail fence_mistake(block, "this fence is never closed") }
-
-  setup = fence.setup
-  var inputs = List<Input>(), replies = List<Reply>(), reply_start = 0
-  for at, line in block.lines {
-    content = block.content(line)
-    prompt =
-      setup.prompt_starting(content, follows_input: at > 0 and at == reply_start) else continue
-
-    replies.push(read_reply(block, reply_start, at))
-    inputs.push(Input {
-      prompt,
-      pattern: markup.parse(content.strip_prefix(prompt) else ""),
-      part: 0,
-      at,
-    })
-
-    reply_start = at + 1
+  var fences = List<Fence>()
+  for block in blocks {
+    fence =
+      try (read_fence(block.info) catch BadSetup(bad) { fail fence_mistake(block, bad.message) })
+    if not block.is_closed { fail fence_mistake(block, "this fence is never closed") }
+    fences.push(fence)
   }
 
-  // Taking all of such a block for a greeting would have an update erase it.
-  if inputs.is_empty() and not setup.prompts.is_empty() {
-    fail fence_mistake(block, "no line starts with a prompt; if this isn't a session, add skip")
+  var example = Example { blocks, setup: shared_setup(blocks, fences), inputs: [], replies: [] }
+  for part, fence in fences {
+    example.read_block(part, fence.timeout, is_last: part == blocks.size - 1)
   }
 
-  replies.push(read_reply(block, reply_start, block.lines.size))
-  for edit reply in replies { reply.timeout = fence.timeout }
-
-  example = Example { blocks, setup, inputs, replies }
   check_names(example)
   example
 }
@@ -85,7 +66,66 @@ pub fn is_marker_line(content: Str) -> Bool {
   [markup.gap_marker, markup.unordered_marker, markup.end_marker].has(content.trim())
 }
 
-fn read_reply(block: Block, start: Int, limit: Int) -> Reply {
+fn shared_setup(blocks: [Block], fences: [Fence]) -> Setup {
+  var setup = copy fences[0].setup
+  if setup.command.is_empty() {
+    fail fence_mistake(blocks[0], "this session names no program")
+  }
+
+  for part, fence in fences {
+    if not fence.setup.command.is_empty() and fence.setup.command != setup.command {
+      fail fence_mistake(blocks[part], "this session already runs another program")
+    }
+
+    setup.add_prompts(fence.setup)
+  }
+
+  setup
+}
+
+// Adds a block's inputs and replies. Only the first block has a greeting.
+fn Example.read_block(edit self, part: Int, timeout: Duration?, is_last: Bool) {
+  block = @blocks[part]
+  inputs = read_inputs(block, part, @setup)
+  first_input = inputs.first()?.at else block.lines.size
+  if @replies.is_empty() {
+    // Taking all of such a block for a greeting would have an update erase it.
+    if inputs.is_empty() and not @setup.prompts.is_empty() and (is_last or not @setup.may_greet()) {
+      fail fence_mistake(block, "no line starts with a prompt; if this isn't a session, add skip")
+    }
+
+    @replies.push(read_reply(block, part, 0, first_input, timeout))
+  } else if inputs.is_empty()
+      or block.lines[..first_input].any(line => not block.content(line).is_blank()) {
+    fail fence_mistake(block, "this block has to begin with an input")
+  }
+
+  for index, input in inputs {
+    limit = inputs.get(index + 1)?.at else block.lines.size
+    @replies.push(read_reply(block, part, input.at + 1, limit, timeout))
+  }
+
+  @inputs.append(inputs)
+}
+
+fn read_inputs(block: Block, part: Int, setup: Setup) -> List<Input> {
+  var inputs = List<Input>()
+  for at, line in block.lines {
+    content = block.content(line)
+    prompt =
+      setup.prompt_starting(content, follows_input: inputs.last()?.at == at - 1) else continue
+    inputs.push(Input {
+      prompt,
+      pattern: markup.parse(content.strip_prefix(prompt) else ""),
+      part,
+      at,
+    })
+  }
+
+  inputs
+}
+
+fn read_reply(block: Block, part: Int, start: Int, limit: Int, timeout: Duration?) -> Reply {
   var end = limit
   while end > start and block.content(block.lines[end - 1]).is_blank() { end -= 1 }
 
@@ -96,7 +136,7 @@ fn read_reply(block: Block, start: Int, limit: Int) -> Reply {
     items.push(item)
   }
 
-  Reply { items, part: 0, end }
+  Reply { items, part, end, timeout }
 }
 
 fn read_item(block: Block, start: Int, limit: Int) -> Item {
@@ -145,9 +185,14 @@ fn check_names(example: Example) {
   for name in shown {
     if shown.has("{name}...") {
       both = "{markup.placeholder(name)} and {markup.placeholder("{name}...")}"
-      fail fence_mistake(example.blocks[0], "a placeholder is spelled both as {both}")
+      part = max(example.first_part_with(name), example.first_part_with("{name}..."))
+      fail fence_mistake(example.blocks[part], "a placeholder is spelled both as {both}")
     }
   }
+}
+
+fn Example.first_part_with(self, name: Str) -> Int {
+  @replies.first_where(reply => reply.names().has(name))?.part else panic("a reply shows the name")
 }
 
 fn why_untypable(input: Pattern, shown: Set<Text>) -> Text? {

@@ -42,3 +42,61 @@ test "a mistake is reported with its line" {
 
 expect read_example(find_blocks("```console\n$ ls\n")) fails Mistake { line_number: 1, .. }
 expect read_example(find_blocks("```c\nint x;\n")) is none
+
+test "a session's replies end with their blocks, and have those blocks' time limits" {
+  example = example_of(
+    `$ a|{{id}}||# text session=s timeout=3s|| |$ b {{id}}|$ c|x|# shell-session session=s|$ d`,
+    info: "console session=s timeout=2s",
+  )
+
+  expect typed(example) == ["a", `b {{id}}`, "c", "d"]
+  expect example.replies.map(reply => (reply.part, reply.end, reply.items.size))
+    == [(0, 0, 0), (0, 2, 1), (1, 3, 0), (1, 5, 1), (2, 1, 0)]
+  expect example.replies.map(reply => reply.timeout else 0s) == [2s, 2s, 3s, 3s, 0s]
+}
+
+test "any fence's prompts hold for the whole session" {
+  example = example_of(
+    `% a|: b|? c|# text session=s prompt="% " more=": " ask="? "|$ d`,
+    info: "console session=s",
+  )
+
+  expect typed(example) == ["a", "b", "c", "d"] and example.setup.questions == ["? "]
+}
+
+test "a program's greeting may have the first block to itself" {
+  example = example_of("Welcome|# text session=s|% a", info: `text session=s run=tool prompt="% "`)
+  expect typed(example) == ["a"] and example.replies[0].items.size == 1
+}
+
+fn mistake_in(lines: Str, info: Str = "console session=s") -> Text {
+  _ = example_of(lines, info) catch Mistake(found) { return "{found.line_number}: {found.message}" }
+
+  "no mistake"
+}
+
+test "a session has a name, and one program" {
+  expect mistake_in("$ a", each("console session=", `text session=" "`))
+    == "1: session= needs a name"
+  expect mistake_in("$ a|# console session=s|$ b", "text session=s")
+    == "1: this session names no program"
+
+  (first, later) =
+    each(("console", "pycon"), ("console", "text run=sh"), ("console run=sh", "console"))
+  expect mistake_in("$ a|# {later} session=s|$ b", "{first} session=s")
+    == "4: this session already runs another program"
+  expect mistake_in("$ a|# text run=sh session=s|$ b", "console run=sh session=s") == "no mistake"
+}
+
+test "a later block begins with an input that isn't a continuation" {
+  lines = each("", "x", "x|$ b", "> b|$ c", `{{...}}|$ b`)
+  expect mistake_in("$ a|# console session=s|{lines}") == "4: this block has to begin with an input"
+}
+
+test "an example's usual mistakes are reported in their own blocks" {
+  expect mistake_in("a|# text session=s|$ b").starts_with("1: no line starts with a prompt")
+  expect mistake_in("$ a|# text session=s timeout=0s|$ b").starts_with("4: timeout= needs")
+  expect mistake_in(`$ a|# text session=s|$ b {{id}}`).starts_with("5: no earlier reply")
+  expect mistake_in(`$ a|{{x}}|# text session=s|$ b|{{x...}}`).starts_with("5: a placeholder is")
+  expect mistake_in(`$ a|{{unordered}}|# text session=s|$ b|{{end}}`).starts_with("3: this")
+}

@@ -147,3 +147,20 @@ test "an update adds only the lines that it needs, and one for each that it remo
   after = stretches(revised(example, [reals.map(real => real.text())]).replies[1])
   expect List.filled_by(before.size, at => max(after[at] - before[at], 0)).sum() <= needed
 }
+
+test "a session gets the lines that one block would, and only in the blocks that differ" (
+  first: (Entries, Reals),
+  second: (Entries, Reals),
+) {
+  sources = [first, second].map(reply => "$ run{model.source_of(reply.0)}")
+  replies = [first, second].map(reply => reply.1.map(real => real.text()))
+  session = example_of(sources.join("|# text session=s|"), info: "console session=s")
+  blocks = revised(session, replies).blocks
+  expect blocks[0].lines + blocks[1].lines
+    == revised(example_of(sources.join("|")), replies).blocks[0].lines
+
+  fit = best_fit(session.replies, [List<Text>()] + replies, Map())
+  for part, block in blocks {
+    expect fit.differs(part + 1) or block == session.blocks[part]
+  }
+}

@@ -12,6 +12,7 @@ pub data Setup {
   questions: List<Prompt> = [],      // those of the prompts at which an example can't end
 }
 
+// In a session, a fence may name no program, and then its command is empty.
 pub data Fence { setup: Setup, timeout: Duration? = none }
 
 pub data BadSetup { message: Text }
@@ -20,13 +21,20 @@ pub data BadSetup { message: Text }
 // since it may be for the program that publishes the manual.
 pub fn read_fence(info: Str) -> Fence? {
   preset = preset_for(info.words().first() else "")
+  session = session_name(info)
+  needs_run = preset is none and session is none
 
   // Another block's fence may have a quote that isn't closed.
-  if preset is none and not info.words().any(word => word.starts_with("run=")) { return none }
+  if needs_run and not info.words().any(word => word.starts_with("run=")) { return none }
 
   words = shlex.split(info) else fail BadSetup { message: "a quote in the fence isn't closed" }
   if words.has("skip") { return none }
-  if preset is none and not words.any(word => word.starts_with("run=")) { return none }
+
+  has_run = words.any(word => word.starts_with("run="))
+  if needs_run and not has_run { return none }
+  if session is some(name) and name.is_blank() {
+    fail BadSetup { message: "session= needs a name" }
+  }
 
   var setup = preset else Setup {}, timeout: Duration? = none
   for word in words {
@@ -45,8 +53,36 @@ pub fn read_fence(info: Str) -> Fence? {
     }
   }
 
-  if setup.command.is_blank() { fail BadSetup { message: "run= needs a command" } }
+  if has_run and setup.command.is_blank() { fail BadSetup { message: "run= needs a command" } }
   Fence { setup, timeout }
+}
+
+// Returns none for a block that's in no session, or is to be skipped.
+pub fn session_name(info: Str) -> Text? {
+  words = shlex.split(info) else return session_name_despite_quote(info)
+  if words.has("skip") { return none }
+
+  word = try words.last_where(word => word.starts_with("session="))
+  copy word.trim_prefix("session=")
+}
+
+// A fence with an open quote is a mistake, and its session mustn't run without it.
+fn session_name_despite_quote(info: Str) -> Text? {
+  spaced = " {info.replace("\t", " ")}"
+  rest = try spaced.cut_text(" session=").1
+  if rest.get(0) is some(quote) and quote is '"' | '\'' { return copy rest[1..].cut(quote).0 }
+  copy rest.cut(' ').0
+}
+
+pub fn Setup.add_prompts(edit self, other: Setup) {
+  for prompt in other.prompts { @prompts.push_unique(prompt) }
+  for prompt in other.continuations { @continuations.push_unique(prompt) }
+  for prompt in other.questions { @questions.push_unique(prompt) }
+}
+
+// The default shell and Python print nothing before their first prompt.
+pub fn Setup.may_greet(self) -> Bool {
+  @command != crashes.reporting_bash() and @command != python_without_history()
 }
 
 pub fn Setup.all_prompts(self) -> List<Prompt> { @prompts + @continuations }

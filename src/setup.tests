@@ -22,3 +22,16 @@ test "the longest prompt wins" {
   expect setup.prompt_ending("a>>> ") == ">>> "
   expect setup.prompt_starting("> > a", follows_input: false) == "> > "
 }
+
+test "a fence in any language may name a session" {
+  expect session_name("text session=a") == "a"
+  expect session_name(`session=a session="my tour"`) == "my tour"
+  expect session_name(each("console", "text session=a skip", `c title="a session=b"`)) is none
+  expect read_fence("text session=a") == Fence { setup: Setup {} }
+}
+
+test "a fence with an open quote is still in its session, as a mistake" {
+  info = each(`text session=a prompt="> `, `text title=it's session="a"`, `text session="a`)
+  expect session_name(info) == "a"
+  expect read_fence(info) fails BadSetup { .. }
+}
