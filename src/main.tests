@@ -198,11 +198,16 @@ table Prose   | text: Str {
   skipped     | "```console skip\n$ greet\nhello\n```\n"
 }
 
-type Request = check | update | update_even_errors
+table Request        | flags: Str {
+  check              | ""
+  update             | "--update "
+  update_even_errors | "--update --accept-errors "
+}
+
 type Parts = List<(Prose, Layout, Fate)> where it.size <= 4
 
-fn Layout.example(self, reply: List<Text>) -> Text {
-  var text = "{@opening}```console{@ending}"
+fn Layout.example(self, reply: List<Text>, info: Str = "console") -> Text {
+  var text = "{@opening}```{info}{@ending}"
   for line in [copy "$ greet"] + reply + ["```"] {
     text.add("{if line.is_empty() { @blank } else { @margin }}{line}{@ending}")
   }
@@ -244,13 +249,7 @@ test "in a manual of several examples, just the right ones change, and the rest 
     }
 
     write_file("manual.md", before)
-    flags = match request {
-      :check => ""
-      :update => "--update "
-      :update_even_errors => "--update --accept-errors "
-    }
-
-    ran = run_command("{flags}--timeout 1s manual.md")
+    ran = run_command("{request.flags}--timeout 1s manual.md")
     expect read_file("manual.md") == after
     expect ran.exit_code == if failed_lines.is_empty() { 0 } else { 1 }
     expect ran.stdout.ends_with(" {failed_lines.size} failed\n")
@@ -262,5 +261,56 @@ test "a failure in one manual isn't forgotten when the next one passes" {
   with_program([:stdout("hello\r\n$ ")], () => {
     Exec.register_once("sh", replying([:stdout(each(Misbehavior.all).output)]))
     expect run_command("manual.md manual.md").exit_code == 1
+  })
+}
+
+// A run of a session's program, which prints these after its inputs.
+fn replying_in_turn(outputs: [Str]) -> Script {
+  var steps: List<ScriptStep> = [:stdout("$ ")]
+  for output in outputs {
+    steps.extend([:read_until("greet\r"), :stdout("greet\r\n{output}")])
+  }
+
+  Script { steps: steps + [:sleep(1h)] }
+}
+
+test "a session is updated whole or not at all, whatever happens to an example inside it" (
+  first: (Prose, Layout, Fate),
+  later: Parts,
+  request: Request,
+) {
+  parts = [first] + later
+  fates = parts.map(part => part.2)
+  passes = fates.all(fate => fate is :passes)
+  ends_true = fates.all(fate => fate is :passes or fate.new_reply(request) is not none)
+  runs_twice = not passes
+    and request is not :check
+    and not fates.any(fate => fate is :hangs | :crashes or (fate is :errs and request is :update))
+
+  var before = "", after = ""
+  for at, (prose, layout, fate) in parts {
+    new_reply = if ends_true { fate.new_reply(request) } else { none }
+    before.add(prose.text + layout.example(["hello"], "console session=a"))
+    after.add(prose.text + layout.example(new_reply else ["hello"], "console session=a"))
+    if at == 0 {
+      before.add(layout.example(["hello"]))
+      after.add(layout.example([if request is :check { "hello" } else { "inside" }]))
+    }
+  }
+
+  with_program([:stdout("inside\r\n$ ")], () => {
+    Exec.register_once("sh", replying_in_turn(fates.map(fate => fate.first)))
+    if runs_twice {
+      outputs = fates.map(fate => if fate is :passes { fate.first } else { fate.second })
+      Exec.register_once("sh", replying_in_turn(outputs))
+    }
+
+    write_file("manual.md", before)
+    ran = run_command("{request.flags}--timeout 1s manual.md")
+    expect read_file("manual.md") == after
+
+    failed = [not ends_true, request is :check].count(has_failed => has_failed)
+    expect ran.exit_code == if failed == 0 { 0 } else { 1 }
+    expect ran.stdout.contains("2 examples: ") and ran.stdout.ends_with(" {failed} failed\n")
   })
 }

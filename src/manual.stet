@@ -3,6 +3,7 @@ import cli
 import file_changes
 import io
 import ./blocks { Block }
+import ./groups
 import ./report { Tally }
 import ./session
 import ./splice { Splice }
@@ -80,7 +81,11 @@ pub fn check(file: cli.File, conditions: Conditions, edit tally: Tally) {
 
   // No block is passed over, and an update that isn't saved is a failure.
   claim if succeeds {
-    any blocks.find_blocks(_) returned found { verdict.judge.calls.size == found.size }
+    any blocks.find_blocks(_) returned found {
+      any groups.gather(given) returned gathered {
+        given == found and verdict.judge.calls.size == gathered.size
+      }
+    }
   }
 
   claim if succeeds {
@@ -93,7 +98,7 @@ pub fn check(file: cli.File, conditions: Conditions, edit tally: Tally) {
   document = snapshot.bytes else fail io.error(file.path(), :missing)
 
   var updates = List<Update>()
-  for at, block in blocks.find_blocks(document) {
+  for at, group in groups.gather(blocks.find_blocks(document)) {
     invariant verdict.judge.calls.size == at
     invariant every verdict.judge(earlier, _) returned judged {
       if judged is some(:updated(proposal)) {
@@ -108,7 +113,7 @@ pub fn check(file: cli.File, conditions: Conditions, edit tally: Tally) {
     }
 
     invariant every update in updates {
-      every one in update.group { blocks.is_fenced(document, one) and one.is_closed }
+      every block in update.group { blocks.is_fenced(document, block) and block.is_closed }
     }
 
     invariant tally.failed >= old tally.failed
@@ -119,7 +124,6 @@ pub fn check(file: cli.File, conditions: Conditions, edit tally: Tally) {
 
     invariant not updates.is_empty() or verdict.judge never returned some(:updated(_))
 
-    group: List<Block> = [block]
     match verdict.judge(group, conditions) {
       some(:updated(proposal)) => updates.push(Update { group, proposal })
       some(other) => announce(file, group, other, edit tally)

@@ -1,0 +1,172 @@
+#!/bin/sh
+# Checks and updates tutorials whose blocks share a session.
+set -eu
+. "$(dirname "$0")/helpers.sh"
+
+# A session has one process, one folder and one set of placeholders, and belongs to one manual.
+cat > m.md <<'END'
+```console session=a
+$ mkdir work; cd work; job=$(mktemp -u XXXXXX); touch $job; echo "Started $job"
+Started {{id}}
+```
+```pycon session=b
+>>> n = 20
+```
+```console file=ignored.txt
+$ ls
+```
+```console session=a skip
+$ exit
+```
+```shell-session session=a
+$ rm -v {{id}}; basename "$PWD"
+removed '{{id}}'
+work
+```
+```text session=b
+>>> n + 1
+21
+```
+END
+cat > n.md <<'END'
+```console session=a
+$ echo "[$job]"; ls
+[]
+```
+END
+expect_exit 0 m.md n.md
+expect_output <<'END'
+4 examples: 4 passed, 0 failed
+END
+
+# Each block that changes gets a heading, in its session's turn.
+cat > m.md <<'END'
+```console session=a
+$ v=2; echo "version $v"; echo ready
+version 2
+```
+```console
+$ echo new
+old
+```
+```console session=a
+$ echo same
+same
+```
+
+> ~~~console session=a
+> $ echo "still $v"
+> still 1
+> ~~~
+END
+cp m.md before.md
+expect_exit 0 --update m.md
+expect_output <<'END'
+m.md:1: updated
+     2   $ v=2; echo "version $v"; echo ready
+     3   version 2
+       + ready
+m.md:14: updated
+    15   $ echo "still $v"
+    16 - still 1
+       + still 2
+m.md:5: updated
+     6   $ echo new
+     7 - old
+       + new
+2 examples: 0 passed, 2 updated, 0 failed
+END
+sed 's/^version 2$/&\nready/; s/^old$/new/; s/still 1/still 2/' before.md | cmp - m.md
+expect_exit 0 m.md
+expect_output <<'END'
+2 examples: 2 passed, 0 failed
+END
+
+# A refusal holds for all the blocks.
+cat > m.md <<'END'
+```console session=a
+$ echo id aaaa; echo again aaaa
+id {{x}}
+again {{x}}
+```
+```console session=a
+$ echo id bbbb
+id {{x}}
+```
+```console session=a
+$ cd project
+```
+END
+cp m.md before.md
+expect_exit 1 --update m.md
+expect_output <<'END'
+m.md:6: not updated: a command failed; if the manual should show that, add --accept-errors
+     7   $ echo id bbbb
+     8 - id {{x}}
+       + id bbbb
+m.md:10: not updated: a command failed; if the manual should show that, add --accept-errors
+    11   $ cd project
+       + bash: cd: project: No such file or directory
+1 example: 0 passed, 1 failed
+END
+cmp m.md before.md
+
+# A block may end at a question that the next one answers, and a hang is reported once.
+cat > m.md <<'END'
+```console session=answered
+$ read -p 'Port? ' p; echo "Saved $p."
+```
+```console session=answered ask="Port? "
+Port? 8080
+Saved 8080.
+```
+```console session=stuck
+$ echo new
+old
+```
+```console session=stuck timeout=1s
+$ sleep 30
+```
+```console session=stuck
+$ echo never
+typed
+```
+END
+cp m.md before.md
+expect_exit 1 --update --accept-errors m.md
+expect_output <<'END'
+m.md:13: hung: no prompt came in time
+    | $ echo new
+    | new
+    | $ sleep 30
+2 examples: 1 passed, 1 failed
+END
+cmp m.md before.md
+
+# A second run starts again from the first block, and one reply that varies holds back the rest.
+cat > m.md <<'END'
+```console session=a
+$ echo run >> "$MANUAL_DIR/runs"; echo new
+old
+```
+```console session=a
+$ wc -l < "$MANUAL_DIR/runs"
+1
+```
+END
+cp m.md before.md
+expect_exit 1 --update m.md
+expect_count 1 'not updated: a second run gave other replies'
+cmp m.md before.md
+
+# A time limit is only for its own block, and a session can't end at any of its fences' questions.
+cat > m.md <<'END'
+```console session=a timeout=2s ask="Port? "
+$ true
+```
+```console session=a
+$ sleep 2.5; read -p 'Port? '
+```
+END
+expect_exit 1 m.md
+expect_text 'm.md:5: hung: the program is waiting at "Port? "'
