@@ -111,7 +111,9 @@
 - A file's path can't be blank or absolute, or have a `..` part. One that ends with `/` or names a
   folder or a pipe can't be written. A link is followed if it ends inside the folder, even at a
   missing file, unless it gets there through another folder's links.
-- A file is replaced by a new one, so another hard link keeps the old text. A hard link to a manual
-  counts as that manual. If it can't be told whether a file is one of the manuals, it isn't written.
+- A file is replaced by a new one, so another hard link keeps the old text. It loses a set-user-ID
+  bit, as it would if an ordinary user wrote to it.
+- A hard link to a manual counts as that manual. If it can't be told whether a file is one of the
+  manuals, it isn't written.
 - Files after a session's last input are written too. With `--folder`, files stay after the run,
   even a check's.

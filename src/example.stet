@@ -1,5 +1,6 @@
 // Reads blocks as an example: what to type, and the replies to expect. A `part` is the index of one
 // of its blocks, and lines are counted from that block's first, which is 0.
+import system
 import ./blocks { Block }
 import ./markup
 import ./pattern { Pattern }
@@ -10,7 +11,11 @@ pub data Example {
   setup: Setup,
   inputs: List<Input>,
   replies: List<Reply>,  // the program's greeting, and then one for each input
+  files: List<File>,
 }
+
+// It's written once that many replies have ended, so with none, before the program starts.
+pub data File { path: Text, bytes: List<u8>, line_number: Int, replies_before: Int }
 
 pub data Input { prompt: Prompt, pattern: Pattern, part: Int, at: Int }
 
@@ -40,9 +45,14 @@ pub fn read_example(blocks: [Block]) -> Example? {
     fences.push(fence)
   }
 
-  var example = Example { blocks, setup: shared_setup(blocks, fences), inputs: [], replies: [] }
+  setup = shared_setup(blocks, fences)
+  last = fences.find_last_where(fence => fence.file is none)
+  var example = Example { blocks, setup, inputs: [], replies: [], files: [] }
   for part, fence in fences {
-    example.read_block(part, fence.timeout, is_last: part == blocks.size - 1)
+    match fence.file {
+      some(path) => example.files.push(read_file(blocks[part], path, example.replies.size))
+      none => example.read_block(part, fence.timeout, is_last: part == last)
+    }
   }
 
   check_names(example)
@@ -67,7 +77,8 @@ pub fn is_marker_line(content: Str) -> Bool {
 }
 
 fn shared_setup(blocks: [Block], fences: [Fence]) -> Setup {
-  var setup = copy fences[0].setup
+  first = fences.first_where(fence => fence.file is none)
+  var setup = copy first?.setup else Setup {}
   if setup.command.is_empty() {
     fail fence_mistake(blocks[0], "this session names no program")
   }
@@ -83,7 +94,7 @@ fn shared_setup(blocks: [Block], fences: [Fence]) -> Setup {
   setup
 }
 
-// Adds a block's inputs and replies. Only the first block has a greeting.
+// Adds a block's inputs and replies. Only the first that isn't a file has a greeting.
 fn Example.read_block(edit self, part: Int, timeout: Duration?, is_last: Bool) {
   block = @blocks[part]
   inputs = read_inputs(block, part, @setup)
@@ -106,6 +117,11 @@ fn Example.read_block(edit self, part: Int, timeout: Duration?, is_last: Bool) {
   }
 
   @inputs.append(inputs)
+}
+
+fn read_file(block: Block, path: Str, replies_before: Int) -> File {
+  bytes = block.lines.flat_map(line => system.raw_name_bytes("{block.content(line)}\n"))
+  File { path, bytes, line_number: block.line_number, replies_before }
 }
 
 fn read_inputs(block: Block, part: Int, setup: Setup) -> List<Input> {

@@ -100,3 +100,31 @@ test "an example's usual mistakes are reported in their own blocks" {
   expect mistake_in(`$ a|{{x}}|# text session=s|$ b|{{x...}}`).starts_with("5: a placeholder is")
   expect mistake_in(`$ a|{{unordered}}|# text session=s|$ b|{{end}}`).starts_with("3: this")
 }
+
+test "a file has its lines exactly, apart from their margins and line endings" {
+  document = concat([
+    "```console session=s\n$ a\n```\n> ```pycon session=s file=a.py run=x ask=?\r\n",
+    "> >>> \{\{x}} \t\r\n>\r\n>   a\rb",
+    [0xff],
+    "\n> \r\n> ```\r\n",
+  ])
+
+  example = read_example(find_blocks(document)) else panic("it's an example")
+  bytes = concat([">>> \{\{x}} \t\n\n  a\rb", [0xff], "\n\n"])
+  expect example.files == [File { path: "a.py", bytes, line_number: 4, replies_before: 2 }]
+  expect typed(example) == ["a"] and example.setup.prompts == ["$ ", "?"]
+}
+
+test "a file needs a path inside the folder, but only in a session" {
+  path = each("", `" "`, "/a", "..", "../a", "a/../b", "a/..")
+  expect mistake_in("$ a|# c session=s file={path}")
+    == "4: file= needs a path inside the example's folder"
+  expect example_of("$ a", "console file={path}").files.is_empty()
+}
+
+expect mistake_in("$ a|# c session=s file=..a/b../...") == "no mistake"
+
+expect mistake_in("a|# text session=s|$ b", "console session=s file=a")
+  == "1: this session names no program"
+
+expect mistake_in("a|# c session=s file=a", "console run=sh session=s").starts_with("1: no line")

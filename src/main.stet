@@ -10,15 +10,18 @@ import ./manual
 import ./report { Tally }
 import ./terminal { Allowance, Interrupted }
 import ./verdict { Conditions, Mode }
+import ./workspace { Workspace }
 
 // Apart from its temporary folders and what the examples' programs do, it only writes by saving a
-// manual whole.
+// manual whole, or in a session's workspace.
 claim never uses files except [
   files.read,
   file_changes.snapshot,
   file_changes.Snapshot.replace_if_unchanged,
   io.with_temp_folder,
   exec.start,
+  Workspace.open,
+  Workspace.write,
 ]
 
 // Only `manual.check` saves, so its claims are about every save.
@@ -56,12 +59,13 @@ fn Options.mode(self) -> Mode {
   if not @update { :check } else if @accept_errors { :update_even_errors } else { :update }
 }
 
-fn Options.conditions(self, file: cli.File) -> Conditions {
+fn Options.conditions(self, file: cli.File, manuals: [Path]) -> Conditions {
   Conditions {
     mode: @mode(),
     allowance: Allowance { time: @timeout, bytes: @max_output << 20 },
     folder: @folder?.path(),
     manual_folder: folder_of(file),
+    manuals,
   }
 }
 
@@ -86,6 +90,7 @@ fn run(options: Options) -> u8 {
     every file in options.files { manual.check(file, _, _) returned _ }
   }
 
+  manuals = options.files.map(file => file.path())
   var tally = Tally {}, had_trouble = false
   for at, file in options.files {
     invariant had_trouble
@@ -93,7 +98,7 @@ fn run(options: Options) -> u8 {
     invariant tally.failed >= 0
     invariant had_trouble or tally.failed > 0 or manual.has_no_failure()
 
-    manual.check(file, options.conditions(file), edit tally) catch failure {
+    manual.check(file, options.conditions(file, manuals), edit tally) catch failure {
       match failure {
         Interrupted(_) => return exit_trouble
         io.Error(error) => io.print_error("stay-true: {error}")

@@ -40,6 +40,7 @@ pub type Trouble =
   | input_too_long
   | lost_terminal
   | not_aligned
+  | not_written(path: Text)
 
 pub fn Trouble.message(self) -> Text {
   match self {
@@ -55,6 +56,7 @@ pub fn Trouble.message(self) -> Text {
     :input_too_long => "the input is longer than the terminal's line of 4,095 bytes"
     :lost_terminal => "the program's terminal can't be reached"
     :not_aligned => "the replies couldn't be aligned in time"
+    :not_written(path) => "can't write \"{path}\""
   }
 }
 

@@ -1,7 +1,7 @@
-// Plays an example's inputs to its program, and records the replies.
+// Plays an example's inputs to its program, writes its files, and records the replies.
 import exec
 import tasks
-import ./example { Example, Reply }
+import ./example { Example, File, Reply }
 import ./fit
 import ./markup
 import ./pattern { Pattern, Values, includes }
@@ -9,6 +9,7 @@ import ./response { Response, Trouble }
 import ./revise
 import ./terminal { Allowance, Interrupted, Place, Terminal }
 import ./transcript { Transcript }
+import ./workspace { Workspace }
 
 // Where an example broke off and why, with the last lines that were on its terminal.
 pub data Breakdown { line_number: Int, trouble: Trouble, last_lines: List<Text> }
@@ -48,7 +49,7 @@ spec fn leaves_no_question(example: Example, transcript: Transcript) -> Bool {
   }
 }
 
-pub fn record(example: Example, place: Place, allowance: Allowance) -> Transcript {
+pub fn record(example: Example, place: Place, manuals: [Path], allowance: Allowance) -> Transcript {
   claim if succeeds { all_replies_ended() and Transcript.add never failed }
   claim if succeeds { result.responses.size == example.inputs.size + 1 }
   claim if succeeds {
@@ -59,7 +60,7 @@ pub fn record(example: Example, place: Place, allowance: Allowance) -> Transcrip
   claim if succeeds { leaves_no_question(example, result) }
 
   var session = Session { example, allowance, line_number: example.line_number() }
-  session.run(place) catch Trouble(trouble) {
+  session.run(place, manuals) catch Trouble(trouble) {
     fail Breakdown { line_number: session.line_number, trouble, last_lines: session.last_lines }
   }
 
@@ -92,12 +93,12 @@ pub fn within_time_to_align<R: Copy + Owned>(
 type Session {
   example: read Example,
   allowance: Allowance,
-  line_number: Int,  // of the latest input
+  line_number: Int,  // of the latest input, or of a file that can't be written
   transcript: Transcript = Transcript.new(),
   last_lines: List<Text> = [],
 }
 
-fn Session.run(edit self, place: Place) {
+fn Session.run(edit self, place: Place, manuals: [Path]) {
   claim if succeeds { all_replies_ended() and Transcript.add never failed }
   claim if succeeds and old @transcript.responses.size == 0 {
     Terminal.ask.calls.size == @example.inputs.size and is_on_record(@example, @transcript)
@@ -110,8 +111,11 @@ fn Session.run(edit self, place: Place) {
   // However the run ends, its program is stopped.
   claim after Terminal.start returned _ { exec.stop called }
 
+  workspace = @open_workspace(place.folder, manuals)
+  @write_files(workspace, 0)
+
   program = Terminal.start(@example.setup, place)
-  @converse(program) catch failure {
+  @converse(program, workspace) catch failure {
     program.close()
     fail failure
   }
@@ -119,7 +123,7 @@ fn Session.run(edit self, place: Place) {
   program.close()
 }
 
-fn Session.converse(edit self, program: Terminal) {
+fn Session.converse(edit self, program: Terminal, workspace: Workspace?) {
   claim if succeeds { all_replies_ended() and Transcript.add never failed }
   claim if succeeds and old @transcript.responses.size == 0 {
     Terminal.ask.calls.size == @example.inputs.size and is_on_record(@example, @transcript)
@@ -137,11 +141,35 @@ fn Session.converse(edit self, program: Terminal) {
     invariant if old @transcript.responses.size == 0 { leaves_no_question(@example, @transcript) }
     invariant all_replies_ended() and Transcript.add never failed
 
+    @write_files(workspace, at + 1)
     @line_number = @example.blocks[input.part].number_of(input.at)
     line = @text_to_type(input.pattern)
     @remember(["{input.prompt}{line}"])
     @hear(program.ask(line, allowance_for(@example.replies[at + 1], @allowance)))
   }
+
+  @write_files(workspace, @example.inputs.size + 1)
+}
+
+// Returns none if the example has no files.
+fn Session.open_workspace(edit self, folder: Path, manuals: [Path]) -> Workspace? {
+  first = try @example.files.first()
+  Workspace.open(folder, manuals) catch _ { fail @not_written(first) }
+}
+
+fn Session.write_files(edit self, workspace: Workspace?, replies_so_far: Int) {
+  opened = workspace else return
+  for file in @example.files {
+    if file.replies_before != replies_so_far { continue }
+    opened.write(file.path, file.bytes) catch _ { fail @not_written(file) }
+  }
+}
+
+fn Session.not_written(edit self, file: File) -> Trouble {
+  if tasks.is_canceled() { fail Interrupted {} }
+
+  @line_number = file.line_number
+  :not_written(file.path)
 }
 
 fn Session.hear(edit self, take response: Response) {

@@ -13,7 +13,7 @@ pub data Setup {
 }
 
 // In a session, a fence may name no program, and then its command is empty.
-pub data Fence { setup: Setup, timeout: Duration? = none }
+pub data Fence { setup: Setup, timeout: Duration? = none, file: Text? = none }
 
 pub data BadSetup { message: Text }
 
@@ -36,11 +36,18 @@ pub fn read_fence(info: Str) -> Fence? {
     fail BadSetup { message: "session= needs a name" }
   }
 
-  var setup = preset else Setup {}, timeout: Duration? = none
+  file = if session is none { none } else { value_of("file=", words) }
+  if file is some(path)
+      and (path.is_blank() or path.starts_with("/") or path.split('/').has("..")) {
+    fail BadSetup { message: "file= needs a path inside the example's folder" }
+  }
+
+  // A file names no program, whatever its language.
+  var setup = if file is none { preset else Setup {} } else { Setup {} }, timeout: Duration? = none
   for word in words {
     (key, some(value)) = word.cut('=') else continue
     match key {
-      "run" => setup.command = value
+      "run" if file is none => setup.command = value
       "prompt" => setup.prompts.push(read_prompt(value))
       "ask" => {
         question = read_prompt(value)
@@ -53,17 +60,23 @@ pub fn read_fence(info: Str) -> Fence? {
     }
   }
 
-  if has_run and setup.command.is_blank() { fail BadSetup { message: "run= needs a command" } }
-  Fence { setup, timeout }
+  if has_run and file is none and setup.command.is_blank() {
+    fail BadSetup { message: "run= needs a command" }
+  }
+
+  Fence { setup, timeout, file }
 }
 
 // Returns none for a block that's in no session, or is to be skipped.
 pub fn session_name(info: Str) -> Text? {
   words = shlex.split(info) else return session_name_despite_quote(info)
   if words.has("skip") { return none }
+  value_of("session=", words)
+}
 
-  word = try words.last_where(word => word.starts_with("session="))
-  copy word.trim_prefix("session=")
+fn value_of(key: Str, words: [Text]) -> Text? {
+  word = try words.last_where(word => word.starts_with(key))
+  copy word.trim_prefix(key)
 }
 
 // A fence with an open quote is a mistake, and its session mustn't run without it.

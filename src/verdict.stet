@@ -16,6 +16,7 @@ pub data Conditions {
   allowance: Allowance,  // unless a block has a time limit of its own
   folder: Path?,         // none for a new, empty one at each run
   manual_folder: Text,
+  manuals: [Path],  // all that are being checked
 }
 
 pub type Mode = check | update | update_even_errors
@@ -108,14 +109,15 @@ fn objection_to(proposal: Proposal, conditions: Conditions) -> Objection? {
 fn run(example: Example, conditions: Conditions) -> Proposal? {
   // The answer comes from one whole run of this example.
   claim if succeeds {
-    last session.record(played, _, _) returned transcript
+    last session.record(played, _, _, _) returned transcript
       and played == example
       and result == propose(example, transcript)
   }
 
   allowance = conditions.allowance
   transcript = in_folder(conditions.folder, folder => {
-    session.record(example, Place { folder, manual_folder: conditions.manual_folder }, allowance)
+    place = Place { folder, manual_folder: conditions.manual_folder }
+    session.record(example, place, conditions.manuals, allowance)
   })
 
   session.within_time_to_align(

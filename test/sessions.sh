@@ -170,3 +170,49 @@ $ sleep 2.5; read -p 'Port? '
 END
 expect_exit 1 m.md
 expect_text 'm.md:5: hung: the program is waiting at "Port? "'
+
+# A mistake fails its session before it runs, and the other examples still run.
+cat > m.md <<'END'
+```console session=
+$ true
+```
+```text session=a file=a.txt
+alone
+```
+```console session=b
+$ echo new
+old
+```
+```pycon session=b
+>>> 1
+1
+```
+```console session=c
+$ echo one
+```
+```console session=c
+one
+$ true
+```
+```console session=d
+$ true
+```
+```text session=d file=sub/../../x.txt
+outside
+```
+```console
+$ echo fine
+fine
+```
+END
+cp m.md before.md
+expect_exit 1 --update m.md
+expect_output <<'END'
+m.md:1: session= needs a name
+m.md:4: this session names no program
+m.md:11: this session already runs another program
+m.md:18: this block has to begin with an input
+m.md:25: file= needs a path inside the example's folder
+6 examples: 1 passed, 5 failed
+END
+cmp m.md before.md
