@@ -57,21 +57,25 @@ fn Workspace.relative(self, names: [Text]) -> Text? {
   names[@real_names.size..].join("/")
 }
 
-// The manuals are looked up each time, since an update makes one a new file. One that's missing
-// still has its name.
+// The manuals are looked up each time, since an update makes one a new file.
 fn Workspace.is_manual(self, target: Str) -> Bool {
   path = @path.inside(target) else fail @folder.error(target, :invalid)
   existing = @folder.stat(target)
   for manual in @manuals {
-    is_same = match io.stat(manual) {
-      some(found) => existing is some(file) and file.is_same_file(found)
-      none => io.is_within(path, manual)
-    }
-
-    if is_same { return true }
+    if is_same(manual, path, existing) { return true }
   }
 
   false
+}
+
+// A manual that's missing still has its name, unless that goes through a file or a circle of links.
+fn is_same(manual: Path, path: Path, existing: io.Stat?) -> Bool {
+  match io.stat(manual) {
+    some(found) => existing is some(file) and file.is_same_file(found)
+    none => io.is_within(path, manual)
+  } catch io.Error { reason: :not_folder | :invalid, .. } {
+    false
+  }
 }
 
 fn names_in(path: Str) -> List<Text> {

@@ -2,7 +2,8 @@ import system { FakeDisk }
 
 with Fs, Disk, FileInfo, FileControl = FakeDisk.new()
 
-// The folder "work" has a manual and some links, and a file lies beside it.
+// The folder "work" has a manual and some links, and a file lies beside it. The other manuals that
+// are named can't be read.
 fn furnished() -> Workspace {
   io.make_folders("work/sub")
   io.save("work/m.md", "manual")
@@ -15,7 +16,7 @@ fn furnished() -> Workspace {
   file_details.make_symlink("m.md", "work/alias")
   file_details.make_symlink("circle", "work/circle")
   file_details.make_hard_link("beside", "work/hard")
-  Workspace.open("work", ["work/m.md", "work/gone.md"])
+  Workspace.open("work", ["work/circle", "beside/m.md", "work/m.md", "work/gone.md"])
 }
 
 test "a file is written where its path leads, in new folders if need be" {
