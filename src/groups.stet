@@ -3,7 +3,7 @@ import ./blocks { Block }
 import ./setup
 
 // The groups are in the order of their first blocks.
-pub fn gather(blocks: [Block]) -> List<List<Block>> {
+pub fn gather(take blocks: List<Block>) -> List<List<Block>> {
   // No block is lost or made up.
   claim every block in blocks {
     any group in result { group.has(block) }
@@ -14,7 +14,7 @@ pub fn gather(blocks: [Block]) -> List<List<Block>> {
   }
 
   var groups = List<List<Block>>(), group_of = Map<Text, Int>()
-  for block in blocks {
+  for block in take blocks {
     at = match session_of(block) {
       some(name) => group_of.get_or_insert(name, groups.size)
       none => groups.size

@@ -69,6 +69,8 @@ pub fn read_fence(info: Str) -> Fence? {
 
 // Returns none for a block that's in no session, or is to be skipped.
 pub fn session_name(info: Str) -> Text? {
+  if not info.contains("session=") { return none }
+
   words = shlex.split(info) else return session_name_despite_quote(info)
   if words.has("skip") { return none }
   value_of("session=", words)

@@ -43,6 +43,20 @@ for n in $(seq 100); do echo 0 | example "echo $n"; done > manual.md
 for n in $(seq 100); do echo "$n" | example "echo $n"; done > expected.md
 expect_update
 
+# Prints a session with a long file, and then many steps. Each reply is $1 and the step's number.
+tutorial() {
+  printf '```text session=a file=long\n%s\n```\n' "$(seq 200000)"
+  printf '```console session=a\n$ seq 200000 | cmp - long\n```\n'
+  for n in $(seq 200); do
+    printf '```text session=a file=step\n%s\n```\n' "$n"
+    printf '```console session=a\n$ cat step\n%s\n```\n' "$1$n"
+  done
+}
+
+tutorial stale > manual.md
+tutorial '' > expected.md
+expect_update
+
 # The longest line that a terminal takes is typed whole, and a longer one isn't typed at all.
 word=$(head -c 4082 /dev/zero | tr '\0' a)
 echo 4083 | example "echo $word | wc -c" > manual.md
