@@ -13,8 +13,25 @@ pub fn gather(take blocks: List<Block>) -> List<List<Block>> {
     every block in group { blocks.has(block) }
   }
 
+  // No session is split between two groups.
+  claim every at, group in result {
+    every other in result[..at] {
+      every block in group {
+        every earlier in other {
+          session_of(block) is none or session_of(block) != session_of(earlier)
+        }
+      }
+    }
+  }
+
   var groups = List<List<Block>>(), group_of = Map<Text, Int>()
   for block in take blocks {
+    invariant every index, group in groups {
+      every member in group {
+        if session_of(member) is some(name) { group_of.get(name) == index }
+      }
+    }
+
     at = match session_of(block) {
       some(name) => group_of.get_or_insert(name, groups.size)
       none => groups.size

@@ -148,18 +148,39 @@ pub fn check(file: cli.File, conditions: Conditions, edit tally: Tally) {
   }
 }
 
-// The blocks of two examples may alternate.
+// They're sorted, since the blocks of two examples may alternate.
 fn splices_for(updates: [Update]) -> List<Splice> {
-  var splices = List<Splice>()
-  for update in updates {
-    for part, block in update.group {
-      bytes = update.proposal.blocks[part].lines.join([])
-      splices.push(Splice { start: block.start, end: block.end(), bytes })
+  claim every change in result {
+    any update in updates {
+      any part, block in update.group {
+        is_splice_for(change, block, update.proposal.blocks.get(part))
+      }
     }
   }
 
+  claim every update in updates {
+    every part, block in update.group {
+      any change in result {
+        is_splice_for(change, block, update.proposal.blocks.get(part))
+      }
+    }
+  }
+
+  var splices = updates.flat_map(update => update.splices())
   splices.sort_by(change => change.start)
   splices
+}
+
+fn Update.splices(self) -> List<Splice> {
+  claim result.size == @group.size
+  claim every part, block in @group {
+    is_splice_for(result[part], block, @proposal.blocks.get(part))
+  }
+
+  List.filled_by(@group.size, part => {
+    block = @group[part]
+    Splice { start: block.start, end: block.end(), bytes: @proposal.blocks[part].lines.join([]) }
+  })
 }
 
 fn announce(file: cli.File, group: [Block], verdict: Verdict, edit tally: Tally) {

@@ -13,6 +13,11 @@ pub type Revision { pub readonly values: Values, edits: Map<Int, Edits> = Map() 
 
 type Edits { removed: Set<Int> = Set(), added_before: Map<Int, List<Text>> = Map() }
 
+// Whether the block at this index has a reply that isn't what the manual shows.
+pub spec fn has_changes_in(example: Example, fit: Fit, part: Int) -> Bool {
+  any at, reply in example.replies { reply.part == part and fit.has_changes_in(at) }
+}
+
 // `outputs` has the real lines of the example's first replies, or of them all.
 pub fn revise(example: Example, outputs: [List<Text>], fit: Fit) -> Revision {
   // New text is only taken from the replies that differ.
@@ -22,8 +27,13 @@ pub fn revise(example: Example, outputs: [List<Text>], fit: Fit) -> Revision {
     }
   }
 
+  // Only a block with a reply that differs is edited.
+  claim every part, _ in result.edits { has_changes_in(example, fit, part) }
+
   var revision = Revision { values: fit.values }
   for at, lines in outputs {
+    invariant every part, _ in revision.edits { has_changes_in(example, fit, part) }
+
     if not fit.differs(at) { continue }
 
     edit edits = revision.edits.get_or_insert(example.replies[at].part, Edits {})
@@ -44,6 +54,9 @@ pub fn revise(example: Example, outputs: [List<Text>], fit: Fit) -> Revision {
 
 // Returns the example's blocks, with the lines that they should have.
 pub fn Revision.blocks(self, example: Example) -> List<Block> {
+  claim result.size == example.blocks.size
+  claim every part, block in example.blocks { @edits.has(part) or result[part] == block }
+
   List.filled_by(example.blocks.size, part => {
     block = example.blocks[part]
     edits = @edits.get(part) else return copy block

@@ -24,10 +24,12 @@ const least_time_to_align = 10s
 pub spec fn has_no_breakdown() -> Bool { record never failed and all_replies_ended() }
 
 spec fn all_replies_ended() -> Bool {
-  every Terminal.exchange returned heard {
-    heard.stop is :prompt(_) | :exited(_)
-      and every status in heard.statuses { status < 130 or status > 192 or status == 141 }
-  }
+  every Terminal.exchange returned heard { has_ended(heard) }
+}
+
+spec fn has_ended(heard: Response) -> Bool {
+  heard.stop is :prompt(_) | :exited(_)
+    and every status in heard.statuses { status < 130 or status > 192 or status == 141 }
 }
 
 // Whether each line so far was an input, typed with the values on record, and its response is on
@@ -58,6 +60,12 @@ pub fn record(example: Example, place: Place, manuals: [Path], allowance: Allowa
 
   // A run that ends at a question that the fence names leaves no record to pass or update from.
   claim if succeeds { leaves_no_question(example, result) }
+
+  // Nor does one with a file that wasn't written.
+  claim if succeeds { Workspace.write never failed }
+
+  // Files go to the folder that the program starts in, and are kept off all the manuals.
+  claim before Workspace.open(folder, spared) { folder == place.folder and spared == manuals }
 
   var session = Session { example, allowance, line_number: example.line_number() }
   session.run(place, manuals) catch Trouble(trouble) {
@@ -93,12 +101,13 @@ pub fn within_time_to_align<R: Copy + Owned>(
 type Session {
   example: read Example,
   allowance: Allowance,
-  line_number: Int,  // of the latest input, or of a file that can't be written
+  line_number: Int,  // of the latest input
   transcript: Transcript = Transcript.new(),
   last_lines: List<Text> = [],
 }
 
 fn Session.run(edit self, place: Place, manuals: [Path]) {
+  claim if succeeds { Workspace.write never failed }
   claim if succeeds { all_replies_ended() and Transcript.add never failed }
   claim if succeeds and old @transcript.responses.size == 0 {
     Terminal.ask.calls.size == @example.inputs.size and is_on_record(@example, @transcript)
@@ -124,6 +133,7 @@ fn Session.run(edit self, place: Place, manuals: [Path]) {
 }
 
 fn Session.converse(edit self, program: Terminal, workspace: Workspace?) {
+  claim if succeeds { Workspace.write never failed }
   claim if succeeds { all_replies_ended() and Transcript.add never failed }
   claim if succeeds and old @transcript.responses.size == 0 {
     Terminal.ask.calls.size == @example.inputs.size and is_on_record(@example, @transcript)
@@ -140,11 +150,14 @@ fn Session.converse(edit self, program: Terminal, workspace: Workspace?) {
     invariant if old @transcript.responses.size == 0 { is_on_record(@example, @transcript) }
     invariant if old @transcript.responses.size == 0 { leaves_no_question(@example, @transcript) }
     invariant all_replies_ended() and Transcript.add never failed
+    invariant Workspace.write never failed
 
     @write_files(workspace, at + 1)
     @line_number = @example.blocks[input.part].number_of(input.at)
     line = @text_to_type(input.pattern)
     @remember(["{input.prompt}{line}"])
+    prove all_replies_ended() and Transcript.add never failed
+    prove if old @transcript.responses.size == 0 { is_on_record(@example, @transcript) }
     @hear(program.ask(line, allowance_for(@example.replies[at + 1], @allowance)))
   }
 
@@ -152,12 +165,15 @@ fn Session.converse(edit self, program: Terminal, workspace: Workspace?) {
 }
 
 // Returns none if the example has no files.
-fn Session.open_workspace(edit self, folder: Path, manuals: [Path]) -> Workspace? {
+fn Session.open_workspace(self, folder: Path, manuals: [Path]) -> Workspace? {
   first = try @example.files.first()
   Workspace.open(folder, manuals) catch _ { fail @not_written(first) }
 }
 
-fn Session.write_files(edit self, workspace: Workspace?, replies_so_far: Int) {
+fn Session.write_files(self, workspace: Workspace?, replies_so_far: Int) {
+  claim if succeeds { Workspace.write never failed }
+  claim Terminal.ask never called and Terminal.exchange never called and Transcript.add never called
+
   opened = workspace else return
   for file in @example.files {
     if file.replies_before != replies_so_far { continue }
@@ -165,14 +181,24 @@ fn Session.write_files(edit self, workspace: Workspace?, replies_so_far: Int) {
   }
 }
 
-fn Session.not_written(edit self, file: File) -> Trouble {
+fn Session.not_written(self, file: File) -> Breakdown {
   if tasks.is_canceled() { fail Interrupted {} }
 
-  @line_number = file.line_number
-  :not_written(file.path)
+  Breakdown {
+    line_number: file.line_number,
+    trouble: :not_written(file.path),
+    last_lines: @last_lines,
+  }
 }
 
 fn Session.hear(edit self, take response: Response) {
+  claim if succeeds {
+    Transcript.add never failed
+      and @transcript.responses == old @transcript.responses + [response]
+      and identical(@transcript.typed, old @transcript.typed)
+      and has_ended(response)
+  }
+
   @remember(response.lines)
   @transcript.add(response, @example)
 }

@@ -146,6 +146,13 @@ fn propose(example: Example, transcript: Transcript) -> Proposal? {
       and (proposal.has_error or transcript.has_only_old_errors(example, found))
   }
 
+  // A block stays as it is, unless one of its own replies differs.
+  claim if result is some(proposal) {
+    every part, block in example.blocks {
+      proposal.blocks.get(part) == block or revise.has_changes_in(example, found, part)
+    }
+  }
+
   // A proposal is marked just when it takes new text from a reply that has the shell's own prompt.
   claim if result is some(proposal) {
     proposal.has_stray_prompt == any at, response in transcript.responses {

@@ -16,6 +16,16 @@ pub fn Workspace.open(path: Path, manuals: [Path]) -> Workspace {
 }
 
 pub fn Workspace.write(self, path: Str, bytes: [u8]) {
+  // It only writes below the folder that was opened.
+  claim never uses files except [files.read, io.Folder.make_folders, io.Folder.save]
+  claim before io.Folder.make_folders(folder, _, _, _) { folder.handle == @folder.handle }
+  claim before io.Folder.save(folder, _, _, _, _) { folder.handle == @folder.handle }
+
+  // What it replaces has just been found to be no manual.
+  claim before io.Folder.save(_, saved, _, _, _) {
+    last Workspace.is_manual(_, saved) returned false
+  }
+
   if path.ends_with("/") or path.ends_with("/.") { fail @folder.error(path, :is_folder) }
 
   target = @without_links(path)
@@ -59,9 +69,15 @@ fn Workspace.relative(self, names: [Text]) -> Text? {
 
 // The manuals are looked up each time, since an update makes one a new file.
 fn Workspace.is_manual(self, target: Str) -> Bool {
+  claim if succeeds and not result {
+    every manual in @manuals { is_same(manual, _, _) returned false }
+  }
+
   path = @path.inside(target) else fail @folder.error(target, :invalid)
   existing = @folder.stat(target)
-  for manual in @manuals {
+  for at, manual in @manuals {
+    invariant every done in @manuals[..at] { is_same(done, _, _) returned false }
+
     if is_same(manual, path, existing) { return true }
   }
 
