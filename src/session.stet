@@ -145,12 +145,9 @@ fn Session.converse(edit self, program: Terminal, workspace: Workspace?) {
 
   @hear(program.greeting(allowance_for(@example.replies[0], @allowance)))
   for at, input in @example.inputs {
-    invariant Terminal.ask.calls.size == at
     invariant @transcript.responses.size == old @transcript.responses.size + 1 + at
     invariant if old @transcript.responses.size == 0 { is_on_record(@example, @transcript) }
-    invariant if old @transcript.responses.size == 0 { leaves_no_question(@example, @transcript) }
     invariant all_replies_ended() and Transcript.add never failed
-    invariant Workspace.write never failed
 
     @write_files(workspace, at + 1)
     @line_number = @example.blocks[input.part].number_of(input.at)

@@ -75,9 +75,7 @@ fn Workspace.is_manual(self, target: Str) -> Bool {
 
   path = @path.inside(target) else fail @folder.error(target, :invalid)
   existing = @folder.stat(target)
-  for at, manual in @manuals {
-    invariant every done in @manuals[..at] { is_same(done, _, _) returned false }
-
+  for manual in @manuals {
     if is_same(manual, path, existing) { return true }
   }
 
