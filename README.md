@@ -43,8 +43,8 @@ manual.md:1: outdated
 
 ## Writing examples
 A fenced block is an example if its language is `console` or `shell-session` (for bash) or `pycon`
-(for Python), or if its fence has `run=`. A line that starts with a prompt is typed, and the lines
-up to the next one are its reply.
+(for Python), or if its fence has `run=` or `session=`. A line that starts with a prompt is typed,
+and the lines up to the next one are its reply.
 
 | In a reply | Stands for |
 |-|-|
@@ -60,7 +60,9 @@ up to the next one are its reply.
 | `prompt="sqlite> "` | A prompt. Repeat it for others |
 | `ask="Port? "` | A question: a prompt at which the example can't end. Repeat it for others |
 | `more="   ...> "` | A prompt that continues an unfinished input |
-| `timeout=30s` | How long each reply may take, in place of `--timeout` (10s) |
+| `timeout=30s` | How long each of this block's replies may take, in place of `--timeout` (10s) |
+| `session=NAME` | One example with the manual's other blocks of that name |
+| `file=PATH` | In a session, a file to write |
 | `skip` | Don't run this block |
 
 Each example gets a new process and an empty folder, unless you pass `--folder DIR`. `$MANUAL_DIR`
@@ -78,6 +80,56 @@ starts keeps its history as usual.
 often it was answered before, and even if `prompt=` gives the same text. With just `prompt=`, a
 question that's asked again looks like a REPL's prompt, where an example may end. That hang goes
 unnoticed, so an update can replace "Saved." with the program's complaint about the answer.
+
+## Tutorials
+A manual's blocks with the same `session=` are one example, with one process, one folder and one set
+of placeholders. Prose and other examples may stand between them, and an HTML comment hides setup
+from readers.
+
+````markdown
+<!--
+```text session=shop file=data/prices.txt
+3
+4
+```
+-->
+
+Save this as prices.py:
+
+```python session=shop file=prices.py
+def total():
+    return sum(map(int, open("data/prices.txt")))
+```
+
+Import it:
+
+```pycon session=shop
+>>> import prices
+```
+
+Then add up the prices:
+
+```pycon session=shop
+>>> prices.total()
+7
+```
+````
+
+- The first block that isn't a file names the program. A later one names the same or none, as `text`
+  does, and begins with an input that isn't a continuation. A reply ends with its block.
+- Any fence's `prompt=`, `ask=` and `more=` hold for the whole session, and a block may end at a
+  question that the next one answers.
+- A session counts as one example, and is updated whole or not at all.
+- A file, in any language, is never typed or updated, and braces mean nothing there. Its lines are
+  written without their margin and with line feeds, after the reply before it, or before the program
+  starts if it comes first.
+- Its path is relative to the folder that the session started in, whatever `cd` did. Missing folders
+  are made, and an existing file is replaced and keeps its permissions. **With `--folder`, that
+  includes your own files, even without `--update`.** The session fails if a file can't be written,
+  if a link leads it out of the folder, or if it's one of the manuals being checked.
+
+Steps follow each other faster than a reader's would, and Python's cache misses a change that keeps
+a module's size within one second. If a tutorial makes one, set `PYTHONDONTWRITEBYTECODE=1`.
 
 ## What an update won't write
 - An example that hangs or crashes, even if the crash is that of a command inside the shell. In the
@@ -117,9 +169,17 @@ fails. If an example's prompt takes several lines, all but the last count as a r
 ## How sure it is
 **Proved,** each with where its proof stops
 - **An update changes no byte outside the examples that failed.** Without `--update`, nothing is
-  saved. What's saved is the manual as it was read, with new bytes only between an example's opening
-  fence and the first line that closes it. Which lines count as fences, and where a list item or a
-  quotation ends, is only tested.
+  saved. What's saved is the manual as it was read, with new bytes only between one of an example's
+  opening fences and the first line that closes it. Which lines count as fences, and where a list
+  item or a quotation ends, is only tested.
+- **A session is updated whole or not at all, and only in its blocks whose replies differ.** Blocks
+  with the same session name are judged together as one example, so the other rules here hold for
+  the whole session, and all its changes are in one save. Reading the name from a fence, keeping the
+  blocks in order, and telling which block a reply is in are only tested.
+- **A file block is only written by calls that can't leave the session's folder,** and only after
+  its place has been compared with each manual on the checker's list and found to be none of them.
+  Making that list, the comparison itself, and following links are only tested. An example with a
+  write that failed neither passes nor is updated. What's written, and when, is only tested.
 - **The text that's saved passed a second run.** Those bytes are exactly the lines that the first
   run proposed and that the second run's example was read from. An example only counts as updated
   once they're saved. Reading lines as inputs and replies is only tested, and so is that the saved
@@ -172,6 +232,10 @@ programs write, or of a call that panics.
 - Carrying a placeholder into a reworded line, which is a guess that the second run then checks.
 - Whole manuals that mix passes, updates, errors, hangs and crashes, in lists and quotations and
   with either line ending, byte for byte.
+- The same for sessions with another example among their blocks, and that a session gets the lines
+  that one block would. The tutorial above is run too.
+- Files among symbolic links, hard links, pipes and manuals on a real disk, and generated paths
+  through links on a simulated one.
 - Turning a terminal's output into lines, without the echo and the prompt.
 - Kills, power losses, failing disks and two updates at once, on a simulated machine.
 - Real bash, sh and Python: hangs, crashes, false prompts, leftover processes, and replies of

@@ -139,3 +139,17 @@ END
 
 [ "$(cat outside)" = outside ] && [ ! -e made ] || fail 'a file was written outside its folder'
 [ ! -e went-on ] || fail "a session went on after a file that wasn't written"
+
+# A file that only the second run can't write still holds back the update.
+rm -rf work
+mkdir work
+tutorial true f 'rm f; mkdir f' > m.md
+cp m.md before.md
+expect_exit 1 --update --folder work m.md
+expect_text "m.md:7: not updated: in a second run, can't write \"f\""
+cmp m.md before.md
+
+# The README's tutorial is true.
+sed -n '/^<!--$/,/^````$/p' "$(dirname "$0")/../README.md" | sed '$d' > m.md
+expect_exit 0 m.md
+echo '1 example: 1 passed, 0 failed' | expect_output
