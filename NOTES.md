@@ -1,9 +1,10 @@
 # Notes
 
 ## Open questions about the spec
-- **May a session's first block show just a greeting, with the inputs in later blocks?** It may if
-  `run=` names the program. Otherwise it's still the mistake "no line starts with a prompt", since
-  the default shell and Python print no greeting, and an update would erase the block.
+- **Should `--update --only` rewrite a picked block if a block of its session that wasn't picked
+  differs too?** It doesn't, since that would update half a session and leave it failing, against
+  rules 5 and 13. The session fails as "not updated", with a heading for each block that differs, so
+  that those can be picked too. The same goes if only blocks that weren't picked differ.
 
 ## Rules that must always hold
 1. A named placeholder stands for the same text throughout an example, and so in all the blocks of a
@@ -26,6 +27,8 @@
 13. A session is one example, so each of these rules holds for the whole of it. It's updated whole
     or not at all, and no byte changes outside its blocks whose replies differ.
 14. A file block never writes outside its session's folder, or over a manual that's being checked.
+15. With `--only`, a block that I didn't pick never changes.
+16. With `--only`, an example that has no picked block is never started.
 
 ## Other rules
 - Markdown's fenced blocks mark the examples, whatever the file's name.
@@ -102,6 +105,7 @@
 - A session is run and reported in its first block's turn, and counts once. Each block with changes
   gets its own heading, and a refusal gives the same reason in each, even for a second run's hang.
   Trouble before the first input is reported at the fence that first names the program.
+- A session's first block may show just a greeting only if `run=` names the program.
 - One mistake fails a whole session before it runs, and those in fences are found first. A blank
   `session=` fails alone. A later block that's empty doesn't begin with an input. A placeholder
   that's spelled in two ways is reported at the block that first has the second.
@@ -117,3 +121,9 @@
   manuals, it isn't written.
 - Files after a session's last input are written too. With `--folder`, files stay after the run,
   even a check's.
+- Picking any block of a session, even a file, runs and reports all of it. Which blocks differ
+  doesn't depend on the picks, even where two disagree about a placeholder.
+- The refusal for a block that wasn't picked comes after those for a stray prompt and a failed
+  command, and there's no second run.
+- A block with a mistake can be picked, and the mistake is then reported. One that's never closed
+  has the lines up to the end of its list item, its quotation or the manual.
