@@ -134,6 +134,12 @@ pub fn Block.end(self) -> Int {
 // The number in the document of the block's line at this index.
 pub fn Block.number_of(self, at: Int) -> Int { @line_number + 1 + at }
 
+// Whether the document's line with this number is one of the block's, counting its fences.
+pub fn Block.has_line(self, number: Int) -> Bool {
+  after = @number_of(@lines.size)
+  @line_number <= number < after or (@is_closed and number == after)
+}
+
 // Returns a line without its margin and its line ending.
 pub fn Block.content(self, line: [u8]) -> Text {
   text = system.decode_file_name(line)
