@@ -127,3 +127,4 @@
   command, and there's no second run.
 - A block with a mistake can be picked, and the mistake is then reported. One that's never closed
   has the lines up to the end of its list item, its quotation or the manual.
+- A LINE that doesn't fit in 63 bits is a wrong option, "out of range".

@@ -7,6 +7,7 @@ import file_changes
 import io
 import sockets
 import ./manual
+import ./picks { Line, NoExample }
 import ./report { Tally }
 import ./terminal { Allowance, Interrupted }
 import ./verdict { Conditions, Mode }
@@ -35,10 +36,13 @@ data Options {
   files: Files,
   update: Bool,                // rewrite the outdated examples
   accept_errors: Bool,         // let an update write the replies of commands that failed
+  only: List<Line>,            // check or update just the block with this line
   timeout: Timeout = 10s,      // how long a reply may take, unless its example says
   max_output: Mebibytes = 16,  // how many MiB a reply may have
   folder: cli.File?,           // run the examples in this folder, not each in a new, empty one
-} where update or not accept_errors, "--accept-errors needs --update"
+}
+  where update or not accept_errors, "--accept-errors needs --update",
+    only.is_empty() or files.size == 1, "--only needs just one manual"
 
 type Files = List<cli.File> where not it.is_empty()
 type Timeout = Duration where it > 0s, "has to be above zero"
@@ -47,6 +51,7 @@ type Mebibytes = Int where 1 <= it <= 1 << 20
 Options is cli.Cli {
   files as "FILE",
   update as "-u --update",
+  only as "--only LINE",
   timeout as "--timeout TIME",
   max_output as "--max-output MIB",
   folder as "--folder DIR"
@@ -62,6 +67,7 @@ fn Options.mode(self) -> Mode {
 fn Options.conditions(self, file: cli.File, manuals: [Path]) -> Conditions {
   Conditions {
     mode: @mode(),
+    only: @only,
     allowance: Allowance { time: @timeout, bytes: @max_output << 20 },
     folder: @folder?.path(),
     manual_folder: folder_of(file),
@@ -101,6 +107,10 @@ fn run(options: Options) -> u8 {
     manual.check(file, options.conditions(file, manuals), edit tally) catch failure {
       match failure {
         Interrupted(_) => return exit_trouble
+        NoExample(wrong) => {
+          io.print_error("stay-true: {file.text()}:{wrong.line}: no example at this line")
+          return exit_trouble
+        }
         io.Error(error) => io.print_error("stay-true: {error}")
       }
 

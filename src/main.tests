@@ -314,3 +314,68 @@ test "a session is updated whole or not at all, whatever happens to an example i
     expect ran.stdout.contains("2 examples: ") and ran.stdout.ends_with(" {failed} failed\n")
   })
 }
+
+// Which of an example's four lines --only gives, if any.
+type Offset = Int where 0 <= it <= 3
+type Picks = List<(Prose, Layout, Fate, Offset?)> where it.size <= 4
+
+test "only the picked examples are started, reported, counted and changed" (
+  parts: Picks,
+  request: Request,
+) {
+  count = parts.count(part => part.3 is not none)
+  if count == 0 { return }
+
+  with_program([], () => {
+    var before = "", after = "", only = "", runs = 0, failed = 0, unpicked = List<Int>()
+    for (prose, layout, fate, pick) in parts {
+      before.add(prose.text)
+      fence = before.count("\n") + 1
+      before.add(layout.example(["hello"]))
+
+      new_reply = if pick is none { none } else { fate.new_reply(request) }
+      after.add(prose.text + layout.example(new_reply else ["hello"]))
+      offset = pick else {
+        unpicked.push(fence)
+        continue
+      }
+
+      only = "--only {fence + offset} {only}"
+      if fate is not :passes and new_reply is none { failed += 1 }
+
+      Exec.register_once("sh", replying([:stdout(fate.first)]))
+      runs += 1
+      if new_reply is not none or (request is not :check and fate is :varies | :crashes_later) {
+        Exec.register_once("sh", replying([:stdout(fate.second)]))
+        runs += 1
+      }
+    }
+
+    write_file("manual.md", before)
+    ran = run_command("{request.flags}{only}--timeout 1s manual.md")
+    expect read_file("manual.md") == after
+    expect Exec.calls.size == runs
+    expect ran.exit_code == if failed == 0 { 0 } else { 1 }
+    expect ran.stdout.contains("{count} example") and ran.stdout.ends_with(" {failed} failed\n")
+    expect not unpicked.any(line => ran.stdout.contains("manual.md:{line}: "))
+  })
+}
+
+test "a line that's in no example stops everything" {
+  with_program([:stdout("hi\r\n$ ")], () => {
+    expect run_command("--update --only 3 --only 6 --only 1 manual.md")
+      == CommandResult { exit_code: 2, stderr: "stay-true: manual.md:6: no example at this line\n" }
+
+    expect Exec.calls.is_empty()
+    expect read_file("manual.md") == original
+  })
+}
+
+test "--only takes whole numbers from 1, and one manual" {
+  wrong = each("0", "-3", "x", "3.0", "2,3", "3 manual.md", "3 --only 0", "--update")
+  with_program([:stdout("hi\r\n$ ")], () => {
+    ran = run_command("--only {wrong} manual.md")
+    expect ran.exit_code == 2 and ran.stdout == "" and ran.stderr.contains("--only")
+    expect Exec.calls.is_empty()
+  })
+}

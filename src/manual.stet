@@ -4,6 +4,7 @@ import file_changes
 import io
 import ./blocks { Block }
 import ./groups
+import ./picks
 import ./report { Tally }
 import ./session
 import ./splice { Splice }
@@ -79,11 +80,13 @@ pub fn check(file: cli.File, conditions: Conditions, edit tally: Tally) {
     said is not :updated(_) or file_changes.Snapshot.replace_if_unchanged returned _
   }
 
-  // No block is passed over, and an update that isn't saved is a failure.
+  // No picked block is passed over, and an update that isn't saved is a failure.
   claim if succeeds {
     any blocks.find_blocks(_) returned found {
       any groups.gather(given) returned gathered {
-        given == found and verdict.judge.calls.size == gathered.size
+        given == found
+          and verdict.judge.calls.size
+            == gathered.count(group => picks.has_pick(group, conditions.only))
       }
     }
   }
@@ -96,9 +99,10 @@ pub fn check(file: cli.File, conditions: Conditions, edit tally: Tally) {
 
   snapshot = file_changes.snapshot(file.path())
   document = snapshot.bytes else fail io.error(file.path(), :missing)
+  picked = picks.picked_groups(groups.gather(blocks.find_blocks(document)), conditions.only)
 
   var updates = List<Update>()
-  for at, group in groups.gather(blocks.find_blocks(document)) {
+  for at, group in picked {
     invariant verdict.judge.calls.size == at
     invariant every verdict.judge(earlier, _) returned judged {
       if judged is some(:updated(proposal)) {

@@ -10,9 +10,11 @@ pub fn is_picked(block: Block, only: [Line]) -> Bool {
   only.is_empty() or only.any(line => block.has_line(line))
 }
 
+pub fn has_pick(group: [Block], only: [Line]) -> Bool { group.any(block => is_picked(block, only)) }
+
 // Returns the groups that have a picked block, or fails at the first line that's in no example.
 pub fn picked_groups(take groups: List<List<Block>>, only: [Line]) -> List<List<Block>> {
-  groups.retain(group => group.any(block => is_picked(block, only)))
+  groups.retain(group => has_pick(group, only))
   for line in only {
     if not groups.any(group => group.any(block => block.has_line(line) and is_example(block))) {
       fail NoExample { line }

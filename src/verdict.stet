@@ -5,6 +5,7 @@ import ./example { Example, Mistake, read_example }
 import ./fit { Fit }
 import ./passing
 import ./pattern { includes }
+import ./picks { Line }
 import ./response { Trouble }
 import ./revise
 import ./session { Breakdown }
@@ -13,6 +14,7 @@ import ./transcript { Transcript }
 
 pub data Conditions {
   mode: Mode,
+  only: [Line],          // the lines that pick blocks, or empty to pick them all
   allowance: Allowance,  // unless a block has a time limit of its own
   folder: Path?,         // none for a new, empty one at each run
   manual_folder: Text,
