@@ -379,3 +379,27 @@ test "--only takes whole numbers from 1, and one manual" {
     expect Exec.calls.is_empty()
   })
 }
+
+// Whether each block of a session differs, and whether it's picked.
+type Steps = List<(Layout, Bool, Bool)> where it.size <= 4
+
+test "a session is only updated if each of its blocks that differs is picked" (steps: Steps) {
+  if not steps.any(((_, _, is_picked)) => is_picked) { return }
+
+  is_refused = steps.any(((_, differs, is_picked)) => differs and not is_picked)
+  var before = "", after = "", only = ""
+  for (layout, differs, is_picked) in steps {
+    if is_picked { only.add("--only {before.count("\n") + 1} ") }
+    before.add(layout.example([if differs { "hello" } else { "hi" }], "console session=a"))
+    after.add(layout.example(["hi"], "console session=a"))
+  }
+
+  with_program([], () => {
+    Exec.register("sh", replying_in_turn(steps.map(_ => "hi\r\n$ ")))
+    write_file("manual.md", before)
+    ran = run_command("--update {each("", "--accept-errors ")}{only}manual.md")
+    expect read_file("manual.md") == if is_refused { before } else { after }
+    expect ran.exit_code == if is_refused { 1 } else { 0 }
+    expect ran.stdout.contains("not updated: a session is updated whole") == is_refused
+  })
+}

@@ -49,6 +49,7 @@ fn explain(objection: Objection) -> Text {
       "the shell prompted twice after one input; a question that takes one key isn't supported"
     }
     :error => "a command failed; if the manual should show that, add --accept-errors"
+    :not_picked => "a session is updated whole, so --only has to pick each block that differs"
     :unreadable(message) => "with these changes, {message}"
     :varies => "a second run gave other replies; mark what varies with a placeholder or a gap"
     :broke(trouble) => "in a second run, {trouble.message()}"

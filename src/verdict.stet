@@ -5,7 +5,7 @@ import ./example { Example, Mistake, read_example }
 import ./fit { Fit }
 import ./passing
 import ./pattern { includes }
-import ./picks { Line }
+import ./picks { Line, is_picked }
 import ./response { Trouble }
 import ./revise
 import ./session { Breakdown }
@@ -35,7 +35,14 @@ pub type Verdict =
 // that of an error, or has the shell's own prompt in it.
 pub data Proposal { blocks: List<Block>, has_error: Bool, has_stray_prompt: Bool }
 
-pub type Objection = stray_prompt | error | unreadable(Text) | varies | broke(Trouble) | not_saved
+pub type Objection =
+  | stray_prompt
+  | error
+  | not_picked
+  | unreadable(Text)
+  | varies
+  | broke(Trouble)
+  | not_saved
 
 // Returns none for a block that isn't an example.
 pub fn judge(blocks: [Block], conditions: Conditions) -> Verdict? {
@@ -87,7 +94,7 @@ pub fn judge(blocks: [Block], conditions: Conditions) -> Verdict? {
     else return :passed
   if conditions.mode is :check { return :outdated(proposal) }
 
-  match objection_to(proposal, conditions) {
+  match objection_to(proposal, blocks, conditions) {
     some(objection) => :not_updated(proposal, objection)
     none => :updated(proposal)
   }
@@ -95,9 +102,16 @@ pub fn judge(blocks: [Block], conditions: Conditions) -> Verdict? {
 
 // A proposal is only good if it passes a run of its own. That keeps out output that differs each
 // time, a program that crashes now and then, and a wrong guess about a placeholder.
-fn objection_to(proposal: Proposal, conditions: Conditions) -> Objection? {
+fn objection_to(proposal: Proposal, blocks: [Block], conditions: Conditions) -> Objection? {
   if proposal.has_stray_prompt { return :stray_prompt }
   if proposal.has_error and conditions.mode is not :update_even_errors { return :error }
+
+  // Writing just the picked blocks would leave half a session, which fails.
+  for part, block in blocks {
+    if proposal.blocks[part] != block and not is_picked(block, conditions.only) {
+      return :not_picked
+    }
+  }
 
   revised = (read_example(proposal.blocks) catch Mistake(mistake) {
     return :unreadable(mistake.message)

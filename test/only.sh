@@ -112,3 +112,79 @@ m.md:8: session= needs a name
 1 example: 0 passed, 1 failed
 END
 [ ! -e ran ]
+
+# A session runs from its first block.
+cat > m.md <<'END'
+# Shop
+
+```console session=a
+$ price=3; echo set
+set
+```
+
+```console
+$ echo one
+uno
+```
+
+```console session=a
+$ echo "Total: $price"
+Sum: 3
+```
+END
+cp m.md shop.md
+expect_exit 0 --update --only 14 m.md
+expect_output <<'END'
+m.md:13: updated
+    14   $ echo "Total: $price"
+    15 - Sum: 3
+       + Total: 3
+1 example: 0 passed, 1 updated, 0 failed
+END
+sed 's/^Sum/Total/' shop.md | cmp - m.md
+
+# If a block that wasn't picked differs too, neither is written until both are picked.
+sed 's/echo set/&; seq 2/' shop.md | tee before.md > m.md
+expect_exit 1 --update --only 14 m.md
+expect_output <<'END'
+m.md:3: not updated: a session is updated whole, so --only has to pick each block that differs
+     4   $ price=3; echo set; seq 2
+     5   set
+       + 1
+       + 2
+m.md:13: not updated: a session is updated whole, so --only has to pick each block that differs
+    14   $ echo "Total: $price"
+    15 - Sum: 3
+       + Total: 3
+1 example: 0 passed, 1 failed
+END
+cmp m.md before.md
+
+# Line 13 is still the last block's, though the first one grows.
+expect_exit 0 --update --only 3 --only 13 m.md
+sed 's/^set$/&\n1\n2/; s/^Sum/Total/' before.md | cmp - m.md
+
+# A file picks its session, which runs to its end. An error that wasn't picked is never accepted.
+cat > m.md <<'END'
+```text session=a file=price
+3
+```
+```console session=a
+$ cat price
+2
+```
+```console session=a
+$ echo denied; false
+allowed
+```
+END
+cp m.md before.md
+expect_exit 1 --only 2 m.md
+expect_count 2 ': outdated'
+expect_exit 1 --update --only 4 m.md
+expect_count 2 'not updated: a command failed'
+for line in 2 4; do
+  expect_exit 1 --update --accept-errors --only $line m.md
+  expect_count 2 'not updated: a session is updated whole'
+done
+cmp m.md before.md
