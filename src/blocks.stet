@@ -57,8 +57,18 @@ spec fn has_closing_fence(document: [u8], opened: Block, at: Int) -> Bool {
   }
 }
 
+// Whether the block's number is that of its opening fence's line, counting from 1.
+spec fn is_numbered(document: [u8], block: Block) -> Bool {
+  1 <= block.start <= document.size and block.line_number == line_at(document, block.start - 1)
+}
+
+spec fn line_at(document: [u8], offset: Int) -> Int {
+  1 + document[..offset].count(byte => byte == '\n')
+}
+
 pub fn find_blocks(document: [u8]) -> List<Block> {
   claim every block in result { is_fenced(document, block) }
+  claim every block in result { is_numbered(document, block) }
 
   // They're in order, and no two share a byte.
   claim every later in 0..result.size {
@@ -74,6 +84,8 @@ pub fn find_blocks(document: [u8]) -> List<Block> {
       blocks.last() is some(open) and end_of(open) == end and not open.is_closed
     }
 
+    invariant line_number == if end == 0 { 0 } else { line_at(document, end - 1) }
+    invariant every block in blocks { is_numbered(document, block) }
     invariant every block in blocks { end_of(block) <= end }
     invariant every block in blocks { is_fenced(document, block) }
     invariant every later in 0..blocks.size {

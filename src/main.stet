@@ -28,6 +28,10 @@ claim never uses files except [
 // Only `manual.check` saves, so its claims are about every save.
 claim never uses file_changes.Snapshot.replace_if_unchanged except [manual.check]
 
+// Only `verdict.judge` starts programs, and only for `manual.check`.
+claim never uses programs except [verdict.judge]
+claim never uses verdict.judge except [manual.check]
+
 // Each program is started so that stopping it stops all that it has started.
 claim before exec.start(_, options) { options.group is :tree(_) }
 
@@ -90,6 +94,9 @@ fn run(options: Options) -> u8 {
   }
 
   claim if result == 0 { manual.has_no_failure() }
+
+  // The lines that pick blocks are the user's.
+  claim before manual.check(_, conditions, _) { conditions.only == options.only }
 
   // No manual is passed over.
   claim if result == 0 {

@@ -67,6 +67,25 @@ pub fn check(file: cli.File, conditions: Conditions, edit tally: Tally) {
     }
   }
 
+  // A block that wasn't picked can only get its own bytes back.
+  claim before splice.apply(original, splices) {
+    every change in splices {
+      original.slice(change.start, change.end) == change.bytes
+        or any verdict.judge(group, _) returned _ {
+          any block in group {
+            picks.is_asked_for(block, conditions.only)
+              and change.start == block.start
+              and change.end == blocks.end_of(block)
+          }
+        }
+    }
+  }
+
+  // An example that has no picked block is never started, and none is if a line is refused.
+  claim before verdict.judge(group, _) {
+    picks.has_pick(group, conditions.only) and picks.picked_groups returned _
+  }
+
   // A hang or a crash is counted as a failure, as is any example that's left untrue.
   claim tally.failed >= old tally.failed
   claim if succeeds and tally.failed == old tally.failed { has_no_failure() }
@@ -118,6 +137,12 @@ pub fn check(file: cli.File, conditions: Conditions, edit tally: Tally) {
 
     invariant every update in updates {
       every block in update.group { blocks.is_fenced(document, block) and block.is_closed }
+    }
+
+    invariant every update in updates {
+      every part, block in update.group {
+        picks.is_asked_for(block, conditions.only) or update.proposal.blocks.get(part) == block
+      }
     }
 
     invariant tally.failed >= old tally.failed

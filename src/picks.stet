@@ -6,15 +6,29 @@ pub type Line = Int where it >= 1, "has to be a whole number from 1"
 
 pub data NoExample { line: Line }
 
+// Whether the user asked for the block, by giving no line, or one from its first fence to its last.
+pub spec fn is_asked_for(block: Block, only: [Line]) -> Bool {
+  fences = if block.is_closed { 2 } else { 1 }
+  only.size == 0 or any line in only { 0 <= line - block.line_number < block.lines.size + fences }
+}
+
+pub spec fn has_pick(group: [Block], only: [Line]) -> Bool {
+  any block in group { is_asked_for(block, only) }
+}
+
 pub fn is_picked(block: Block, only: [Line]) -> Bool {
+  claim result == is_asked_for(block, only)
+
   only.is_empty() or only.any(line => block.has_line(line))
 }
 
-pub fn has_pick(group: [Block], only: [Line]) -> Bool { group.any(block => is_picked(block, only)) }
-
 // Returns the groups that have a picked block, or fails at the first line that's in no example.
 pub fn picked_groups(take groups: List<List<Block>>, only: [Line]) -> List<List<Block>> {
-  groups.retain(group => has_pick(group, only))
+  claim if succeeds {
+    result == (old groups).filter(group => has_pick(group, only))
+  }
+
+  groups.retain(group => group.any(block => is_picked(block, only)))
   for line in only {
     if not groups.any(group => group.any(block => block.has_line(line) and is_example(block))) {
       fail NoExample { line }

@@ -89,6 +89,13 @@ pub fn judge(blocks: [Block], conditions: Conditions) -> Verdict? {
   // One that has the shell's own prompt is never written.
   claim if succeeds and result is some(:updated(proposal)) { not proposal.has_stray_prompt }
 
+  // A block that wasn't picked keeps its lines.
+  claim if succeeds and result is some(:updated(proposal)) {
+    every part, block in blocks {
+      picks.is_asked_for(block, conditions.only) or proposal.blocks.get(part) == block
+    }
+  }
+
   found = try (read_example(blocks) catch Mistake(mistake) { return :unreadable(mistake) })
   proposal = (run(found, conditions) catch Breakdown(breakdown) { return :broken(breakdown) })
     else return :passed
