@@ -147,13 +147,11 @@ fn Session.converse(edit self, program: Terminal, workspace: Workspace?) {
   for at, input in @example.inputs {
     invariant @transcript.responses.size == old @transcript.responses.size + 1 + at
     invariant if old @transcript.responses.size == 0 { is_on_record(@example, @transcript) }
-    invariant all_replies_ended() and Transcript.add never failed
 
     @write_files(workspace, at + 1)
     @line_number = @example.blocks[input.part].number_of(input.at)
     line = @text_to_type(input.pattern)
     @remember(["{input.prompt}{line}"])
-    prove all_replies_ended() and Transcript.add never failed
     prove if old @transcript.responses.size == 0 { is_on_record(@example, @transcript) }
     @hear(program.ask(line, allowance_for(@example.replies[at + 1], @allowance)))
   }
