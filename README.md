@@ -7,6 +7,7 @@ can write it. It's for Linux, and needs `sh` and `bash`.
     stet release -o out/stay-true       # builds it
     out/stay-true manual.md             # checks, and shows the changes that it proposes
     out/stay-true --update manual.md    # writes them
+    out/stay-true --only 13 manual.md   # checks just the example that has line 13
 
 It exits with 0 if every example passed or was updated, with 1 if any failed, and with 2 for a wrong
 option or a file that can't be read or saved. **Examples run with your rights, and there's no
@@ -131,6 +132,19 @@ Then add up the prices:
 Steps follow each other faster than a reader's would, and Python's cache misses a change that keeps
 a module's size within one second. If a tutorial makes one, set `PYTHONDONTWRITEBYTECODE=1`.
 
+## Picking blocks
+`--only LINE` picks the block that has that line, counting both its fences, so the number in a
+report's heading will do. It may be repeated, and takes just one manual. Lines are counted from 1,
+in the manual as it was before any update. This writes one block's error, and no other's:
+
+    out/stay-true --update --accept-errors --only 13 manual.md
+
+- An example runs if it has a picked block. The others aren't run, reported or counted, even if they
+  have mistakes.
+- A session runs whole, whichever of its blocks is picked. If one that you didn't pick differs, the
+  session fails and none of it is updated. The report shows that block, so you can pick it too.
+- If a LINE is in no example's block, nothing runs, and the exit code is 2.
+
 ## What an update won't write
 - An example that hangs or crashes, even if the crash is that of a command inside the shell. In the
   default shell, that includes one inside `$(…)`, backquotes or parentheses.
@@ -176,6 +190,10 @@ fails. If an example's prompt takes several lines, all but the last count as a r
   with the same session name are judged together as one example, so the other rules here hold for
   the whole session, and all its changes are in one save. Reading the name from a fence, keeping the
   blocks in order, and telling which block a reply is in are only tested.
+- **With `--only`, a block that wasn't picked never changes, and an example with no picked block is
+  never started.** A block is picked just if a given line, counted from 1, is one of its own or its
+  fences. Nothing starts if a line is refused. Which lines are refused, and the message, are only
+  tested, as is which lines count as fences.
 - **A file block is only written by calls that can't leave the session's folder,** and only after
   its place has been compared with each manual on the checker's list and found to be none of them.
   Making that list, the comparison itself, and following links are only tested. An example with a
@@ -197,9 +215,10 @@ fails. If an example's prompt takes several lines, all but the last count as a r
   Seeing that prompt is only tested.
 - **A hang or a crash is a failure.** If a reply in any run timed out, flooded, was killed or
   reported a crash's status, its example neither passes nor is updated, and the exit code isn't 0.
-  Nor is it 0 if any other example fails, or unless each block of each manual was judged. Each
-  failing verdict is printed. Noticing a hang or a crash, which includes reading a shell's notices
-  and telling an unanswered question from an end, is only tested, and so are the report's words.
+  Nor is it 0 if any other example fails, or unless each block of each manual was judged (with
+  `--only`, each picked one). Each failing verdict is printed. Noticing a hang or a crash, which
+  includes reading a shell's notices and telling an unanswered question from an end, is only tested,
+  and so are the report's words.
 - **An example that ends at a question that `ask=` names neither passes nor is updated,** in either
   run. Reading the fence, and seeing which prompt a terminal shows, are only tested.
 - **Each program is started as a tree of processes, and each run ends with a call to stop it.** That
@@ -234,7 +253,9 @@ programs write, or of a call that panics.
   with either line ending, byte for byte.
 - The same for sessions with another example among their blocks, and that a session gets the lines
   that one block would. The tutorial above is run too.
-- Files among symbolic links, hard links, pipes and manuals on a real disk, and generated paths
+- `--only` at every line of generated manuals, and with generated picks among whole manuals'
+  examples and a session's blocks.
+ links, hard links, pipes and manuals on a real disk, and generated paths
   through links on a simulated one.
 - Turning a terminal's output into lines, without the echo and the prompt.
 - Kills, power losses, failing disks and two updates at once, on a simulated machine.
