@@ -182,47 +182,47 @@ fails. If an example's prompt takes several lines, all but the last count as a r
 
 ## How sure it is
 **Proved,** each with where its proof stops
-- **An update changes no byte outside the examples that failed.** Without `--update`, nothing is
-  saved. What's saved is the manual as it was read, with new bytes only between one of an example's
-  opening fences and the first line that closes it. Which lines count as fences, and where a list
-  item or a quotation ends, is only tested.
+
+For all of these, reading the manual is only tested: which lines are fences, what a fence's words
+mean, and which lines are inputs and replies. **It isn't proved that every example is found,** and
+one that's missed doesn't affect the exit code. REVIEWS.md has the known bugs.
+
+- **An update changes no byte outside the examples that failed in that run.** The new bytes are all
+  between those examples' fences. Without `--update`, no manual is saved. With `--folder`, an
+  example that passes a check can still fail in an update and be rewritten, since an earlier
+  outdated example has then run twice in that folder.
 - **A session is updated whole or not at all, and only in its blocks whose replies differ.** Blocks
-  with the same session name are judged together as one example, so the other rules here hold for
-  the whole session, and all its changes are in one save. Reading the name from a fence, keeping the
-  blocks in order, and telling which block a reply is in are only tested.
+  with the same session name are one example, so the other rules here hold for the whole session.
+  Keeping its blocks in order, and telling which block a reply is in, are only tested.
 - **With `--only`, a block that wasn't picked never changes, and an example with no picked block is
-  never started.** A block is picked just if a given line, counted from 1, is one of its own or its
-  fences. Nothing starts if a line is refused. Which lines are refused, and the message, are only
-  tested, as is which lines count as fences.
-- **A file block is only written by calls that can't leave the session's folder,** and only after
-  its place has been compared with each manual on the checker's list and found to be none of them.
-  Making that list, the comparison itself, and following links are only tested. An example with a
-  write that failed neither passes nor is updated. What's written, and when, is only tested.
-- **The text that's saved passed a second run.** Those bytes are exactly the lines that the first
-  run proposed and that the second run's example was read from. An example only counts as updated
-  once they're saved. Reading lines as inputs and replies is only tested, and so is that the saved
-  manual divides into the same blocks.
-- **A placeholder stands for one text** in all the lines of an example that pass or are kept, and in
-  its inputs. Each of those real lines is its pattern with that text put in, and anything in its
-  gaps, apart from white space before a last gap. A line that an update rewords is covered by the
-  second run. That `{{name}}` is just one word is only tested.
-- **A failed command's new reply is only written with `--accept-errors`.** Without it, no example is
-  updated if a reply that differs has a traceback, or if its command ended with a status other than
-  0 and 141, or had a failure that was noticed. New text is only taken from the replies that differ.
-  Getting statuses from the shell, noticing other failures, telling whether the input tests them,
-  and putting the new text in place are only tested.
+  never started.** A LINE picks just the block that has it, counting the fences. If a LINE is
+  refused, nothing starts. Which ones are refused is only tested.
+- **A file block is never written outside the session's folder,** or over a file that's recognized
+  as one of the manuals. If a write fails, the example neither passes nor is updated. Recognizing
+  the manuals, following links, and what's written and when, are only tested.
+- **The text that's saved passed a second run.** It's exactly what the first run proposed, and an
+  example only counts as updated once it's saved. That the saved manual still divides into the same
+  blocks is only tested.
+- **A placeholder stands for one text** in an example's inputs, and in all its lines that pass or
+  are kept. Each of those lines is what the program printed, once its placeholders and gaps are
+  filled in, apart from white space before a last gap. A line that an update rewords is covered by
+  the second run. That `{{name}}` is just one word is only tested.
+- **A failed command's new reply is only written with `--accept-errors`.** That's proved for a reply
+  with a traceback, a reported status other than 0 and 141, or another failure that was noticed. New
+  text is only taken from the replies that differ. Getting statuses from the shell, noticing other
+  failures, telling whether the input tests them, and putting the new text in place are only tested.
 - **No example is updated if a reply that differs was seen to have the default shell's prompt.**
   Seeing that prompt is only tested.
-- **A hang or a crash is a failure.** If a reply in any run timed out, flooded, was killed or
-  reported a crash's status, its example neither passes nor is updated, and the exit code isn't 0.
-  Nor is it 0 if any other example fails, or unless each block of each manual was judged (with
-  `--only`, each picked one). Each failing verdict is printed. Noticing a hang or a crash, which
-  includes reading a shell's notices and telling an unanswered question from an end, is only tested,
-  and so are the report's words.
+- **An example that hangs or crashes neither passes nor is updated.** That's proved if, in either
+  run, a reply took too long or was too large, the program was killed, or a status from 130 to 192
+  other than 141 was reported. Noticing those, and any other hang or crash, is only tested. SIGHUP's
+  status, 129, is left out, so in a pipeline or a `$(…)` that crash only counts as a failed command.
+- **If an example fails in any way, it's reported and the exit code isn't 0.** The report's words
+  are only tested, and so is that each example that's found and picked gets its own turn.
 - **An example that ends at a question that `ask=` names neither passes nor is updated,** in either
-  run. Reading the fence, and seeing which prompt a terminal shows, are only tested.
-- **Each program is started as a tree of processes, and each run ends with a call to stop it.** That
-  nothing survives that is only tested.
+  run. Seeing which prompt a terminal shows is only tested.
+- **Each run ends with a call to stop its program and all that it started.** That nothing survives
+  the call is only tested.
 - **A manual is only saved by a call that refuses if it has changed** since before its examples ran.
   That the call refuses, and saves all or nothing, is only tested here. Another program's edit in
   the instant between its last look and its write can still be lost.
@@ -255,7 +255,7 @@ programs write, or of a call that panics.
   that one block would. The tutorial above is run too.
 - `--only` at every line of generated manuals, and with generated picks among whole manuals'
   examples and a session's blocks.
- links, hard links, pipes and manuals on a real disk, and generated paths
+- Files among symbolic links, hard links, pipes and manuals on a real disk, and generated paths
   through links on a simulated one.
 - Turning a terminal's output into lines, without the echo and the prompt.
 - Kills, power losses, failing disks and two updates at once, on a simulated machine.
