@@ -102,3 +102,109 @@ README.md said that exit code 0 means that each block of each manual was judged.
 count the blocks that were found, and would hold if none were (see bug 1). It also didn't say which
 statuses are a crash's (bug 5), or that the proofs don't cover what one run leaves in `--folder` for
 the next (bug 2). It says those now.
+
+## 2027-01-07, at 538082f
+The code is the same, and I didn't retry the five bugs above. I ran the built program on about 120
+more manuals: background jobs, clocks, the user's variables and `.inputrc`, node, sqlite3, gdb, ed
+and pdb, odd fences, long lines and long loops. I also tried a manual's owner and mode, signals to
+the checker, and the checker inside an example. I compared the default shell with a plain bash in 57
+sessions, and updated and rechecked 4,000 generated manuals with odd text, of which none panicked
+and 47 met bug 8. I found eight bugs, numbered here from 1.
+
+### Bugs, worst first
+**1. The default shell loses the user's `$ENV`, and an update then spoils a true example.**
+The input is `$ echo "Deploying to ${ENV:-dev}"`, and the reply is `Deploying to staging`.
+
+- Right: with `ENV=staging stay-true --update m.md` it passes, as it does under `run="bash --norc"`.
+  Other variables reach the example, and NOTES.md's list of those that are changed lacks this one.
+- Seen: the reply became `Deploying to dev`, with exit code 0. `printenv ENV` finds nothing either,
+  so a tool that picks its target by `$ENV` runs against its default, even in a check.
+
+**2. An update writes a timestamp, and the example fails a second later.**
+The input is `$ date`, and the reply is `Mon Jan  4 10:00:00 UTC 2027`.
+
+- Right: it isn't updated. README.md names a timestamp under "What an update won't write", and rule
+  5 says that an updated example passes.
+- Seen: `--update` wrote the time and exited with 0, in 19 of 20 tries. A check a second later
+  failed. It can cost a placeholder too: for `$ echo "Finished $(date +%T)"`, the line
+  `Built at {{when...}}` became `Finished 03:50:36`.
+
+**3. A tab after a list marker hides examples, and the check exits with 0.**
+Each `<TAB>` is a real tab.
+
+````markdown
+1.<TAB>```sh
+<TAB>make
+<TAB>```
+
+```console
+$ echo a
+wrong
+```
+````
+
+- Right: line 5 is outdated, and the exit code is 1, as with spaces for the tabs. Markdown allows a
+  tab there, and NOTES.md says that fences count inside lists.
+- Seen: "0 examples: 0 passed, 0 failed". A `console` block that opens after `-<TAB>` is missed too.
+  And the last review's bug 1 needs no HTML: a traceback's `~~~~^~~` in code that's indented by four
+  spaces hides the next example in the same way.
+
+**4. A background job that prints as it starts is reported as a hang.**
+
+````markdown
+```console
+$ sh -c 'echo Listening; exec sleep 60' &
+{{...}}
+$ kill %1
+{{...}}
+```
+````
+
+- Right: it passes. The shell has prompted and is waiting for input, and the gaps cover any reply.
+- Seen: "hung: no prompt came in time" after 10 s, above the line `$ Listening`. With a limit of 1 s
+  that came in 20 of 20 tries, as it did for `$ /bin/echo hi &`. A job that first sleeps for 0.1 s
+  passes, so the verdict depends on how fast a server starts. A thread in `pycon` can hang it too.
+
+**5. With `set show-mode-in-prompt on` in `~/.inputrc`, an update spoils true `pycon` examples.**
+The input is `>>> 1+1`, and the reply is `2`.
+
+- Right: it passes, or at least isn't rewritten. The mark is part of one user's prompt, and no reply.
+- Seen: `--update` added the line `@`, and exited with 0. In vi mode, it added `(ins)` to each reply.
+
+**6. A last line that ends with a carriage return is lost.**
+The fence is `text run="printf '100%% done\r'"`, and the block has `100% done`.
+
+- Right: it passes. That's what the terminal shows, and a redrawn line counts in its last state.
+- Seen: `--update` deleted the line, and exited with 0. An empty block passes for `printf 'Error\r'`.
+  Wide characters are redrawn wrongly too: `$ printf 'Loading 10\r完了しまし\n'` covers all ten
+  columns, but its true reply was rewritten to `完了しましng 10`.
+
+**7. The default shell's traps change what a true example does.**
+
+- `$ s=0; for ((i=0;i<500000;i++)); do s=$((s+i)); done; echo $s` should pass with `124999750000`,
+  as it does in 1.7 s under `run="bash --norc"`. It's reported as hung, and needs 34 s.
+- After `$ trap 'echo oops' err`, in lower case, `$ f() { false; true; }; f` prints nothing in a
+  plain bash. `--update` added the line `oops`, and exited with 0.
+- After `$ read() { echo Reading; }`, it added `Reading` to the reply of `$ (echo a)`.
+
+**8. A reply whose last line is just a no-break space can't pass.**
+The input is `$ printf 'a\n\302\240\n'`, and the reply is `a` and a line with U+00A0.
+
+- Right: it passes, whether or not that line counts as blank.
+- Seen: a check proposes to add the line again. `--update` says that "a second run gave other
+  replies", though they're the same. U+3000 and U+FEFF do likewise.
+
+### Gaps for the owner to decide
+- **A failure that a gap hides lets later replies be erased.** The manual has
+  `$ nosuchtool > report` with `{{...}}`, and then `$ cat report` with `All good`. A plain `--update`
+  deleted `All good`, and exited with 0. Rule 9 only covers the failed command's own reply.
+- **Inputs are still typed after a command has failed unexpectedly.** In a check with `--folder`,
+  `$ cd build` failed, and the next input, `$ rm *.txt`, removed the folder's own notes.txt.
+- **Near misses in a fence get no warning.** A block with `skip=true` is run. `Console`,
+  `console{1}` and `{.console}` aren't examples, and a manual in UTF-16 has none, with exit code 0.
+- **`file=~/.toolrc` makes a folder named `~`** in the session's folder. With `--folder` it would
+  stay, and invite an `rm -r ~`.
+- **Ten IDs in two unordered groups can't be updated.** Each group has a line for each of `{{j0}}` to
+  `{{j9}}`, and one real line has a new ID. It "couldn't be aligned in time", with the runtime's
+  stack on standard error. Eight IDs take 0.8 s, and nine take 8 s.
+- **`$ kill %1; wait %1` is a crash,** even with `|| true`, though a bare `wait` there isn't.
