@@ -93,3 +93,88 @@ test "a block has its own lines, and never those after its list item or quotatio
 
 // Outside a list, a block's lines needn't be indented as its fence is.
 expect contents("- a\n\nb\n\n  ```\nc\n  ```\n") == ["c"]
+
+// Text that Markdown leaves as it is: what comes before its lines, starts each one and follows
+// them.
+table Verbatim | opening: Str                     | margin: Str | closing: Str {
+  comment      | "<!--\n"                         | ""          | "-->\n"
+  tight        | "<!-- ```sh\n"                   | ""          | "``` -->\n"
+  second       | "<!-- a --> <!-- b\n"            | "    "      | "c --> d\n"
+  chained      | "<!--\n~~~\n--> <!--\n"          | ""          | "-->\n"
+  pre          | "<pre>\n"                        | ""          | "</pre>\n"
+  capitals     | "  <PRE class=a><code>\n"        | ""          | "~~~</code></Pre>\n"
+  in_tags      | "<div><pre\n"                    | ""          | "</pre></div>\n"
+  below_tags   | "<div>\n    a\n    <pre>\n"      | ""          | "    </pre>\n</div>\n"
+  code         | ""                               | "    "      | ""
+  code_at_once | "a\n"                            | "      "    | ""
+  code_in_item | "-     a\n"                      | "      "    | "\na\n"
+  code_of_html | "    <!--\n    <pre>\n    - a\n" | "      "    | ""
+}
+
+// What starts the first line of a list item or a quotation, and its later ones.
+table Holder | opening: Str | margin: Str {
+  top        | ""           | ""
+  item       | "10. "       | "    "
+  quotation  | "> "         | "> "
+  both       | "> - "       | ">   "
+}
+
+table Stray | text: Str {
+  word      | "a"
+  blank     | ""
+  fence     | "```"
+  example   | "```console"
+  carets    | "~~~~^~~"
+  listed    | "- ```"
+  quoted    | "> ~~~"
+  comment   | "<!--"
+  pre       | "<pre>"
+}
+
+// Lines that leave nothing open, whatever they look like.
+table Decoy   | text: Str {
+  nothing     | ""
+  bare_block  | "```\na\n```\n"
+  in_a_block  | "~~~ <!--\n<!--\n<pre>\n~~~\n"
+  in_prose    | "Type <!-- or <pre> here.\n"
+  in_code     | "<b>Note:</b> type `<!--` or `<pre>`.\n"
+  closed      | "<!-- <pre> --> <pre></pre> <!-->\n"
+  another_tag | "<preview>\n\n"
+}
+
+fn Holder.around(self, text: Str) -> Text {
+  "{@opening}a\n{@margin}\n" + text.lines().map(line => "{@margin}{line}\n").join("")
+}
+
+test "nothing in a comment, a <pre> or indented code hides an example after it" (
+  parts: List<(Holder, Verbatim, List<Stray>, Decoy, Bool)>,
+) {
+  example = "```console wanted\n$ a\n\n--> </pre>\n```\n"
+  var document = ""
+  for (holder, verbatim, strays, decoy, is_held_too) in parts {
+    inside = strays.map(stray => "{verbatim.margin}{stray.text}\n").join("")
+    before = verbatim.opening + inside + verbatim.closing
+    after = decoy.text + example
+    document.add(
+      if is_held_too { holder.around(before + after) } else { holder.around(before) + after }
+    )
+    document.add("\n")
+  }
+
+  if each(false, true) { document = document.replace("\n", "\r\n") }
+
+  found = find_blocks(document).filter(block => block.info == "console wanted" and block.is_closed)
+  expect found.map(block => block.lines.map(line => block.content(line)).join("|"))
+    == parts.map(_ => copy "$ a||--> </pre>")
+}
+
+test "a block that's closed in a comment, a <pre> or indented code has its own lines" (
+  holder: Holder,
+  verbatim: Verbatim,
+  held: List<Held>,
+) {
+  lines = [copy "```sh"] + held.map(line => copy line.text) + ["```"]
+  inside = lines.map(line => "{"{verbatim.margin}{line}".trim_end()}\n").join("")
+  expect contents(holder.around(verbatim.opening + inside + verbatim.closing))
+    == [held.map(line => line.text).join("|")]
+}
