@@ -29,6 +29,7 @@
 14. A file block never writes outside its session's folder, or over a manual that's being checked.
 15. With `--only`, a block that I didn't pick never changes.
 16. With `--only`, an example that has no picked block is never started.
+17. Text inside a comment, a `<pre>` or indented code never hides an example that comes after it.
 
 ## Other rules
 - Markdown's fenced blocks mark the examples, whatever the file's name.
@@ -57,8 +58,15 @@
   character or a placeholder that no earlier reply shows. The manual's other examples still run.
 - Fences count inside lists, quotations and HTML comments, at any indentation. Unknown words in a
   fence are ignored.
-- A block ends with its list item or quotation, and an example that ends so is a mistake. A closing
-  fence that's indented less than its list item still closes it.
+- A block ends with the list item, quotation, comment, `<pre>` or indented code that it opens in,
+  and an example that ends so is a mistake. A closing fence that's indented less than its list item
+  still closes it, but not one that's outside its comment, `<pre>` or indented code.
+- A comment or a `<pre>` only opens on a line that starts with a tag or ends another, and not after
+  a backquote. As in Markdown, it ends with the first line that has `-->` or `</pre>`, even an
+  example's, or with its list item or quotation. Inside one, an update writes `--{{""}}>` or
+  `</pre{{""}}>`.
+- Indented code is four columns in from its list item or quotation, even straight after a paragraph.
+  There's none inside a comment, a `<pre>` or other indented code.
 - An update saves a new file under the manual's name, so another hard link keeps the old text.
 - The terminal has 80 columns and 24 rows. TERM is dumb, PAGER and GIT_PAGER are cat, PS1 and PS2
   are set, and bash reads no startup files and saves no history.
@@ -126,5 +134,5 @@
 - The refusal for a block that wasn't picked comes after those for a stray prompt and a failed
   command, and there's no second run.
 - A block with a mistake can be picked, and the mistake is then reported. One that's never closed
-  has the lines up to the end of its list item, its quotation or the manual.
+  has the lines up to the end of what it opens in, counting a line with `-->` or `</pre>`.
 - A LINE that doesn't fit in 63 bits is a wrong option, "out of range".

@@ -1,9 +1,11 @@
 // Finds the fenced blocks of a Markdown document, and where their bytes are.
 import system
+import ./nesting { Html, Nesting, indentation, split_margin }
 
 pub data Block {
   line_number: Int,  // of the opening fence, counting from 1
   margin: Text,      // what each line starts with, in a list or a quotation
+  html: List<Html>,  // the comment or the <pre> that it's in
   fence: Text,
   info: Text,                  // what follows the opening fence
   line_ending: Text,           // that of the opening fence
@@ -13,8 +15,6 @@ pub data Block {
 }
 
 const byte_order_mark = "\u{feff}"
-const margin_bytes = ascii_set(" \t>")
-const digits = ascii_set("0123456789")
 
 // Whether the bytes `start..end` are one whole line, with its line ending if it has one.
 pub spec fn is_line(document: [u8], start: Int, end: Int) -> Bool {
@@ -42,7 +42,8 @@ pub spec fn is_fenced(document: [u8], block: Block) -> Bool {
 spec fn follows_fence(document: [u8], opened: Block) -> Bool {
   any from in 0..opened.start {
     is_line(document, from, opened.start)
-      and opened_block(document[from..opened.start], opened.line_number, opened.start) == opened
+      and opened_block(document[from..opened.start], opened.line_number, opened.start, opened.html)
+        == opened
   }
 }
 
@@ -76,7 +77,7 @@ pub fn find_blocks(document: [u8]) -> List<Block> {
   }
 
   var blocks = List<Block>(), is_inside = false, end = 0, line_number = 0
-  var lists = Lists {}
+  var around = Nesting.new()
   while end < document.size {
     invariant 0 <= end <= document.size
     invariant end == 0 or end == document.size or document[end - 1] == '\n'
@@ -98,13 +99,11 @@ pub fn find_blocks(document: [u8]) -> List<Block> {
     prove is_line(document, end - line.size, end) and line == document[end - line.size..end]
     prove is_line(line, 0, line.size)
 
-    if is_inside {
+    if is_inside and not blocks[blocks.size - 1].is_left_by(line, around) {
       edit block = blocks[blocks.size - 1]
       spec fence = Block { ..block, lines: [], is_closed: false }
       prove is_fenced(document, block)
-      if block.is_left_by(line, lists) {
-        is_inside = false
-      } else if block.is_closed_by(line) {
+      if block.is_closed_by(line) {
         prove fence.is_closed_by(line)
         prove has_closing_fence(document, fence, end_of(block))
         block.is_closed = true
@@ -115,22 +114,24 @@ pub fn find_blocks(document: [u8]) -> List<Block> {
         block.lines.push(line)
         prove holds_lines(document, block)
         prove is_fenced(document, block)
+        is_inside = not block.ends_html(line)
       }
-
-      if is_inside or block.is_closed { continue }
+    } else {
+      is_inside = false
+      around.read_margin(text_of(line))
+      if opened_block(line, line_number, end, around.open_html()) is some(opened) {
+        prove opened.start == end
+          and opened.line_number == line_number
+          and opened.lines.is_empty()
+          and not opened.is_closed
+        prove follows_fence(document, opened)
+        prove is_fenced(document, opened)
+        is_inside = not opened.ends_html(line)
+        blocks.push(opened)
+      }
     }
 
-    lists.read(line)
-    if opened_block(line, line_number, end) is some(opened) {
-      prove opened.start == end
-        and opened.line_number == line_number
-        and opened.lines.is_empty()
-        and not opened.is_closed
-      prove follows_fence(document, opened)
-      prove is_fenced(document, opened)
-      blocks.push(opened)
-      is_inside = true
-    }
+    if not is_inside { around.read_html(text_of(line)) }
   }
 
   blocks
@@ -174,52 +175,28 @@ fn Block.is_closed_by(self, line: [u8]) -> Bool {
     and indentation(line).size <= indentation(@margin).size + 3
 }
 
-// A block ends with its quotation or its list item, even if it has no closing fence. But a closing
-// fence that's indented too little is still taken as one.
-fn Block.is_left_by(self, line: [u8], lists: Lists) -> Bool {
-  not line.starts_with(@margin.trim_end()) or (lists.is_left_by(line) and not @is_closed_by(line))
+// A block ends with whatever it opened in, even if it has no closing fence. But a closing fence
+// that's indented too little for its list item is still taken as one.
+fn Block.is_left_by(self, line: [u8], around: Nesting) -> Bool {
+  not line.starts_with(@margin.trim_end())
+    or around.is_verbatim_left_by(line)
+    or (around.is_left_by(line) and not @is_closed_by(line))
 }
 
-// The margins of the list items that are open, from the outermost in.
-type Lists { margins: List<Text> = [] }
+// Such a line is the block's last.
+fn Block.ends_html(self, line: [u8]) -> Bool { @html.any(html => html.ends_on(line)) }
 
-// Takes a line that's in no block, or opens one.
-fn Lists.read(edit self, line: [u8]) {
-  while @is_left_by(line) { _ = @margins.pop() }
-
-  text = system.decode_file_name(line.strip_prefix(byte_order_mark) else line)
-  (margin, _) = split_margin(text)
-  has_marker = margin.size > text.bytes.skip(0, margin_bytes)
-  if has_marker { @margins.push(indentation(margin)) }
-}
-
-fn Lists.is_left_by(self, line: [u8]) -> Bool {
-  margin = @margins.last() else return false
-  is_blank = line[line.skip(0, margin_bytes)..].trim().is_empty()
-  not is_blank and not indentation(line).starts_with(margin)
-}
-
-// Returns the white space and marks of quotation that a line starts with, with spaces for its tabs.
-fn indentation(line: [u8]) -> Text {
-  var text = ""
-  for byte in line[..line.skip(0, margin_bytes)] {
-    match byte {
-      '\t' => text.add(" ".repeat(4 - text.size % 4))
-      '>' => text.add(">")
-      else => text.add(" ")
-    }
-  }
-
-  text
+fn text_of(line: [u8]) -> Text {
+  system.decode_file_name(line.strip_prefix(byte_order_mark) else line)
 }
 
 fn first_line(bytes: [u8]) -> [u8] {
   if bytes.find('\n') is some(at) { bytes[..at + 1] } else { bytes }
 }
 
-fn opened_block(line: [u8], line_number: Int, start: Size) -> Block? {
-  text = system.decode_file_name(line)
-  (margin, rest) = split_margin(text.trim_prefix(byte_order_mark))
+fn opened_block(line: [u8], line_number: Int, start: Size, html: [Html]) -> Block? {
+  text = text_of(line)
+  (margin, rest) = split_margin(text)
   mark = try rest.get(0)
   if mark is not '`' | '~' { return none }
 
@@ -228,27 +205,5 @@ fn opened_block(line: [u8], line_number: Int, start: Size) -> Block? {
   if size < 3 or (mark == '`' and info.has('`')) { return none }
 
   line_ending = if line.ends_with("\r\n") { "\r\n" } else { "\n" }
-  Block { line_number, margin, fence: rest[..size], info, line_ending, start }
-}
-
-// Splits off indentation, marks of quotation and list markers. Later lines have spaces in place of
-// a list marker.
-fn split_margin(line: Str) -> (Text, Str) {
-  var margin = "", rest = line
-  loop {
-    indent = rest.bytes.skip(0, margin_bytes)
-    margin.add(rest[..indent])
-    rest = rest[indent..]
-
-    marker = list_marker_size(rest) else return (margin, rest)
-    margin.add(" ".repeat(marker))
-    rest = rest[marker..]
-  }
-}
-
-fn list_marker_size(text: Str) -> Int? {
-  number = text.bytes.skip(0, digits)
-  mark = try text.get(number)
-  is_marker = if number == 0 { mark is '-' | '*' | '+' } else { mark is '.' | ')' }
-  if is_marker and text.get(number + 1) == ' ' { number + 1 } else { none }
+  Block { line_number, margin, html, fence: rest[..size], info, line_ending, start }
 }

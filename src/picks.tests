@@ -53,3 +53,4 @@ expect fences_for("\u{feff}```console\n$ a\n```", [3]) == [[1]]
 expect fences_for("```console\n$ a", [2]) == [[1]]
 expect fences_for("```console\n$ a\n", [3]) fails NoExample { line: 3 }
 expect fences_for("> ```console\n```console\n```\n", [2]) == [[2]]
+expect fences_for("<!--\n```console\n``` -->\n", [3]) == [[2]]

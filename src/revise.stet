@@ -4,6 +4,7 @@ import ./example { Example, is_marker_line }
 import ./fit { Fit }
 import ./layout
 import ./markup
+import ./nesting { Html }
 import ./pattern { Values }
 import ./reword { reword }
 
@@ -73,7 +74,8 @@ fn Edits.lines(self, example: Example, part: Int) -> List<List<u8>> {
       is_misread = is_marker_line(content)
         or block.is_closing_fence(content)
         or example.setup.prompt_starting(content, follows_input) is not none
-      lines.push(block.line_for(if is_misread { markup.empty_marker + content } else { content }))
+      safe = without_end_marks(content, block.html)
+      lines.push(block.line_for(if is_misread { markup.empty_marker + safe } else { safe }))
       follows_input = false
     }
 
@@ -91,4 +93,19 @@ fn Edits.lines(self, example: Example, part: Int) -> List<List<u8>> {
   }
 
   lines
+}
+
+// An end mark would end the HTML that the block is in, and the block with it.
+fn without_end_marks(content: Str, around: [Html]) -> Text {
+  var safe = ""
+  for char in content.chars {
+    if char == '>'
+        and around.any(html => safe.bytes.ends_with_no_case_ascii(html.end_mark.trim_suffix(">"))) {
+      safe.add(markup.empty_marker)
+    }
+
+    safe.push_char(char)
+  }
+
+  safe
 }

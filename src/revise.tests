@@ -1,4 +1,5 @@
 import system
+import ./blocks { find_blocks }
 import ./example { Reply, read_example }
 import ./fit { best_fit }
 import ./helpers { example_of }
@@ -93,6 +94,9 @@ table Awkward | text: Str {
   end         | `{{end}}`
   open        | `{`
   name        | `{x}}`
+  dashes      | "--"
+  comment_end | "-->"
+  pre_end     | "</PRE>"
 }
 
 test "any output can be written down" (lines: List<(List<Awkward>, List<u8>)>) {
@@ -103,6 +107,30 @@ test "any output can be written down" (lines: List<(List<Awkward>, List<u8>)>) {
 
   _ = revised(example_of(`$ run|old {{x}}|> kept`), [texts + ["> kept"]])
 }
+
+test "whatever is written, the manual still divides into the same blocks" (
+  lines: List<List<Awkward>>,
+) {
+  (before, margin, after) = each(
+    ("", "", ""),
+    ("", "    ", ""),
+    ("<!--\n", "", "-->\n"),
+    ("<pre>\n", "", "</pre>\n"),
+    ("> <pre><!--\n", "> ", "> --></pre>\n"),
+  )
+
+  start = "{before}{margin}```console\n"
+  end = "{margin}```\n{after}```sh\n```\n"
+  found = find_blocks("{start}{margin}$ run\n{end}")
+  example = read_example(found[..1]) else panic("it's an example")
+
+  texts = lines.map(words => copy words.map(word => word.text).join("").trim_end())
+  block = revised(example, [texts + ["last"]]).blocks[0]
+  saved = find_blocks(concat([start, block.lines.join([]), end]))
+  expect saved.size == 2 and saved[0] == block and saved[1].info == "sh"
+}
+
+expect update("a", "--> </pre>") == "--> </pre>"
 
 test "an update passes, and keeps each gap and each line that can be kept" (
   first: (Entries, Reals),
