@@ -1,10 +1,7 @@
 # Notes
 
 ## Open questions about the spec
-- **Should `--update --only` rewrite a picked block if a block of its session that wasn't picked
-  differs too?** It doesn't, since that would update half a session and leave it failing, against
-  rules 5 and 13. The session fails as "not updated", with a heading for each block that differs, so
-  that those can be picked too. The same goes if only blocks that weren't picked differ.
+None.
 
 ## Rules that must always hold
 1. A named placeholder stands for the same text throughout an example, and so in all the blocks of a
@@ -131,8 +128,8 @@
   even a check's.
 - Picking any block of a session, even a file, runs and reports all of it. Which blocks differ
   doesn't depend on the picks, even where two disagree about a placeholder.
-- The refusal for a block that wasn't picked comes after those for a stray prompt and a failed
-  command, and there's no second run.
+- A session isn't updated if a block that wasn't picked differs, even if no picked one does. That
+  refusal comes after those for a stray prompt and a failed command, and there's no second run.
 - A block with a mistake can be picked, and the mistake is then reported. One that's never closed
   has the lines up to the end of what it opens in, counting a line with `-->` or `</pre>`.
 - A LINE that doesn't fit in 63 bits is a wrong option, "out of range".
