@@ -111,3 +111,71 @@ m.md:6: this fence is never closed
 m.md:10: this fence is never closed
 4 examples: 1 passed, 3 failed
 END
+
+# So is one that runs on into the next block, and the prose between them stays.
+cat > m.md <<'END'
+```console
+$ echo a
+a
+
+## Next
+
+Some prose.
+
+```console skip
+$ touch "$MANUAL_DIR/ran"
+```
+
+<!--
+```console
+$ echo b
+b
+``` -->
+
+More prose.
+
+```console
+$ test -e "$MANUAL_DIR/ran" || echo untouched
+old
+```
+END
+sed 's/^old$/untouched/' m.md > expected.md
+expect_exit 1 --update --accept-errors m.md
+expect_output <<'END'
+m.md:1: this fence is never closed
+m.md:14: this fence is never closed
+m.md:21: updated
+    22   $ test -e "$MANUAL_DIR/ran" || echo untouched
+    23 - old
+       + untouched
+3 examples: 0 passed, 1 updated, 2 failed
+END
+cmp m.md expected.md
+
+# A reply can still have fences, after a mark or inside a longer fence.
+printf '```sh\nmake\n```\n' > part.txt
+cat > m.md <<'END'
+```console
+$ cat "$MANUAL_DIR/part.txt"
+old
+```
+
+````console
+$ cat "$MANUAL_DIR/part.txt"
+```sh
+make
+```
+````
+END
+expect_exit 0 --update m.md
+expect_output <<'END'
+m.md:1: updated
+     2   $ cat "$MANUAL_DIR/part.txt"
+     3 - old
+       + {{""}}```sh
+       + make
+       + {{""}}```
+2 examples: 1 passed, 1 updated, 0 failed
+END
+expect_exit 0 m.md
+echo '2 examples: 2 passed, 0 failed' | expect_output
