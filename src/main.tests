@@ -403,3 +403,38 @@ test "a session is only updated if each of its blocks that differs is picked" (s
     expect ran.stdout.contains("not updated: a session is updated whole") == is_refused
   })
 }
+
+// The block that an example runs on into, if its closing fence is forgotten.
+table Neighbor | text: Str {
+  example      | "```console\n$ greet\nhello\n```\n"
+  code         | "```sh\nmake\n```\n"
+  spaced       | "   ``` sh\n   make\n   ```\n"
+  longer       | "````text\na\n````\n"
+  remark       | "``` and `more`\n```\n"
+}
+
+test "no prose is lost, and nothing of the example runs, whichever closing fence is forgotten" (
+  neighbor: Neighbor,
+  prose: List<Bool>,
+  request: Request,
+) {
+  between = prose.map(is_blank => if is_blank { "\n" } else { "Some prose.\n" }).join("")
+  (earlier, info) = each(
+    ("", "console"),
+    ("```console session=a\n$ greet\nhello\n```\n", "console session=a"),
+    ("```console session=a\n$ greet\nhello\n```\n", "text session=a file=a"),
+  )
+
+  forgotten = "{earlier}```{info}\n$ greet\nhello\n{between}{neighbor.text}"
+  with_program([:stdout("hi\r\n$ ")], () => {
+    write_file("manual.md", forgotten + Layout.plain.example(["hi"]))
+    expect run_command("{request.flags}manual.md") == CommandResult {
+      exit_code: 1,
+      stdout: "manual.md:{earlier.count("\n") + 1}: this fence is never closed\n"
+        + "2 examples: 1 passed, 1 failed\n",
+    }
+
+    expect read_file("manual.md") == forgotten + Layout.plain.example(["hi"])
+    expect Exec.calls.size == 1
+  })
+}
