@@ -66,6 +66,13 @@ and the lines up to the next one are its reply.
 | `file=PATH` | In a session, a file to write |
 | `skip` | Don't run this block |
 
+An example's block can't have a line that starts with its own fence, such as `` ```sh ``, since
+that's the sign of a forgotten closing fence. It's reported as never closed, and isn't run or
+changed. To show such a line, use a longer fence, or in a reply put `{{""}}` before it, as an update
+does. **If the next block opens with a bare fence, nothing shows the slip,** and an update can take
+the prose between them for an outdated reply. So it can if a later bare fence closes the example,
+and the blocks between have shorter fences or the other kind.
+
 Each example gets a new process and an empty folder, unless you pass `--folder DIR`. `$MANUAL_DIR`
 is the manual's folder. A reply ends when a prompt is showing and the kernel says that the program
 is waiting for input, so programs need prompts. Each input ends with Enter, so full-screen programs

@@ -165,14 +165,14 @@ pub fn Block.line_for(self, content: Str) -> List<u8> {
   system.raw_name_bytes("{margin}{content}{@line_ending}")
 }
 
-pub fn Block.is_closing_fence(self, content: Str) -> Bool { @is_closed_by(@line_for(content)) }
+// Whether the line closes the block, or would but for the text after its fence.
+pub fn Block.has_fence_on(self, line: [u8]) -> Bool {
+  @content(line).trim().starts_with(@fence)
+    and indentation(line).size <= indentation(@margin).size + 3
+}
 
 fn Block.is_closed_by(self, line: [u8]) -> Bool {
-  content = @content(line)
-  marks = content.trim()
-  marks.starts_with(@fence)
-    and marks.bytes.all(mark => mark == @fence[0])
-    and indentation(line).size <= indentation(@margin).size + 3
+  @has_fence_on(line) and @content(line).trim().bytes.all(mark => mark == @fence[0])
 }
 
 // A block ends with whatever it opened in, even if it has no closing fence. But a closing fence

@@ -41,7 +41,12 @@ pub fn read_example(blocks: [Block]) -> Example? {
   for block in blocks {
     fence =
       try (read_fence(block.info) catch BadSetup(bad) { fail fence_mistake(block, bad.message) })
-    if not block.is_closed { fail fence_mistake(block, "this fence is never closed") }
+
+    // A fence among its lines opens the next block, which the example has run on into.
+    if not block.is_closed or block.lines.any(line => block.has_fence_on(line)) {
+      fail fence_mistake(block, "this fence is never closed")
+    }
+
     fences.push(fence)
   }
 

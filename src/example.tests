@@ -42,6 +42,12 @@ test "a mistake is reported with its line" {
 
 expect read_example(find_blocks("```console\n$ ls\n")) fails Mistake { line_number: 1, .. }
 expect read_example(find_blocks("```c\nint x;\n")) is none
+expect read_example(find_blocks("```console skip\n```sh\n```\n")) is none
+
+test "an example can show a fence that wouldn't close it" {
+  line = each("```sh", "~~~~sh", "    ````sh", "a ````", "> ````")
+  expect read_example(find_blocks("````console\n$ a\nb\n{line}\n````\n")) is not none
+}
 
 test "a session's replies end with their blocks, and have those blocks' time limits" {
   example = example_of(

@@ -72,7 +72,7 @@ fn Edits.lines(self, example: Example, part: Int) -> List<List<u8>> {
   for at in 0..=block.lines.size {
     for content in @added_before.get(at) else [] {
       is_misread = is_marker_line(content)
-        or block.is_closing_fence(content)
+        or block.has_fence_on(block.line_for(content))
         or example.setup.prompt_starting(content, follows_input) is not none
       safe = without_end_marks(content, block.html)
       lines.push(block.line_for(if is_misread { markup.empty_marker + safe } else { safe }))

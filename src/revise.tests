@@ -10,9 +10,7 @@ fn revised(example: Example, replies: List<List<Text>>) -> Example {
   outputs = [List<Text>()] + replies
   blocks = revise(example, outputs, best_fit(example.replies, outputs, Map())).blocks(example)
   updated = read_example(blocks) else panic("the fences are the same")
-  for block in blocks {
-    expect block.lines.all(line => not block.is_closing_fence(block.content(line)))
-  }
+  for block in blocks { expect block.lines.all(line => not block.has_fence_on(line)) }
 
   expect updated.inputs.map(input => input.pattern) == example.inputs.map(input => input.pattern)
   expect best_fit(updated.replies, outputs, Map()).cost.is_zero()
@@ -81,6 +79,7 @@ test "a placeholder stays where it still stands for the same text" {
 
 test "a line that would be read as something else is escaped" {
   expect update("a", "> x|> y|$ z|```") == `{{""}}> x|> y|{{""}}$ z|{{""}}` + "```"
+  expect update("a", "```sh|    ```sh|~~~") == `{{""}}` + "```sh|    ```sh|~~~"
   expect update("a|> x", "> x") == `{{""}}> x`
   expect update("a", `{{...}}|{{id}}`) == `{{"{{"}}...}}|{{"{{"}}id}}`
 }
