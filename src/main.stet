@@ -88,6 +88,11 @@ fn folder_of(file: cli.File) -> Text {
 fn run(options: Options) -> u8 {
   claim if not options.update { file_changes.Snapshot.replace_if_unchanged never called }
 
+  // An example finds things as it would in a check: nothing has run twice, and nothing is saved.
+  claim before verdict.judge(_, _) {
+    verdict.objection_to never called and file_changes.Snapshot.replace_if_unchanged never called
+  }
+
   // Without --accept-errors, no example is updated with a failed command's new reply.
   claim every verdict.judge(_, _) returned judged {
     if judged is some(:updated(proposal)) { options.accept_errors or not proposal.has_error }
