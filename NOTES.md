@@ -27,6 +27,7 @@ None.
 15. With `--only`, a block that I didn't pick never changes.
 16. With `--only`, an example that has no picked block is never started.
 17. Text inside a comment, a `<pre>` or indented code never hides an example that comes after it.
+18. An update never rewrites an example that a check from the same folder would pass.
 
 ## Other rules
 - Markdown's fenced blocks mark the examples, whatever the file's name.
@@ -107,6 +108,12 @@ None.
 - After 1,000 tries at values for placeholders that conflict, an update is the smallest found so
   far. An example fails, and isn't updated, if aligning it takes 10 s, or its longest time limit if
   that's longer.
+- A manual's failures are reported in order, then its updates, and then the next manual's. So in an
+  update, the reports after the first outdated example wait for the second runs. If it's interrupted,
+  the failures so far are still reported.
+- If a manual is given twice, its examples run for each mention, but it's only saved once. Those that
+  were updated for the first mention count as passed for the second, unless it proposes other text,
+  which isn't saved.
 - A session is run and reported in its first block's turn, and counts once. Each block with changes
   gets its own heading, and a refusal gives the same reason in each, even for a second run's hang.
   Trouble before the first input is reported at the fence that first names the program.

@@ -78,6 +78,10 @@ is the manual's folder. A reply ends when a prompt is showing and the kernel say
 is waiting for input, so programs need prompts. Each input ends with Enter, so full-screen programs
 and questions that take one key aren't supported.
 
+An update first runs every example of every manual once, just as a check does. Only then does it run
+the outdated ones again with their new text, and save. Nothing in `--folder` is put back between the
+two, so an example whose reply depends on what it or a later one left there can't be updated.
+
 The Python that `pycon` starts doesn't read or write your history. It still runs your
 `$PYTHONSTARTUP`, but readline's functions for history files only work for the example's own inputs.
 A startup file that opens the history in some other way isn't stopped, and nor is a read by

@@ -6,10 +6,10 @@ import exec
 import file_changes
 import io
 import sockets
-import ./manual
+import ./manual { Checked, Saved }
 import ./picks { Line, NoExample }
-import ./report { Tally }
-import ./terminal { Allowance, Interrupted }
+import ./reporter { Reporter, Source }
+import ./terminal { Allowance }
 import ./verdict { Conditions, Mode }
 import ./workspace { Workspace }
 
@@ -25,12 +25,13 @@ claim never uses files except [
   Workspace.write,
 ]
 
-// Only `manual.check` saves, so its claims are about every save.
-claim never uses file_changes.Snapshot.replace_if_unchanged except [manual.check]
+// Only `Checked.update` saves, so its claims are about every save.
+claim never uses file_changes.Snapshot.replace_if_unchanged except [Checked.update]
 
-// Only `verdict.judge` starts programs, and only for `manual.check`.
-claim never uses programs except [verdict.judge]
+// Programs are only started for first runs by `manual.check`, and second ones by `Checked.update`.
+claim never uses programs except [verdict.judge, verdict.objection_to]
 claim never uses verdict.judge except [manual.check]
+claim never uses verdict.objection_to except [Checked.update]
 
 // Each program is started so that stopping it stops all that it has started.
 claim before exec.start(_, options) { options.group is :tree(_) }
@@ -94,49 +95,168 @@ fn run(options: Options) -> u8 {
   }
 
   // Without --accept-errors, no example is updated with a failed command's new reply.
-  claim every verdict.judge(_, _) returned judged {
-    if judged is some(:updated(proposal)) { options.accept_errors or not proposal.has_error }
+  claim every verdict.objection_to(proposal, _, _) returned objection {
+    if objection is none { options.accept_errors or not proposal.has_error }
   }
 
-  claim if result == 0 { manual.has_no_failure() }
+  claim if result == 0 { all_ended_true() }
+
+  // However it ends, no report is left waiting.
+  claim after Reporter.announce returned _ {
+    any Reporter.release(left, _) returned _ { left.held.is_empty() }
+  }
 
   // The lines that pick blocks are the user's.
   claim before manual.check(_, conditions, _) { conditions.only == options.only }
 
-  // No manual is passed over.
-  claim if result == 0 {
-    every file in options.files { manual.check(file, _, _) returned _ }
+  // An update goes on from a check of its manual, and just as that left it.
+  claim before Checked.update(found, _, _) {
+    any manual.check(_, _, _) returned earlier { earlier == found }
   }
 
+  // No manual is passed over.
+  claim if result == 0 {
+    every number, file in options.files { manual.check(Source { number, file }, _, _) returned _ }
+  }
+
+  var reporter = Reporter.new()
   manuals = options.files.map(file => file.path())
-  var tally = Tally {}, had_trouble = false
-  for at, file in options.files {
-    invariant had_trouble
-      or every done in options.files[..at] { manual.check(done, _, _) returned _ }
-    invariant tally.failed >= 0
-    invariant had_trouble or tally.failed > 0 or manual.has_no_failure()
+  update_all(check_all(options, manuals, edit reporter), edit reporter) catch failure {
+    reporter.release()
+    if failure is NoExample(wrong) {
+      io.print_error("stay-true: {options.files[0].text()}:{wrong.line}: no example at this line")
+    }
 
-    manual.check(file, options.conditions(file, manuals), edit tally) catch failure {
-      match failure {
-        Interrupted(_) => return exit_trouble
-        NoExample(wrong) => {
-          io.print_error("stay-true: {file.text()}:{wrong.line}: no example at this line")
-          return exit_trouble
-        }
-        io.Error(error) => io.print_error("stay-true: {error}")
-      }
+    return exit_trouble
+  }
 
-      had_trouble = true
+  reporter.release()
+  Console.print(reporter.tally.summary())
+  if reporter.had_trouble {
+    exit_trouble
+  } else if reporter.tally.failed > 0 {
+    exit_failed
+  } else {
+    0
+  }
+}
+
+// Returns the manuals that have examples to update.
+fn check_all(options: Options, manuals: [Path], edit reporter: Reporter) -> List<Checked> {
+  claim if succeeds {
+    every found in result {
+      options.update
+        and found.conditions.mode == options.mode()
+        and any manual.check(_, _, _) returned earlier { earlier == found }
     }
   }
 
-  Console.print(tally.summary())
-  if had_trouble { exit_trouble } else if tally.failed > 0 { exit_failed } else { 0 }
+  // No manual is passed over.
+  claim if succeeds and not reporter.had_trouble {
+    every number, file in options.files { manual.check(Source { number, file }, _, _) returned _ }
+  }
+
+  claim reporter.tally.failed >= old reporter.tally.failed
+  claim if succeeds
+      and not reporter.had_trouble
+      and reporter.tally.failed == old reporter.tally.failed {
+    manual.has_no_failure() and are_all_in(result)
+  }
+
+  var checked = List<Checked>()
+  for number, file in options.files {
+    invariant every found in checked {
+      options.update
+        and found.conditions.mode == options.mode()
+        and any manual.check(_, _, _) returned earlier { earlier == found }
+    }
+
+    invariant reporter.had_trouble or every earlier, done in options.files[..number] {
+      manual.check(Source { number: earlier, file: done }, _, _) returned _
+    }
+
+    invariant reporter.tally.failed >= old reporter.tally.failed
+    invariant if not reporter.had_trouble and reporter.tally.failed == old reporter.tally.failed {
+      manual.has_no_failure() and are_all_in(checked)
+    }
+
+    source = Source { number, file }
+    found = manual.check(
+      source,
+      options.conditions(file, manuals),
+      edit reporter,
+    ) catch io.Error(error) {
+      reporter.complain(source, error)
+      continue
+    }
+
+    if not found.updates.is_empty() { checked.push(found) }
+  }
+
+  checked
+}
+
+fn update_all(checked: [Checked], edit reporter: Reporter) {
+  claim before Checked.update(found, _, _) { checked.has(found) }
+  claim every verdict.objection_to(proposal, _, conditions) returned objection {
+    (any found in checked { found.conditions == conditions })
+      and if objection is none {
+        conditions.mode is :update_even_errors or not proposal.has_error
+      }
+  }
+
+  claim reporter.tally.failed >= old reporter.tally.failed
+  claim if old reporter.had_trouble { reporter.had_trouble }
+  claim if succeeds
+      and not reporter.had_trouble
+      and reporter.tally.failed == old reporter.tally.failed {
+    are_all_accepted(checked)
+  }
+
+  var saves = List<Saved>()
+  for at, found in checked {
+    invariant reporter.tally.failed >= old reporter.tally.failed
+    invariant if not reporter.had_trouble and reporter.tally.failed == old reporter.tally.failed {
+      are_all_accepted(checked[..at])
+    }
+
+    found.update(edit saves, edit reporter) catch io.Error(error) {
+      reporter.complain(found.source, error)
+    }
+
+    reporter.release(found.source.number)
+  }
+}
+
+spec fn are_all_accepted(checked: [Checked]) -> Bool {
+  manual.has_no_failure() and every found in checked {
+    every update in found.updates {
+      verdict.objection_to(update.proposal, update.group, _) returned none
+    }
+  }
+}
+
+// Whether each example that was found outdated is among these manuals' updates.
+spec fn are_all_in(checked: [Checked]) -> Bool {
+  every verdict.judge(group, _) returned judged {
+    if judged is some(:outdated(proposal)) {
+      any found in checked {
+        any update in found.updates { update.group == group and update.proposal == proposal }
+      }
+    }
+  }
+}
+
+// Whether each example passed, or was outdated and then found right to update.
+spec fn all_ended_true() -> Bool {
+  manual.has_no_failure() and after verdict.judge(group, _) returned some(:outdated(proposal)) {
+    verdict.objection_to(proposal, group, _) returned none
+  }
 }
 
 fn main() -> u8 {
   // The exit code is never 0 once an example has hung, crashed or failed in any other way.
-  claim if result == 0 { manual.has_no_failure() }
+  claim if result == 0 { all_ended_true() }
 
   // The options that `run`'s claims speak of are the user's.
   claim before run(given) {

@@ -231,12 +231,12 @@ test "in a manual of several examples, just the right ones change, and the rest 
   request: Request,
 ) {
   with_program([], () => {
-    var before = "", after = "", failed_lines = List<Int>()
+    var before = "", after = "", failed_lines = List<Int>(), second_runs = List<Script>()
     for (prose, layout, fate) in parts {
       new_reply = fate.new_reply(request)
       Exec.register_once("sh", replying([:stdout(fate.first)]))
       if new_reply is not none or (request is not :check and fate is :varies | :crashes_later) {
-        Exec.register_once("sh", replying([:stdout(fate.second)]))
+        second_runs.push(replying([:stdout(fate.second)]))
       }
 
       before.add(prose.text)
@@ -247,6 +247,8 @@ test "in a manual of several examples, just the right ones change, and the rest 
       before.add(layout.example(["hello"]))
       after.add(prose.text + layout.example(new_reply else ["hello"]))
     }
+
+    for script in second_runs { Exec.register_once("sh", script) }
 
     write_file("manual.md", before)
     ran = run_command("{request.flags}--timeout 1s manual.md")
@@ -300,6 +302,7 @@ test "a session is updated whole or not at all, whatever happens to an example i
 
   with_program([:stdout("inside\r\n$ ")], () => {
     Exec.register_once("sh", replying_in_turn(fates.map(fate => fate.first)))
+    Exec.register_once("sh", replying([:stdout("inside\r\n$ ")]))
     if runs_twice {
       outputs = fates.map(fate => if fate is :passes { fate.first } else { fate.second })
       Exec.register_once("sh", replying_in_turn(outputs))
@@ -328,6 +331,7 @@ test "only the picked examples are started, reported, counted and changed" (
 
   with_program([], () => {
     var before = "", after = "", only = "", runs = 0, failed = 0, unpicked = List<Int>()
+    var second_runs = List<Script>()
     for (prose, layout, fate, pick) in parts {
       before.add(prose.text)
       fence = before.count("\n") + 1
@@ -346,10 +350,12 @@ test "only the picked examples are started, reported, counted and changed" (
       Exec.register_once("sh", replying([:stdout(fate.first)]))
       runs += 1
       if new_reply is not none or (request is not :check and fate is :varies | :crashes_later) {
-        Exec.register_once("sh", replying([:stdout(fate.second)]))
+        second_runs.push(replying([:stdout(fate.second)]))
         runs += 1
       }
     }
+
+    for script in second_runs { Exec.register_once("sh", script) }
 
     write_file("manual.md", before)
     ran = run_command("{request.flags}{only}--timeout 1s manual.md")

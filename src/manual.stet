@@ -1,16 +1,28 @@
-// Checks the examples of one manual, and saves those that are updated.
-import cli
+// Checks the examples of one manual, and later saves those that are updated.
 import file_changes
 import io
 import ./blocks { Block }
 import ./groups
 import ./picks
-import ./report { Tally }
+import ./reporter { Reporter, Source }
 import ./session
 import ./splice { Splice }
-import ./verdict { Conditions, Proposal, Verdict }
+import ./verdict { Conditions, Proposal }
 
-data Update { group: List<Block>, proposal: Proposal }
+// A manual as it was read, with the updates that its examples' first runs have proposed.
+pub type Checked {
+  pub readonly source: Source,
+  pub readonly conditions: Conditions,
+  pub readonly document: List<u8>,
+  pub readonly updates: List<Update>,
+}
+  claim every update in @updates {
+    every block in update.group { blocks.is_fenced(@document, block) and block.is_closed }
+  }
+
+pub data Update { group: List<Block>, proposal: Proposal }
+
+pub data Saved { path: Path, bytes: List<u8> }
 
 spec fn is_splice_for(change: Splice, block: Block, revised: Block?) -> Bool {
   change.start == block.start
@@ -19,64 +31,32 @@ spec fn is_splice_for(change: Splice, block: Block, revised: Block?) -> Bool {
     and change.bytes == new.lines.join([])
 }
 
-// Whether each example so far has passed or been judged right to update, and none has hung or
-// crashed.
+// Whether no example so far has hung, crashed, had a mistake or been refused its update.
 pub spec fn has_no_failure() -> Bool {
   session.has_no_breakdown()
-    and every verdict.judge returned judged { judged is none | some(:passed | :updated(_)) }
+    and (every verdict.judge returned judged { judged is none | some(:passed | :outdated(_)) })
+    and every verdict.objection_to returned objection { objection is none }
 }
 
-pub fn check(file: cli.File, conditions: Conditions, edit tally: Tally) {
-  // A check never saves.
-  claim if conditions.mode is :check { file_changes.Snapshot.replace_if_unchanged never called }
-
-  // What's saved is what was read, with splices.
-  claim before file_changes.Snapshot.replace_if_unchanged(seen, _, saved) {
-    last splice.apply(original, _) returned spliced and spliced == saved and seen.bytes == original
-  }
-
-  // The manual is read once, before any example runs, and only that reading is saved over.
+// Runs each example once. In an update, the outdated ones are left for `Checked.update` to report.
+pub fn check(take source: Source, take conditions: Conditions, edit reporter: Reporter) -> Checked {
+  // The manual is read once, before any example runs, and that's the reading that's passed on.
   claim before verdict.judge(_, _) { file_changes.snapshot returned _ }
   claim file_changes.snapshot.calls.size <= 1
-  claim before file_changes.Snapshot.replace_if_unchanged(seen, path, _) {
-    last file_changes.snapshot(from) returned first and first == seen and from == path
+  claim if succeeds {
+    last file_changes.snapshot(from) returned first
+      and first.bytes == result.document
+      and from == result.source.file.path()
   }
 
-  // Each splice replaces the bytes between the fences of an example that was judged to need it,
-  // with the lines that were judged to be right.
-  claim before splice.apply(original, splices) {
-    every change in splices {
-      any verdict.judge(group, _) returned some(:updated(proposal)) {
-        any part, block in group {
-          blocks.is_fenced(original, block)
-            and block.is_closed
-            and is_splice_for(change, block, proposal.blocks.get(part))
-        }
-      }
-    }
-  }
+  claim if succeeds { result.source == source and result.conditions == conditions }
 
-  // Each example that was judged to need an update has a splice for every one of its blocks.
-  claim before splice.apply(_, splices) {
-    every verdict.judge(group, _) returned judged {
-      if judged is some(:updated(proposal)) {
-        every part, block in group {
-          any change in splices { is_splice_for(change, block, proposal.blocks.get(part)) }
-        }
-      }
-    }
-  }
-
-  // A block that wasn't picked can only get its own bytes back.
-  claim before splice.apply(original, splices) {
-    every change in splices {
-      original.slice(change.start, change.end) == change.bytes
-        or any verdict.judge(group, _) returned _ {
-          any block in group {
-            picks.is_asked_for(block, conditions.only)
-              and change.start == block.start
-              and change.end == blocks.end_of(block)
-          }
+  // Each update is what its example's run proposed, and a check has none.
+  claim if succeeds {
+    every update in result.updates {
+      conditions.mode is not :check
+        and any verdict.judge(judged, _) returned some(:outdated(proposal)) {
+          judged == update.group and proposal == update.proposal
         }
     }
   }
@@ -86,20 +66,25 @@ pub fn check(file: cli.File, conditions: Conditions, edit tally: Tally) {
     picks.has_pick(group, conditions.only) and picks.picked_groups returned _
   }
 
-  // A hang or a crash is counted as a failure, as is any example that's left untrue.
-  claim tally.failed >= old tally.failed
-  claim if succeeds and tally.failed == old tally.failed { has_no_failure() }
+  // A hang or a crash is counted as a failure, as is an outdated example that isn't passed on.
+  claim reporter.tally.failed >= old reporter.tally.failed
+  claim if succeeds and reporter.tally.failed == old reporter.tally.failed {
+    has_no_failure() and every verdict.judge(group, _) returned judged {
+      if judged is some(:outdated(proposal)) {
+        any update in result.updates { update.group == group and update.proposal == proposal }
+      }
+    }
+  }
 
-  // Each failure is printed, and an update only once the manual has been saved.
+  // Each failure is announced, and nothing is announced as updated yet.
   claim after verdict.judge(group, _) returned some(found) {
-    found is :updated(_) or announce(_, group, found, _) called
+    (found is :outdated(_) and conditions.mode is not :check)
+      or Reporter.announce(_, _, group, found) called
   }
 
-  claim before announce(_, _, said, _) {
-    said is not :updated(_) or file_changes.Snapshot.replace_if_unchanged returned _
-  }
+  claim before Reporter.announce(_, _, _, said) { said is not :updated(_) }
 
-  // No picked block is passed over, and an update that isn't saved is a failure.
+  // No picked block is passed over.
   claim if succeeds {
     any blocks.find_blocks(_) returned found {
       any groups.gather(given) returned gathered {
@@ -110,71 +95,203 @@ pub fn check(file: cli.File, conditions: Conditions, edit tally: Tally) {
     }
   }
 
-  claim if succeeds {
-    after verdict.judge returned some(:updated(_)) {
-      file_changes.Snapshot.replace_if_unchanged returned _
-    }
-  }
-
-  snapshot = file_changes.snapshot(file.path())
-  document = snapshot.bytes else fail io.error(file.path(), :missing)
+  path = source.file.path()
+  document = file_changes.snapshot(path).bytes else fail io.error(path, :missing)
   picked = picks.picked_groups(groups.gather(blocks.find_blocks(document)), conditions.only)
 
   var updates = List<Update>()
   for at, group in picked {
     invariant verdict.judge.calls.size == at
-    invariant every verdict.judge(earlier, _) returned judged {
-      if judged is some(:updated(proposal)) {
-        any update in updates { update.group == earlier and update.proposal == proposal }
-      }
-    }
-
     invariant every update in updates {
-      any verdict.judge(judged, _) returned some(:updated(proposal)) {
-        judged == update.group and proposal == update.proposal
-      }
+      conditions.mode is not :check
+        and any verdict.judge(judged, _) returned some(:outdated(proposal)) {
+          judged == update.group and proposal == update.proposal
+        }
     }
 
     invariant every update in updates {
       every block in update.group { blocks.is_fenced(document, block) and block.is_closed }
     }
 
-    invariant every update in updates {
-      every part, block in update.group {
-        picks.is_asked_for(block, conditions.only) or update.proposal.blocks.get(part) == block
+    invariant reporter.tally.failed >= old reporter.tally.failed
+    invariant if reporter.tally.failed == old reporter.tally.failed {
+      has_no_failure() and every verdict.judge(earlier, _) returned judged {
+        if judged is some(:outdated(proposal)) {
+          any update in updates { update.group == earlier and update.proposal == proposal }
+        }
       }
     }
 
-    invariant tally.failed >= old tally.failed
-    invariant if tally.failed == old tally.failed { has_no_failure() }
     invariant after verdict.judge(earlier, _) returned some(found) {
-      found is :updated(_) or announce(_, earlier, found, _) called
+      (found is :outdated(_) and conditions.mode is not :check)
+        or Reporter.announce(_, _, earlier, found) called
     }
 
-    invariant not updates.is_empty() or verdict.judge never returned some(:updated(_))
-
     match verdict.judge(group, conditions) {
-      some(:updated(proposal)) => updates.push(Update { group, proposal })
-      some(other) => announce(file, group, other, edit tally)
+      some(:outdated(proposal)) if conditions.mode is not :check => {
+        updates.push(Update { group, proposal })
+        reporter.hold()
+      }
+      some(other) => reporter.announce(source, group, other)
       none => {}
     }
   }
 
-  if updates.is_empty() { return }
+  Checked { source, conditions, document, updates }
+}
+
+// Runs the outdated examples again, and saves the updates that hold.
+pub fn Checked.update(self, edit saves: List<Saved>, edit reporter: Reporter) {
+  // What's saved is what was read, with splices, and only that reading is saved over.
+  claim before file_changes.Snapshot.replace_if_unchanged(seen, path, saved) {
+    last splice.apply(original, _) returned spliced
+      and spliced == saved
+      and original == @document
+      and seen.bytes == @document
+      and path == @source.file.path()
+  }
+
+  claim if @updates.is_empty() { file_changes.Snapshot.replace_if_unchanged never called }
+
+  // Only the first runs' proposals are considered, under those runs' conditions.
+  claim before verdict.objection_to(proposal, group, conditions) {
+    conditions == @conditions
+      and any update in @updates { update.group == group and update.proposal == proposal }
+  }
+
+  // Each splice replaces the bytes between the fences of an example that was judged to need it,
+  // with the lines that were judged to be right.
+  claim before splice.apply(original, splices) {
+    every change in splices {
+      any verdict.objection_to(proposal, group, _) returned none {
+        any part, block in group {
+          blocks.is_fenced(original, block)
+            and block.is_closed
+            and is_splice_for(change, block, proposal.blocks.get(part))
+        }
+      }
+    }
+  }
+
+  // Each example whose update holds has a splice for every one of its blocks.
+  claim before splice.apply(_, splices) {
+    every verdict.objection_to(proposal, group, _) returned objection {
+      if objection is none {
+        every part, block in group {
+          any change in splices { is_splice_for(change, block, proposal.blocks.get(part)) }
+        }
+      }
+    }
+  }
+
+  // A block that wasn't picked can only get its own bytes back.
+  claim before splice.apply(original, splices) {
+    every change in splices {
+      original.slice(change.start, change.end) == change.bytes or any update in @updates {
+        any block in update.group {
+          picks.is_asked_for(block, @conditions.only)
+            and change.start == block.start
+            and change.end == blocks.end_of(block)
+        }
+      }
+    }
+  }
+
+  // Any example that's left untrue is counted as a failure.
+  claim reporter.tally.failed >= old reporter.tally.failed
+  claim if succeeds and reporter.tally.failed == old reporter.tally.failed {
+    has_no_failure() and every update in @updates {
+      verdict.objection_to(update.proposal, update.group, _) returned none
+    }
+  }
+
+  // Each refusal is announced, and an update only once the manual has been saved.
+  claim after verdict.objection_to(proposal, group, _) returned some(objection) {
+    Reporter.announce(_, _, group, :not_updated(proposal, objection)) called
+  }
+
+  claim before Reporter.announce(_, _, _, said) {
+    said is not :updated(_) or file_changes.Snapshot.replace_if_unchanged returned _
+  }
+
+  // An update that isn't saved, now or for an earlier mention of the manual, is a failure.
+  claim if succeeds {
+    after verdict.objection_to returned none {
+      file_changes.Snapshot.replace_if_unchanged returned _ or is_saved returned true
+    }
+  }
+
+  var accepted = List<Update>()
+  for at, update in @updates {
+    invariant every verdict.objection_to(proposal, group, _) returned objection {
+      if objection is none {
+        any earlier in accepted { earlier.group == group and earlier.proposal == proposal }
+      }
+    }
+
+    invariant every earlier in accepted {
+      @updates.has(earlier) and any verdict.objection_to(proposal, group, _) returned none {
+        group == earlier.group and proposal == earlier.proposal
+      }
+    }
+
+    invariant every earlier in accepted {
+      every part, block in earlier.group {
+        picks.is_asked_for(block, @conditions.only) or earlier.proposal.blocks.get(part) == block
+      }
+    }
+
+    invariant reporter.tally.failed >= old reporter.tally.failed
+    invariant if reporter.tally.failed == old reporter.tally.failed {
+      has_no_failure() and every earlier in @updates[..at] {
+        verdict.objection_to(earlier.proposal, earlier.group, _) returned none
+      }
+    }
+
+    invariant after verdict.objection_to(proposal, group, _) returned some(objection) {
+      Reporter.announce(_, _, group, :not_updated(proposal, objection)) called
+    }
+
+    invariant not accepted.is_empty() or verdict.objection_to never returned none
+
+    match verdict.objection_to(update.proposal, update.group, @conditions) {
+      some(objection) =>
+        reporter.announce(@source, update.group, :not_updated(update.proposal, objection))
+      none => accepted.push(update)
+    }
+  }
+
+  if accepted.is_empty() { return }
+
+  updated = Saved {
+    path: @source.file.path(),
+    bytes: splice.apply(@document, splices_for(accepted)),
+  }
+
+  if is_saved(updated, saves) {
+    for update in accepted { reporter.announce(@source, update.group, :passed) }
+    return
+  }
 
   // An update is only announced once it's known whether it was saved.
-  updated = splice.apply(document, splices_for(updates))
-  snapshot.replace_if_unchanged(file.path(), updated) catch error {
-    for update in updates {
-      announce(file, update.group, :not_updated(update.proposal, :not_saved), edit tally)
+  snapshot = file_changes.Snapshot { bytes: @document }
+  snapshot.replace_if_unchanged(updated.path, updated.bytes) catch error {
+    for update in accepted {
+      reporter.announce(@source, update.group, :not_updated(update.proposal, :not_saved))
     }
 
     fail error
   }
 
-  for update in updates {
-    announce(file, update.group, :updated(update.proposal), edit tally)
+  saves.push(updated)
+  for update in accepted {
+    reporter.announce(@source, update.group, :updated(update.proposal))
   }
+}
+
+// A manual that's given twice has its new text already, and that has passed.
+fn is_saved(wanted: Saved, saves: [Saved]) -> Bool {
+  saves.any(save => save.bytes == wanted.bytes and io.is_same_file(save.path, wanted.path))
 }
 
 // They're sorted, since the blocks of two examples may alternate.
@@ -210,12 +327,4 @@ fn Update.splices(self) -> List<Splice> {
     block = @group[part]
     Splice { start: block.start, end: block.end(), bytes: @proposal.blocks[part].lines.join([]) }
   })
-}
-
-fn announce(file: cli.File, group: [Block], verdict: Verdict, edit tally: Tally) {
-  claim tally.failed == old tally.failed + if verdict is :passed | :updated(_) { 0 } else { 1 }
-  claim verdict is :passed or Console.print called
-
-  tally.add(verdict)
-  for line in report.describe(file.text(), group, verdict) { Console.print(line) }
 }

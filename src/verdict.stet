@@ -44,9 +44,9 @@ pub type Objection =
   | broke(Trouble)
   | not_saved
 
-// Returns none for a block that isn't an example.
+// Returns what a check finds, or none for a block that isn't an example.
 pub fn judge(blocks: [Block], conditions: Conditions) -> Verdict? {
-  claim if conditions.mode is :check and succeeds { result is not some(:updated(_)) }
+  claim if succeeds { result is not some(:updated(_) | :not_updated(_, _)) }
 
   // No example is taken for another kind of block.
   claim if succeeds and result is none {
@@ -58,58 +58,54 @@ pub fn judge(blocks: [Block], conditions: Conditions) -> Verdict? {
     last run(only, _) returned none and only.blocks == blocks
   }
 
-  // An example is only updated if no run broke down, and the last run passed.
-  claim if succeeds and result is some(:updated(_)) { run never failed and last run returned none }
-
   // A run that hangs or crashes makes the example a failure, and the verdict says why.
-  claim if succeeds {
-    session.has_no_breakdown() or result is some(:broken(_) | :not_updated(_, :broke(_)))
-  }
+  claim if succeeds { session.has_no_breakdown() or result is some(:broken(_)) }
 
   // It's closed, and failed as it stood, and the new lines are those that its run proposed.
-  claim if succeeds and result is some(:updated(proposal)) {
-    (every block in blocks { block.is_closed }) and any run(first, _) returned some(proposed) {
-      first.blocks == blocks and proposed == proposal
-    }
+  claim if succeeds and result is some(:outdated(proposal)) {
+    run never failed
+      and (every block in blocks { block.is_closed })
+      and any run(first, _) returned some(proposed) {
+        first.blocks == blocks and proposed == proposal
+      }
   }
 
+  found = try (read_example(blocks) catch Mistake(mistake) { return :unreadable(mistake) })
+  proposal = (run(found, conditions) catch Breakdown(breakdown) { return :broken(breakdown) })
+    else return :passed
+  :outdated(proposal)
+}
+
+// A proposal is only good if it passes a run of its own. That keeps out output that differs each
+// time, a program that crashes now and then, and a wrong guess about a placeholder.
+pub fn objection_to(proposal: Proposal, blocks: [Block], conditions: Conditions) -> Objection? {
+  // A run that hangs or crashes is an objection.
+  claim if succeeds { session.has_no_breakdown() or result is some(:broke(_)) }
+
   // The run that passed was of the example that's read from exactly the new lines.
-  claim if succeeds and result is some(:updated(proposal)) {
-    last run(second, _) returned none
+  claim if succeeds and result is none {
+    run never failed
+      and last run(second, _) returned none
       and last read_example(revised) returned some(example)
       and example == second
       and revised == proposal.blocks
   }
 
   // A failed command's new reply is only written on request.
-  claim if succeeds and result is some(:updated(proposal)) {
+  claim if succeeds and result is none {
     conditions.mode is :update_even_errors or not proposal.has_error
   }
 
   // One that has the shell's own prompt is never written.
-  claim if succeeds and result is some(:updated(proposal)) { not proposal.has_stray_prompt }
+  claim if succeeds and result is none { not proposal.has_stray_prompt }
 
   // A block that wasn't picked keeps its lines.
-  claim if succeeds and result is some(:updated(proposal)) {
+  claim if succeeds and result is none {
     every part, block in blocks {
       picks.is_asked_for(block, conditions.only) or proposal.blocks.get(part) == block
     }
   }
 
-  found = try (read_example(blocks) catch Mistake(mistake) { return :unreadable(mistake) })
-  proposal = (run(found, conditions) catch Breakdown(breakdown) { return :broken(breakdown) })
-    else return :passed
-  if conditions.mode is :check { return :outdated(proposal) }
-
-  match objection_to(proposal, blocks, conditions) {
-    some(objection) => :not_updated(proposal, objection)
-    none => :updated(proposal)
-  }
-}
-
-// A proposal is only good if it passes a run of its own. That keeps out output that differs each
-// time, a program that crashes now and then, and a wrong guess about a placeholder.
-fn objection_to(proposal: Proposal, blocks: [Block], conditions: Conditions) -> Objection? {
   if proposal.has_stray_prompt { return :stray_prompt }
   if proposal.has_error and conditions.mode is not :update_even_errors { return :error }
 

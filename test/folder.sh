@@ -49,3 +49,13 @@ expect_exit 0 --update m.md link.md hard.md m.md
 expect_text '4 examples: 2 passed, 2 updated, 0 failed'
 console 'echo new' new | cmp - m.md
 cmp m.md hard.md
+
+# An update that's interrupted still reports the failures that were waiting for their turn.
+{ console 'echo new' old; console 'echo {{typo}}'; console 'touch started; sleep 60'; } > m.md
+cp m.md before.md
+"$PROGRAM" --update --timeout 60s --folder . m.md > out 2>&1 &
+for _ in $(seq 300); do [ -e started ] || sleep 0.1; done
+kill $!
+wait $! && fail 'an interrupted update succeeded'
+expect_text 'm.md:6: no earlier reply shows {{typo}}'
+cmp m.md before.md
