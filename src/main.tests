@@ -226,6 +226,10 @@ fn Fate.new_reply(self, request: Request) -> List<Text>? {
   }
 }
 
+fn Fate.runs_twice(self, request: Request) -> Bool {
+  @new_reply(request) is not none or (request is not :check and self is :varies | :crashes_later)
+}
+
 test "in a manual of several examples, just the right ones change, and the rest are reported" (
   parts: Parts,
   request: Request,
@@ -235,9 +239,7 @@ test "in a manual of several examples, just the right ones change, and the rest 
     for (prose, layout, fate) in parts {
       new_reply = fate.new_reply(request)
       Exec.register_once("sh", replying([:stdout(fate.first)]))
-      if new_reply is not none or (request is not :check and fate is :varies | :crashes_later) {
-        second_runs.push(replying([:stdout(fate.second)]))
-      }
+      if fate.runs_twice(request) { second_runs.push(replying([:stdout(fate.second)])) }
 
       before.add(prose.text)
       if fate is not :passes and new_reply is none {
@@ -349,7 +351,7 @@ test "only the picked examples are started, reported, counted and changed" (
 
       Exec.register_once("sh", replying([:stdout(fate.first)]))
       runs += 1
-      if new_reply is not none or (request is not :check and fate is :varies | :crashes_later) {
+      if fate.runs_twice(request) {
         second_runs.push(replying([:stdout(fate.second)]))
         runs += 1
       }
@@ -442,5 +444,53 @@ test "no prose is lost, and nothing of the example runs, whichever closing fence
 
     expect read_file("manual.md") == forgotten + Layout.plain.example(["hi"])
     expect Exec.calls.size == 1
+  })
+}
+
+const tick = 10ms
+
+// Returns when each run started and when it was stopped, to within a tick, and when main ended.
+fn timed_runs(arguments: Str) -> (List<Duration>, List<Duration>, Duration) {
+  began = Clock.monotonic()
+  checker = start_command(arguments)
+  var starts = List<Duration>(), stops = List<Duration>()
+  loop {
+    _ = tasks.sleep(tick)
+    now = Clock.monotonic() - began
+    starts.grow_to(Exec.calls.size, now)
+    stops.grow_to(Exec.signals.count(signal => signal is :hup), now)
+    if checker.stdout().ends_with(" failed\n") { return (starts, stops, now) }
+  }
+}
+
+// How many tenths of a second an example takes, its fate, and whether it's in the second manual.
+type Tenths = Int where 0 <= it <= 12
+type Timings = List<(Tenths, Fate, Bool)> where it.size <= 4
+
+test "a second run starts a second after its first, and all the waiting takes no more than that" (
+  timings: Timings,
+  request: Request,
+) {
+  with_program([], () => {
+    var second_runs = List<(Int, Script)>(), count = 0
+    for name, is_second in Map.of_pairs([("a.md", false), ("b.md", true)]) {
+      examples = timings.filter(timing => timing.2 == is_second)
+      write_file(name, Layout.plain.example(["hello"]).repeat(examples.size))
+      for (tenths, fate, _) in examples {
+        Exec.register_once("sh", replying([:sleep(100ms * tenths), :stdout(fate.first)]))
+        if fate.runs_twice(request) { second_runs.push((count, replying([:stdout(fate.second)]))) }
+        count += 1
+      }
+    }
+
+    for (_, script) in second_runs { Exec.register_once("sh", script) }
+
+    (starts, stops, ended) = timed_runs("{request.flags}--timeout 2s a.md b.md")
+    expect starts.size == count + second_runs.size
+    for at, (first, _) in second_runs { expect starts[count + at] - stops[first] >= 1s - tick }
+
+    var idle = ended
+    for at, start in starts { idle -= stops[at] - start }
+    expect idle <= (if second_runs.is_empty() { 0s } else { 1s }) + tick * (starts.size + 2)
   })
 }
