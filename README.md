@@ -159,7 +159,9 @@ in the manual as it was before any update. This writes one block's error, and no
 ## What an update won't write
 - An example that hangs or crashes, even if the crash is that of a command inside the shell. In the
   default shell, that includes one inside `$(…)`, backquotes or parentheses.
-- New text that doesn't pass a second run, such as a timestamp. Give that a placeholder.
+- New text that doesn't pass a second run, such as a timestamp. Give that a placeholder. That run
+  starts at least a second after the first one ended, so **a slower clock, such as a date alone, goes
+  unnoticed.** All the examples share that wait, and a run with nothing to update has none.
 - The new reply of a command that failed, such as "command not found", unless you add
   `--accept-errors`. In the default shell, it counts wherever it stands in the input, unless the
   input tests it by `if`, `while`, `until`, `!`, `&&` or `||`. In Python, an exception counts, and

@@ -1,6 +1,7 @@
 // These run the real main on a simulated machine, where a script plays the example's program. The
 // scripts in test/ try real programs.
 import exec { Script, ScriptStep, TerminalModes }
+import sim
 import tasks
 import server/scenarios {
   CommandResult, check_all_or_nothing, read_file, run_command, start_command, write_file,
@@ -471,6 +472,7 @@ test "a second run starts a second after its first, and all the waiting takes no
   timings: Timings,
   request: Request,
 ) {
+  sim.set_max_delay(0ms)  // Otherwise the disk's calls would count as waiting.
   with_program([], () => {
     var second_runs = List<(Int, Script)>(), count = 0
     for name, is_second in Map.of_pairs([("a.md", false), ("b.md", true)]) {

@@ -20,7 +20,7 @@ pub type Checked {
     every block in update.group { blocks.is_fenced(@document, block) and block.is_closed }
   }
 
-pub data Update { group: List<Block>, proposal: Proposal }
+pub data Update { group: List<Block>, proposal: Proposal, first_ended: MonotonicTime }
 
 pub data Saved { path: Path, bytes: List<u8> }
 
@@ -99,6 +99,10 @@ pub fn check(take source: Source, take conditions: Conditions, edit reporter: Re
   document = file_changes.snapshot(path).bytes else fail io.error(path, :missing)
   picked = picks.picked_groups(groups.gather(blocks.find_blocks(document)), conditions.only)
 
+  prove every group in picked {
+    every block in group { blocks.is_fenced(document, block) }
+  }
+
   var updates = List<Update>()
   for at, group in picked {
     invariant verdict.judge.calls.size == at
@@ -129,7 +133,7 @@ pub fn check(take source: Source, take conditions: Conditions, edit reporter: Re
 
     match verdict.judge(group, conditions) {
       some(:outdated(proposal)) if conditions.mode is not :check => {
-        updates.push(Update { group, proposal })
+        updates.push(Update { group, proposal, first_ended: Clock.monotonic() })
         reporter.hold()
       }
       some(other) => reporter.announce(source, group, other)
@@ -254,7 +258,7 @@ pub fn Checked.update(self, edit saves: List<Saved>, edit reporter: Reporter) {
 
     invariant not accepted.is_empty() or verdict.objection_to never returned none
 
-    match verdict.objection_to(update.proposal, update.group, @conditions) {
+    match verdict.objection_to(update.proposal, update.group, @conditions, update.first_ended) {
       some(objection) =>
         reporter.announce(@source, update.group, :not_updated(update.proposal, objection))
       none => accepted.push(update)

@@ -1,5 +1,6 @@
 // Runs the example in some blocks, and decides what to say about it.
 import io
+import tasks
 import ./blocks { Block }
 import ./example { Example, Mistake, read_example }
 import ./fit { Fit }
@@ -9,7 +10,7 @@ import ./picks { Line, is_picked }
 import ./response { Trouble }
 import ./revise
 import ./session { Breakdown }
-import ./terminal { Allowance, Place }
+import ./terminal { Allowance, Interrupted, Place }
 import ./transcript { Transcript }
 
 pub data Conditions {
@@ -43,6 +44,9 @@ pub type Objection =
   | varies
   | broke(Trouble)
   | not_saved
+
+// In this time, a clock that shows seconds has moved on.
+const time_between_runs = 1s
 
 // Returns what a check finds, or none for a block that isn't an example.
 pub fn judge(blocks: [Block], conditions: Conditions) -> Verdict? {
@@ -78,7 +82,12 @@ pub fn judge(blocks: [Block], conditions: Conditions) -> Verdict? {
 
 // A proposal is only good if it passes a run of its own. That keeps out output that differs each
 // time, a program that crashes now and then, and a wrong guess about a placeholder.
-pub fn objection_to(proposal: Proposal, blocks: [Block], conditions: Conditions) -> Objection? {
+pub fn objection_to(
+  proposal: Proposal,
+  blocks: [Block],
+  conditions: Conditions,
+  first_ended: MonotonicTime,
+) -> Objection? {
   // A run that hangs or crashes is an objection.
   claim if succeeds { session.has_no_breakdown() or result is some(:broke(_)) }
 
@@ -119,6 +128,9 @@ pub fn objection_to(proposal: Proposal, blocks: [Block], conditions: Conditions)
   revised = (read_example(proposal.blocks) catch Mistake(mistake) {
     return :unreadable(mistake.message)
   }) else panic("the fences are the same")
+
+  wait = first_ended + time_between_runs - Clock.monotonic()
+  if wait > 0s and tasks.sleep(wait) is not :woke { fail Interrupted {} }
 
   further = run(revised, conditions) catch Breakdown(breakdown) { return :broke(breakdown.trouble) }
   if (try further).has_stray_prompt { :stray_prompt } else { :varies }
