@@ -28,6 +28,7 @@ None.
 16. With `--only`, an example that has no picked block is never started.
 17. Text inside a comment, a `<pre>` or indented code never hides an example that comes after it.
 18. An update never rewrites an example that a check from the same folder would pass.
+19. My environment variables reach an example unchanged, unless they're listed below.
 
 ## Other rules
 - Markdown's fenced blocks mark the examples, whatever the file's name.
@@ -66,8 +67,8 @@ None.
 - Indented code is four columns in from its list item or quotation, even straight after a paragraph.
   There's none inside a comment, a `<pre>` or other indented code.
 - An update saves a new file under the manual's name, so another hard link keeps the old text.
-- The terminal has 80 columns and 24 rows. TERM is dumb, PAGER and GIT_PAGER are cat, PS1 and PS2
-  are set, and bash reads no startup files and saves no history.
+- The terminal has 80 columns and 24 rows. The default shell reads no startup files, not even one
+  that `$ENV` names, and saves no history.
 - In `pycon`, a history that `$PYTHONSTARTUP` keeps under another name is left alone too. If that
   file is missing or fails, the traceback before the first prompt has frames of the checker's own.
 - A shell's status from 130 to 192, other than SIGPIPE's 141, is a crash. So is a shell's notice
@@ -140,3 +141,16 @@ None.
 - A block with a mistake can be picked, and the mistake is then reported. One that's never closed
   has the lines up to the end of what it opens in, counting a line with `-->` or `</pre>`.
 - A LINE that doesn't fit in 63 bits is a wrong option, "out of range".
+
+## Variables that are changed
+- The checker sets `MANUAL_DIR`, `PS1` and `PS2`. `TERM` is dumb, `PAGER` and `GIT_PAGER` are cat,
+  and `HISTFILE` is empty.
+- It unsets `COLUMNS`, `LINES`, `PS0` and `PROMPT_COMMAND`. Names like `STET_*` aren't passed on, and
+  those like `_st*` are the checker's own.
+- Each program is started by sh, which sets `PWD`, `OLDPWD`, `IFS`, `OPTIND`, `PPID` and `_`. It may
+  drop a name that a shell can't have, such as a.b or that of an exported bash function.
+- The default shell unsets `POSIXLY_CORRECT`, since bash can't have that outside its POSIX mode. Like
+  any bash, it sets `BASH`, `BASHOPTS`, `BASHPID`, `BASH_ARGV0`, `BASH_COMMAND`, `BASH_SUBSHELL`,
+  `BASH_VERSINFO`, `BASH_VERSION`, `COMP_WORDBREAKS`, `EPOCHREALTIME`, `EPOCHSECONDS`, `HISTCMD`,
+  `LINENO`, `OPTERR`, `PS4`, `RANDOM`, `SHELLOPTS`, `SHLVL` and `SRANDOM`.
+- Python sets `LC_CTYPE` if the locale is C.
