@@ -9,11 +9,12 @@ pub fn reporting_prompt() -> Text { "{report_start}$?\u{7}$ " }
 const hooks: Str = embed "hooks.bash"
 
 // The command for a bash that also reports the whole of each input's last pipeline, and any status
-// that may be a signal's, even in a subshell. It starts in POSIX mode, where it reads only $ENV.
-// Passing $PROMPT_COMMAND in the environment would be simpler, but then bash 5.2 leaves $PIPESTATUS
-// empty for good.
+// that may be a signal's, even in a subshell. It starts in POSIX mode, where it reads only $ENV,
+// and the hooks put the user's back. Passing $PROMPT_COMMAND in the environment would be simpler,
+// but then bash 5.2 leaves $PIPESTATUS empty for good.
 pub fn reporting_bash() -> Text {
-  "exec env ENV=/dev/fd/3 bash --posix --noediting 3<<'END'\n{hooks}END"
+  variables = `${ENV+"_st_env=$ENV"} ENV=/dev/fd/3`
+  "exec env {variables} bash --posix --noediting 3<<'END'\n{hooks}END"
 }
 
 pub fn reported_statuses(output: [u8]) -> List<Int> {

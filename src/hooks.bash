@@ -3,7 +3,8 @@
 # as its last argument, to keep that, and closes its standard error, to hide from `set -x`.
 set +o posix
 shopt -u inherit_errexit
-unset ENV
+if [[ -v _st_env ]]; then ENV=$_st_env; else unset ENV; fi
+unset _st_env
 exec 3<&-
 
 # These are arrays so that `set -a` doesn't export them.

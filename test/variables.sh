@@ -35,7 +35,9 @@ $ cat /proc/self/environ > console; :
 ```text run="cat /proc/self/environ > run"
 ```
 END
-if python3 -c '' 2>/dev/null; then
+if python=$(python3 -c 'import sys; print(sys.executable)' 2>/dev/null); then
+  # A wrapper, such as pyenv's, would set variables of its own.
+  PATH=$(dirname "$python"):$PATH
   printf '```pycon timeout=60s\n>>> %s\n```\n' \
     'import os; _ = os.system("cat /proc/self/environ > pycon")' >> m.md
 fi
