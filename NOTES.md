@@ -110,11 +110,11 @@ None.
   far. An example fails, and isn't updated, if aligning it takes 10 s, or its longest time limit if
   that's longer.
 - A manual's failures are reported in order, then its updates, and then the next manual's. So in an
-  update, the reports after the first outdated example wait for the second runs. If it's interrupted,
-  the failures so far are still reported.
-- If a manual is given twice, its examples run for each mention, but it's only saved once. Those that
-  were updated for the first mention count as passed for the second, unless it proposes other text,
-  which isn't saved.
+  update, the reports after the first outdated example wait for the second runs. If it's
+  interrupted, the failures so far are still reported.
+- If a manual is given twice, its examples run for each mention, but it's only saved once. Those
+  that were updated for the first mention count as passed for the second, unless it proposes other
+  text, which isn't saved.
 - A session is run and reported in its first block's turn, and counts once. Each block with changes
   gets its own heading, and a refusal gives the same reason in each, even for a second run's hang.
   Trouble before the first input is reported at the fence that first names the program.
@@ -145,12 +145,13 @@ None.
 ## Variables that are changed
 - The checker sets `MANUAL_DIR`, `PS1` and `PS2`. `TERM` is dumb, `PAGER` and `GIT_PAGER` are cat,
   and `HISTFILE` is empty.
-- It unsets `COLUMNS`, `LINES`, `PS0` and `PROMPT_COMMAND`. Names like `STET_*` aren't passed on, and
-  those like `_st*` are the checker's own.
+- It unsets `COLUMNS`, `LINES`, `PS0` and `PROMPT_COMMAND`. Names like `STET_*` aren't passed on,
+  and those like `_st*` are the checker's own.
 - Each program is started by sh, which sets `PWD`, `OLDPWD`, `IFS`, `OPTIND`, `PPID` and `_`. It may
   drop a name that a shell can't have, such as a.b or that of an exported bash function.
-- The default shell unsets `POSIXLY_CORRECT`, since bash can't have that outside its POSIX mode. Like
-  any bash, it sets `BASH`, `BASHOPTS`, `BASHPID`, `BASH_ARGV0`, `BASH_COMMAND`, `BASH_SUBSHELL`,
-  `BASH_VERSINFO`, `BASH_VERSION`, `COMP_WORDBREAKS`, `EPOCHREALTIME`, `EPOCHSECONDS`, `HISTCMD`,
-  `LINENO`, `OPTERR`, `PS4`, `RANDOM`, `SHELLOPTS`, `SHLVL` and `SRANDOM`.
+- The default shell unsets `POSIXLY_CORRECT`, since bash can't have that outside its POSIX mode.
+  Like any bash, it sets `BASH`, `BASHOPTS`, `BASHPID`, `BASH_ARGV0`, `BASH_COMMAND`,
+  `BASH_SUBSHELL`, `BASH_VERSINFO`, `BASH_VERSION`, `COMP_WORDBREAKS`, `EPOCHREALTIME`,
+  `EPOCHSECONDS`, `HISTCMD`, `LINENO`, `OPTERR`, `PS4`, `RANDOM`, `SHELLOPTS`, `SHLVL` and
+  `SRANDOM`.
 - Python sets `LC_CTYPE` if the locale is C.

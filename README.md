@@ -66,6 +66,9 @@ and the lines up to the next one are its reply.
 | `file=PATH` | In a session, a file to write |
 | `skip` | Don't run this block |
 
+An example may be in a list item, a quotation, an HTML comment, a `<pre>` or indented code, but has
+to be closed there. In a comment, a line with `-->` ends it, so write that as `--{{""}}>`.
+
 An example's block can't have a line that starts with its own fence, such as `` ```sh ``, since
 that's the sign of a forgotten closing fence. It's reported as never closed, and isn't run or
 changed. To show such a line, use a longer fence, or in a reply put `{{""}}` before it, as an update
@@ -74,9 +77,10 @@ the prose between them for an outdated reply. So it can if a later bare fence cl
 and the blocks between have shorter fences or the other kind.
 
 Each example gets a new process and an empty folder, unless you pass `--folder DIR`. `$MANUAL_DIR`
-is the manual's folder. A reply ends when a prompt is showing and the kernel says that the program
-is waiting for input, so programs need prompts. Each input ends with Enter, so full-screen programs
-and questions that take one key aren't supported.
+is the manual's folder, and your other variables are passed on, apart from those that NOTES.md
+lists. A reply ends when a prompt is showing and the kernel says that the program is waiting for
+input, so programs need prompts. Each input ends with Enter, so full-screen programs and questions
+that take one key aren't supported.
 
 An update first runs every example of every manual once, just as a check does. Only then does it run
 the outdated ones again with their new text, and save. Nothing in `--folder` is put back between the
@@ -160,8 +164,8 @@ in the manual as it was before any update. This writes one block's error, and no
 - An example that hangs or crashes, even if the crash is that of a command inside the shell. In the
   default shell, that includes one inside `$(…)`, backquotes or parentheses.
 - New text that doesn't pass a second run, such as a timestamp. Give that a placeholder. That run
-  starts at least a second after the first one ended, so **a slower clock, such as a date alone, goes
-  unnoticed.** All the examples share that wait, and a run with nothing to update has none.
+  starts at least a second after the first one ended, so **a slower clock, such as a date alone,
+  goes unnoticed.** All the examples share that wait, and a run with nothing to update has none.
 - The new reply of a command that failed, such as "command not found", unless you add
   `--accept-errors`. In the default shell, it counts wherever it stands in the input, unless the
   input tests it by `if`, `while`, `until`, `!`, `&&` or `||`. In Python, an exception counts, and
@@ -201,9 +205,10 @@ mean, and which lines are inputs and replies. **It isn't proved that every examp
 one that's missed doesn't affect the exit code. REVIEWS.md has the known bugs.
 
 - **An update changes no byte outside the examples that failed in that run.** The new bytes are all
-  between those examples' fences. Without `--update`, no manual is saved. With `--folder`, an
-  example that passes a check can still fail in an update and be rewritten, since an earlier
-  outdated example has then run twice in that folder.
+  between those examples' fences. Without `--update`, no manual is saved.
+- **An update judges every example, in all the manuals, before it runs any again or saves
+  anything.** So it meets the files that a check would. That it then finds the same differences is
+  only tested.
 - **A session is updated whole or not at all, and only in its blocks whose replies differ.** Blocks
   with the same session name are one example, so the other rules here hold for the whole session.
   Keeping its blocks in order, and telling which block a reply is in, are only tested.
@@ -215,7 +220,7 @@ one that's missed doesn't affect the exit code. REVIEWS.md has the known bugs.
   the manuals, following links, and what's written and when, are only tested.
 - **The text that's saved passed a second run.** It's exactly what the first run proposed, and an
   example only counts as updated once it's saved. That the saved manual still divides into the same
-  blocks is only tested.
+  blocks is only tested, and so is the second between the runs.
 - **A placeholder stands for one text** in an example's inputs, and in all its lines that pass or
   are kept. Each of those lines is what the program printed, once its placeholders and gaps are
   filled in, apart from white space before a last gap. A line that an update rewords is covered by
@@ -230,8 +235,10 @@ one that's missed doesn't affect the exit code. REVIEWS.md has the known bugs.
   run, a reply took too long or was too large, the program was killed, or a status from 130 to 192
   other than 141 was reported. Noticing those, and any other hang or crash, is only tested. SIGHUP's
   status, 129, is left out, so in a pipeline or a `$(…)` that crash only counts as a failed command.
-- **If an example fails in any way, it's reported and the exit code isn't 0.** The report's words
-  are only tested, and so is that each example that's found and picked gets its own turn.
+- **If an example fails in any way, it's reported and the exit code isn't 0.** The reports' words
+  and order are only tested, and so is that each example that's found and picked gets its own turn,
+  and that a manual that's given twice is recognized. If an update is interrupted, or can't make a
+  temporary folder, its outdated examples may go unreported, though the exit code still isn't 0.
 - **An example that ends at a question that `ask=` names neither passes nor is updated,** in either
   run. Seeing which prompt a terminal shows is only tested.
 - **Each run ends with a call to stop its program and all that it started.** That nothing survives
@@ -266,6 +273,10 @@ programs write, or of a call that panics.
   with either line ending, byte for byte.
 - The same for sessions with another example among their blocks, and that a session gets the lines
   that one block would. The tutorial above is run too.
+- That no text in a comment, a `<pre>` or indented code hides a later example, and that no reply
+  that's written there ends its block, on generated manuals. That a forgotten closing fence is
+  reported, before five kinds of block.
+- That an example gets each variable that bash or the checker knows of, unless NOTES.md lists it.
 - `--only` at every line of generated manuals, and with generated picks among whole manuals'
   examples and a session's blocks.
 - Files among symbolic links, hard links, pipes and manuals on a real disk, and generated paths

@@ -1,4 +1,6 @@
 # Reviews
+Fixed since these were written: bugs 1 and 2 of each review, the examples that indented code hid in
+the second one's bug 3, and the first one's forgotten closing fence, unless a bare fence follows it.
 
 ## 2027-01-06, at edc457d
 I ran the built program on about 100 small manuals. They tried `--only` at fences, in prose and in
