@@ -210,14 +210,14 @@ fn update_all(checked: [Checked], edit reporter: Reporter) {
   claim if succeeds
       and not reporter.had_trouble
       and reporter.tally.failed == old reporter.tally.failed {
-    are_all_accepted(checked)
+    are_all_saved(checked)
   }
 
   var saves = List<Saved>()
   for at, found in checked {
     invariant reporter.tally.failed >= old reporter.tally.failed
     invariant if not reporter.had_trouble and reporter.tally.failed == old reporter.tally.failed {
-      are_all_accepted(checked[..at])
+      are_all_saved(checked[..at])
     }
 
     found.update(edit saves, edit reporter) catch io.Error(error) {
@@ -228,8 +228,9 @@ fn update_all(checked: [Checked], edit reporter: Reporter) {
   }
 }
 
-spec fn are_all_accepted(checked: [Checked]) -> Bool {
-  manual.has_no_failure() and every found in checked {
+// Whether all these manuals' updates held, and were saved.
+spec fn are_all_saved(checked: [Checked]) -> Bool {
+  manual.has_no_failure() and Checked.update never failed and every found in checked {
     every update in found.updates {
       verdict.objection_to(update.proposal, update.group, _) returned none
     }
@@ -247,11 +248,13 @@ spec fn are_all_in(checked: [Checked]) -> Bool {
   }
 }
 
-// Whether each example passed, or was outdated and then found right to update.
+// Whether each example passed, or was outdated, found right to update and saved.
 spec fn all_ended_true() -> Bool {
-  manual.has_no_failure() and after verdict.judge(group, _) returned some(:outdated(proposal)) {
-    verdict.objection_to(proposal, group, _) returned none
-  }
+  manual.has_no_failure()
+    and Checked.update never failed
+    and after verdict.judge(group, _) returned some(:outdated(proposal)) {
+      verdict.objection_to(proposal, group, _) returned none
+    }
 }
 
 fn main() -> u8 {
