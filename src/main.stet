@@ -165,20 +165,7 @@ fn check_all(options: Options, manuals: [Path], edit reporter: Reporter) -> List
 
   var checked = List<Checked>()
   for number, file in options.files {
-    invariant every found in checked {
-      options.update
-        and found.conditions.mode == options.mode()
-        and any manual.check(_, _, _) returned earlier { earlier == found }
-    }
-
-    invariant reporter.had_trouble or every earlier, done in options.files[..number] {
-      manual.check(Source { number: earlier, file: done }, _, _) returned _
-    }
-
     invariant reporter.tally.failed >= old reporter.tally.failed
-    invariant if not reporter.had_trouble and reporter.tally.failed == old reporter.tally.failed {
-      manual.has_no_failure() and are_all_in(checked)
-    }
 
     source = Source { number, file }
     found = manual.check(

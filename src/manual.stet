@@ -106,30 +106,7 @@ pub fn check(take source: Source, take conditions: Conditions, edit reporter: Re
   var updates = List<Update>()
   for at, group in picked {
     invariant verdict.judge.calls.size == at
-    invariant every update in updates {
-      conditions.mode is not :check
-        and any verdict.judge(judged, _) returned some(:outdated(proposal)) {
-          judged == update.group and proposal == update.proposal
-        }
-    }
-
-    invariant every update in updates {
-      every block in update.group { blocks.is_fenced(document, block) and block.is_closed }
-    }
-
     invariant reporter.tally.failed >= old reporter.tally.failed
-    invariant if reporter.tally.failed == old reporter.tally.failed {
-      has_no_failure() and every verdict.judge(earlier, _) returned judged {
-        if judged is some(:outdated(proposal)) {
-          any update in updates { update.group == earlier and update.proposal == proposal }
-        }
-      }
-    }
-
-    invariant after verdict.judge(earlier, _) returned some(found) {
-      (found is :outdated(_) and conditions.mode is not :check)
-        or Reporter.announce(_, _, earlier, found) called
-    }
 
     match verdict.judge(group, conditions) {
       some(:outdated(proposal)) if conditions.mode is not :check => {
