@@ -169,3 +169,37 @@ unknown: {{...}}
 ```
 END
 expect_exit 0 raw.md
+
+# Each mistake in an example's markers has a message of its own.
+cat > m.md <<'END'
+```console
+$ echo a
+a
+{{end}}
+```
+```console
+$ echo a
+{{unordered}}
+a
+```
+```console
+$ echo {{...}}
+```
+```console
+$ echo {{id}}
+{{id}}
+```
+```console
+$ echo a a
+{{x}} {{x...}}
+```
+END
+expect_exit 1 --update m.md
+expect_output <<'END'
+m.md:4: this {{end}} has no {{unordered}}
+m.md:8: this {{unordered}} has no {{end}}
+m.md:12: an input can't have a gap
+m.md:15: no earlier reply shows {{id}}; to type those braces, write {{"{{"}}
+m.md:18: a placeholder is spelled both as {{x}} and {{x...}}
+5 examples: 0 passed, 5 failed
+END

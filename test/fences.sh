@@ -179,3 +179,43 @@ m.md:1: updated
 END
 expect_exit 0 m.md
 echo '2 examples: 2 passed, 0 failed' | expect_output
+
+# An update only breaks up the end mark of the HTML that its block is in.
+cat > m.md <<'END'
+<!--
+```console
+$ printf 'a --%s </pre%s b\n' '>' '>'
+old
+```
+-->
+
+<pre>
+```console
+$ printf 'a --%s </pre%s b\n' '>' '>'
+old
+```
+</pre>
+
+```console
+$ printf 'a --%s </pre%s b\n' '>' '>'
+old
+```
+END
+expect_exit 0 --update m.md
+expect_output <<'END'
+m.md:2: updated
+     3   $ printf 'a --%s </pre%s b\n' '>' '>'
+     4 - old
+       + a --{{""}}> </pre> b
+m.md:9: updated
+    10   $ printf 'a --%s </pre%s b\n' '>' '>'
+    11 - old
+       + a --> </pre{{""}}> b
+m.md:15: updated
+    16   $ printf 'a --%s </pre%s b\n' '>' '>'
+    17 - old
+       + a --> </pre> b
+3 examples: 0 passed, 3 updated, 0 failed
+END
+expect_exit 0 m.md
+echo '3 examples: 3 passed, 0 failed' | expect_output

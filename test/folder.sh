@@ -59,3 +59,54 @@ kill $!
 wait $! && fail 'an interrupted update succeeded'
 expect_text 'm.md:6: no earlier reply shows {{typo}}'
 cmp m.md before.md
+
+# A refusal that only a second run finds still comes before a later example's hang.
+cat > m.md <<'END'
+```console
+$ echo a
+old
+```
+```console
+$ cd "$MANUAL_DIR"; echo x >> runs; wc -l < runs
+0
+```
+```console timeout=1s
+$ sleep 30
+```
+END
+console 'echo b' old > n.md
+expect_exit 2 --update m.md gone.md n.md
+expect_output <<'END'
+m.md:5: not updated: a second run gave other replies; mark what varies with a placeholder or a gap
+     6   $ cd "$MANUAL_DIR"; echo x >> runs; wc -l < runs
+     7 - 0
+       + 1
+m.md:10: hung: no prompt came in time
+    | $ sleep 30
+m.md:1: updated
+     2   $ echo a
+     3 - old
+       + a
+stay-true: "gone.md": no such file or folder
+n.md:1: updated
+     2   $ echo b
+     3 - old
+       + b
+4 examples: 0 passed, 2 updated, 2 failed
+END
+
+# A manual that's given under two names is only reported under the first.
+cat > m.md <<'END'
+```shell-session
+$ echo a
+old
+```
+END
+expect_exit 0 --update m.md ./m.md
+expect_output <<'END'
+m.md:1: updated
+     2   $ echo a
+     3 - old
+       + a
+2 examples: 1 passed, 1 updated, 0 failed
+END

@@ -216,3 +216,43 @@ m.md:25: file= needs a path inside the example's folder
 6 examples: 1 passed, 5 failed
 END
 cmp m.md before.md
+
+# A fence's words decide whether its block is an example, a session's or a mistake.
+cat > m.md <<'END'
+```console session=a
+$ echo a
+wrong
+```
+```console session=a prompt="% 
+$ true
+```
+```console session=b title=x
+$ v=1
+```
+```console session=b skip
+$ v=2
+```
+```text session=b
+$ echo $v
+1
+```
+```console timeout=0s
+$ true
+```
+```text run=""
+x
+```
+```text title="open
+$ false
+```
+```text title="not run=this"
+$ false
+```
+END
+expect_exit 1 m.md
+expect_output <<'END'
+m.md:5: a quote in the fence isn't closed
+m.md:18: timeout= needs a time above zero, such as 30s
+m.md:21: run= needs a command
+4 examples: 1 passed, 3 failed
+END

@@ -130,3 +130,67 @@ for change in 'PS1="(v) $PS1"' "PS1='(v) \$ '" "PS1='\\[\\e[1m\\](v)\\[\\e[0m\\]
     sed '1s/$/ prompt="(v) $ "/' > manual.md
   expect_exit 0 manual.md
 done
+
+# Accepting errors doesn't accept another prompt, an unfinished input or an early exit.
+cat > m.md <<'END'
+```console
+$ PS1="(venv) $PS1"
+$ echo a
+a
+```
+```console
+$ echo "open
+```
+```console
+$ exit 3
+$ echo b
+b
+```
+END
+cp m.md before.md
+expect_exit 1 --update --accept-errors m.md
+cmp m.md before.md
+expect_output <<'END'
+m.md:2: the program's prompt is "(venv) $ ", not "$ "
+    | $ PS1="(venv) $PS1"
+m.md:7: hung: the program is waiting at "> " for more input
+    | $ echo "open
+m.md:10: the program exited with status 3 before the example's end
+    | $ exit 3
+    | exit
+3 examples: 0 passed, 3 failed
+END
+
+# A phrase is carried over, a byte that isn't text is spelled out, and a greeting is updated.
+cat > m.md <<'END'
+```console
+$ echo 'Owner: Ada King'
+Owner: {{who...}}
+$ echo 'Hello, {{who...}}!'
+Hi, {{who...}}!
+$ printf '10%%\r\033[1mdone\033[0m\n\377\n'
+done
+```
+```text run="echo Calc 2; while printf 'calc> '; read -r s; do echo $(($s)); done" prompt="calc> "
+Calc 1
+calc> 6*7
+42
+```
+END
+expect_exit 0 --update m.md
+expect_output <<'END'
+m.md:1: updated
+     3   Owner: {{who...}}
+     4   $ echo 'Hello, {{who...}}!'
+     5 - Hi, {{who...}}!
+       + Hello, {{who...}}!
+     6   $ printf '10%%\r\033[1mdone\033[0m\n\377\n'
+     7   done
+       + {{"\xff"}}
+m.md:9: updated
+    10 - Calc 1
+       + Calc 2
+    11   calc> 6*7
+    12   42
+2 examples: 0 passed, 2 updated, 0 failed
+END
