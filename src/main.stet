@@ -103,7 +103,7 @@ fn run(options: Options) -> u8 {
 
   // However it ends, no report is left waiting.
   claim after Reporter.announce returned _ {
-    any Reporter.release(left, _) returned _ { left.held.is_empty() }
+    any Reporter.print_queued(left, _) returned _ { left.queue.is_empty() }
   }
 
   // The lines that pick blocks are the user's.
@@ -122,7 +122,7 @@ fn run(options: Options) -> u8 {
   var reporter = Reporter.new()
   manuals = options.files.map(file => file.path())
   update_all(check_all(options, manuals, edit reporter), edit reporter) catch failure {
-    reporter.release()
+    reporter.print_queued()
     if failure is NoExample(wrong) {
       io.print_error("stay-true: {options.files[0].text()}:{wrong.line}: no example at this line")
     }
@@ -130,7 +130,7 @@ fn run(options: Options) -> u8 {
     return exit_trouble
   }
 
-  reporter.release()
+  reporter.print_queued()
   Console.print(reporter.tally.summary())
   if reporter.had_trouble {
     exit_trouble
@@ -156,16 +156,14 @@ fn check_all(options: Options, manuals: [Path], edit reporter: Reporter) -> List
     every number, file in options.files { manual.check(Source { number, file }, _, _) returned _ }
   }
 
-  claim reporter.tally.failed >= old reporter.tally.failed
-  claim if succeeds
-      and not reporter.had_trouble
-      and reporter.tally.failed == old reporter.tally.failed {
+  claim reporter.forgets_no_failure(old reporter)
+  claim if succeeds and reporter.is_untroubled_since(old reporter) {
     manual.has_no_failure() and are_all_in(result)
   }
 
   var checked = List<Checked>()
   for number, file in options.files {
-    invariant reporter.tally.failed >= old reporter.tally.failed
+    invariant reporter.forgets_no_failure(old reporter)
 
     source = Source { number, file }
     found = manual.check(
@@ -192,45 +190,35 @@ fn update_all(checked: [Checked], edit reporter: Reporter) {
       }
   }
 
-  claim reporter.tally.failed >= old reporter.tally.failed
+  claim reporter.forgets_no_failure(old reporter)
   claim if old reporter.had_trouble { reporter.had_trouble }
-  claim if succeeds
-      and not reporter.had_trouble
-      and reporter.tally.failed == old reporter.tally.failed {
-    are_all_saved(checked)
-  }
+  claim if succeeds and reporter.is_untroubled_since(old reporter) { are_all_saved(checked) }
 
   var saves = List<Saved>()
   for at, found in checked {
-    invariant reporter.tally.failed >= old reporter.tally.failed
-    invariant if not reporter.had_trouble and reporter.tally.failed == old reporter.tally.failed {
-      are_all_saved(checked[..at])
-    }
+    invariant reporter.forgets_no_failure(old reporter)
+    invariant if reporter.is_untroubled_since(old reporter) { are_all_saved(checked[..at]) }
 
     found.update(edit saves, edit reporter) catch io.Error(error) {
       reporter.complain(found.source, error)
     }
 
-    reporter.release(found.source.number)
+    reporter.print_queued(found.source.number)
   }
 }
 
 // Whether all these manuals' updates held, and were saved.
 spec fn are_all_saved(checked: [Checked]) -> Bool {
-  manual.has_no_failure() and Checked.update never failed and every found in checked {
-    every update in found.updates {
-      verdict.objection_to(update.proposal, update.group, _) returned none
-    }
-  }
+  manual.has_no_failure()
+    and Checked.update never failed
+    and every found in checked { manual.are_confirmed(found.updates) }
 }
 
 // Whether each example that was found outdated is among these manuals' updates.
 spec fn are_all_in(checked: [Checked]) -> Bool {
   every verdict.judge(group, _) returned judged {
     if judged is some(:outdated(proposal)) {
-      any found in checked {
-        any update in found.updates { update.group == group and update.proposal == proposal }
-      }
+      any found in checked { manual.has_proposal(found.updates, group, proposal) }
     }
   }
 }

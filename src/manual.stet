@@ -38,6 +38,18 @@ pub spec fn has_no_failure() -> Bool {
     and every verdict.objection_to returned objection { objection is none }
 }
 
+// Whether this proposal for these blocks is among the updates.
+pub spec fn has_proposal(updates: [Update], group: [Block], proposal: Proposal) -> Bool {
+  any update in updates { update.group == group and update.proposal == proposal }
+}
+
+// Whether each of these updates has met no objection, and so has passed its second run.
+pub spec fn are_confirmed(updates: [Update]) -> Bool {
+  every update in updates {
+    verdict.objection_to(update.proposal, update.group, _) returned none
+  }
+}
+
 // Runs each example once. In an update, the outdated ones are left for `Checked.update` to report.
 pub fn check(take source: Source, take conditions: Conditions, edit reporter: Reporter) -> Checked {
   // The manual is read once, before any example runs, and that's the reading that's passed on.
@@ -67,12 +79,10 @@ pub fn check(take source: Source, take conditions: Conditions, edit reporter: Re
   }
 
   // A hang or a crash is counted as a failure, as is an outdated example that isn't passed on.
-  claim reporter.tally.failed >= old reporter.tally.failed
-  claim if succeeds and reporter.tally.failed == old reporter.tally.failed {
+  claim reporter.forgets_no_failure(old reporter)
+  claim if succeeds and reporter.has_no_new_failure(old reporter) {
     has_no_failure() and every verdict.judge(group, _) returned judged {
-      if judged is some(:outdated(proposal)) {
-        any update in result.updates { update.group == group and update.proposal == proposal }
-      }
+      if judged is some(:outdated(proposal)) { has_proposal(result.updates, group, proposal) }
     }
   }
 
@@ -106,12 +116,12 @@ pub fn check(take source: Source, take conditions: Conditions, edit reporter: Re
   var updates = List<Update>()
   for at, group in picked {
     invariant verdict.judge.calls.size == at
-    invariant reporter.tally.failed >= old reporter.tally.failed
+    invariant reporter.forgets_no_failure(old reporter)
 
     match verdict.judge(group, conditions) {
       some(:outdated(proposal)) if conditions.mode is not :check => {
         updates.push(Update { group, proposal, first_ended: Clock.monotonic() })
-        reporter.hold()
+        reporter.queue_from_now_on()
       }
       some(other) => reporter.announce(source, group, other)
       none => {}
@@ -136,8 +146,7 @@ pub fn Checked.update(self, edit saves: List<Saved>, edit reporter: Reporter) {
 
   // Only the first runs' proposals are considered, under those runs' conditions.
   claim before verdict.objection_to(proposal, group, conditions) {
-    conditions == @conditions
-      and any update in @updates { update.group == group and update.proposal == proposal }
+    conditions == @conditions and has_proposal(@updates, group, proposal)
   }
 
   // Each splice replaces the bytes between the fences of an example that was judged to need it,
@@ -179,11 +188,9 @@ pub fn Checked.update(self, edit saves: List<Saved>, edit reporter: Reporter) {
   }
 
   // Any example that's left untrue is counted as a failure.
-  claim reporter.tally.failed >= old reporter.tally.failed
-  claim if succeeds and reporter.tally.failed == old reporter.tally.failed {
-    has_no_failure() and every update in @updates {
-      verdict.objection_to(update.proposal, update.group, _) returned none
-    }
+  claim reporter.forgets_no_failure(old reporter)
+  claim if succeeds and reporter.has_no_new_failure(old reporter) {
+    has_no_failure() and are_confirmed(@updates)
   }
 
   // Each refusal is announced, and an update only once the manual has been saved.
@@ -205,9 +212,7 @@ pub fn Checked.update(self, edit saves: List<Saved>, edit reporter: Reporter) {
   var accepted = List<Update>()
   for at, update in @updates {
     invariant every verdict.objection_to(proposal, group, _) returned objection {
-      if objection is none {
-        any earlier in accepted { earlier.group == group and earlier.proposal == proposal }
-      }
+      if objection is none { has_proposal(accepted, group, proposal) }
     }
 
     invariant every earlier in accepted {
@@ -222,11 +227,9 @@ pub fn Checked.update(self, edit saves: List<Saved>, edit reporter: Reporter) {
       }
     }
 
-    invariant reporter.tally.failed >= old reporter.tally.failed
-    invariant if reporter.tally.failed == old reporter.tally.failed {
-      has_no_failure() and every earlier in @updates[..at] {
-        verdict.objection_to(earlier.proposal, earlier.group, _) returned none
-      }
+    invariant reporter.forgets_no_failure(old reporter)
+    invariant if reporter.has_no_new_failure(old reporter) {
+      has_no_failure() and are_confirmed(@updates[..at])
     }
 
     invariant after verdict.objection_to(proposal, group, _) returned some(objection) {

@@ -12,8 +12,8 @@ pub data Source { number: Int, file: cli.File }
 pub type Reporter {
   pub readonly tally: Tally = Tally {},
   pub readonly had_trouble: Bool = false,  // with reading or saving a manual
-  pub readonly held: List<Report> = [],
-  is_holding: Bool = false,
+  pub readonly queue: List<Report> = [],
+  is_queueing: Bool = false,
 }
 
 pub data Report { manual: Int, section: Section, line_number: Int, lines: List<Text> }
@@ -21,14 +21,29 @@ pub data Report { manual: Int, section: Section, line_number: Int, lines: List<T
 // A manual's reports come in this order.
 pub type Section = failures | updates | trouble
 
+// Whether the count of failures hasn't gone down.
+pub spec fn Reporter.forgets_no_failure(self, earlier: Reporter) -> Bool {
+  @tally.failed >= earlier.tally.failed
+}
+
+pub spec fn Reporter.has_no_new_failure(self, earlier: Reporter) -> Bool {
+  @tally.failed == earlier.tally.failed
+}
+
+// Whether no new failure was counted, and each manual so far could be read and saved.
+pub spec fn Reporter.is_untroubled_since(self, earlier: Reporter) -> Bool {
+  not @had_trouble and @has_no_new_failure(earlier)
+}
+
 pub fn Reporter.new() -> Reporter { Reporter {} }
 
-// Later reports then wait for `release`, since one that belongs before them is still to come.
-pub fn Reporter.hold(edit self) { @is_holding = true }
+// From now on every report waits for `print_queued`, since one that belongs before it may be still
+// to come. Until then, each is printed at once.
+pub fn Reporter.queue_from_now_on(edit self) { @is_queueing = true }
 
 pub fn Reporter.announce(edit self, source: Source, group: [Block], verdict: Verdict) {
   claim @tally.failed == old @tally.failed + if verdict is :passed | :updated(_) { 0 } else { 1 }
-  claim verdict is :passed or Console.print called or @held.size > old @held.size
+  claim verdict is :passed or Console.print called or @queue.size > old @queue.size
 
   @tally.add(verdict)
   if verdict is :passed { return }
@@ -55,19 +70,19 @@ pub fn Reporter.complain(edit self, source: Source, error: io.Error) {
   })
 }
 
-// Prints what's held for the manuals up to this one, or for them all.
-pub fn Reporter.release(edit self, last_manual: Int = Int.max_value()) {
-  claim every held in old @held { @held.has(held) or Report.print(held) called }
-  claim every held in @held { held.manual > last_manual }
+// Prints what's queued for the manuals up to this one, or for them all.
+pub fn Reporter.print_queued(edit self, last_manual: Int = Int.max_value()) {
+  claim every queued in old @queue { @queue.has(queued) or Report.print(queued) called }
+  claim every queued in @queue { queued.manual > last_manual }
 
-  var due = @held.filter(held => held.manual <= last_manual)
-  @held.retain(held => held.manual > last_manual)
-  due.sort_by(held => (held.manual, Int(held.section), held.line_number))
-  for held in due { held.print() }
+  var due = @queue.filter(queued => queued.manual <= last_manual)
+  @queue.retain(queued => queued.manual > last_manual)
+  due.sort_by(queued => (queued.manual, Int(queued.section), queued.line_number))
+  for queued in due { queued.print() }
 }
 
 fn Reporter.add(edit self, take next: Report) {
-  if @is_holding { @held.push(next) } else { next.print() }
+  if @is_queueing { @queue.push(next) } else { next.print() }
 }
 
 fn Report.print(self) {
