@@ -20,16 +20,11 @@ pub type Checked {
     every block in update.group { blocks.is_fenced(@document, block) and block.is_closed }
   }
 
+// What an outdated example's first run proposed, and when that run ended.
 pub data Update { group: List<Block>, proposal: Proposal, first_ended: MonotonicTime }
 
+// A manual's new text.
 pub data Saved { path: Path, bytes: List<u8> }
-
-spec fn is_splice_for(change: Splice, block: Block, revised: Block?) -> Bool {
-  change.start == block.start
-    and change.end == blocks.end_of(block)
-    and revised is some(new)
-    and change.bytes == new.lines.join([])
-}
 
 // Whether no example so far has hung, crashed, had a mistake or been refused its update.
 pub spec fn has_no_failure() -> Bool {
@@ -149,41 +144,16 @@ pub fn Checked.update(self, edit saves: List<Saved>, edit reporter: Reporter) {
     conditions == @conditions and has_proposal(@updates, group, proposal)
   }
 
-  // Each splice replaces the bytes between the fences of an example that was judged to need it,
-  // with the lines that were judged to be right.
   claim before splice.apply(original, splices) {
-    every change in splices {
-      any verdict.objection_to(proposal, group, _) returned none {
-        any part, block in group {
-          blocks.is_fenced(original, block)
-            and block.is_closed
-            and is_splice_for(change, block, proposal.blocks.get(part))
-        }
-      }
-    }
+    every change in splices { is_confirmed_splice(original, change) }
   }
 
-  // Each example whose update holds has a splice for every one of its blocks.
-  claim before splice.apply(_, splices) {
-    every verdict.objection_to(proposal, group, _) returned objection {
-      if objection is none {
-        every part, block in group {
-          any change in splices { is_splice_for(change, block, proposal.blocks.get(part)) }
-        }
-      }
-    }
-  }
+  claim before splice.apply(_, splices) { covers_each_confirmed_block(splices) }
 
   // A block that wasn't picked can only get its own bytes back.
   claim before splice.apply(original, splices) {
     every change in splices {
-      original.slice(change.start, change.end) == change.bytes or any update in @updates {
-        any block in update.group {
-          picks.is_asked_for(block, @conditions.only)
-            and change.start == block.start
-            and change.end == blocks.end_of(block)
-        }
-      }
+      original.slice(change.start, change.end) == change.bytes or @is_for_picked_block(change)
     }
   }
 
@@ -194,10 +164,7 @@ pub fn Checked.update(self, edit saves: List<Saved>, edit reporter: Reporter) {
   }
 
   // Each refusal is announced, and an update only once the manual has been saved.
-  claim after verdict.objection_to(proposal, group, _) returned some(objection) {
-    Reporter.announce(_, _, group, :not_updated(proposal, objection)) called
-  }
-
+  claim announces_each_refusal()
   claim before Reporter.announce(_, _, _, said) {
     said is not :updated(_) or file_changes.Snapshot.replace_if_unchanged returned _
   }
@@ -205,76 +172,81 @@ pub fn Checked.update(self, edit saves: List<Saved>, edit reporter: Reporter) {
   // An update that isn't saved, now or for an earlier mention of the manual, is a failure.
   claim if succeeds {
     after verdict.objection_to returned none {
-      file_changes.Snapshot.replace_if_unchanged returned _ or is_saved returned true
+      file_changes.Snapshot.replace_if_unchanged returned _ or is_saved_already returned true
     }
   }
 
-  var accepted = List<Update>()
+  confirmed = @confirm_updates(edit reporter)
+  if confirmed.is_empty() { return }
+
+  updated = @spliced_with(confirmed)
+  if is_saved_already(updated, saves) {
+    for update in confirmed { reporter.announce(@source, update.group, :passed) }
+  } else {
+    @save_and_announce(updated, confirmed, edit reporter)
+    saves.push(updated)
+  }
+}
+
+// Returns the updates that pass a second run, and announces why each of the others is refused.
+fn Checked.confirm_updates(self, edit reporter: Reporter) -> List<Update> {
+  claim if succeeds {
+    every update in result { @updates.has(update) and @changes_only_picked_blocks(update) }
+  }
+
+  var confirmed = List<Update>()
   for at, update in @updates {
     invariant every verdict.objection_to(proposal, group, _) returned objection {
-      if objection is none { has_proposal(accepted, group, proposal) }
+      if objection is none { has_proposal(confirmed, group, proposal) }
     }
 
-    invariant every earlier in accepted {
+    invariant every earlier in confirmed {
       @updates.has(earlier) and any verdict.objection_to(proposal, group, _) returned none {
         group == earlier.group and proposal == earlier.proposal
       }
     }
 
-    invariant every earlier in accepted {
-      every part, block in earlier.group {
-        picks.is_asked_for(block, @conditions.only) or earlier.proposal.blocks.get(part) == block
-      }
-    }
-
+    invariant every earlier in confirmed { @changes_only_picked_blocks(earlier) }
     invariant reporter.forgets_no_failure(old reporter)
     invariant if reporter.has_no_new_failure(old reporter) {
       has_no_failure() and are_confirmed(@updates[..at])
     }
 
-    invariant after verdict.objection_to(proposal, group, _) returned some(objection) {
-      Reporter.announce(_, _, group, :not_updated(proposal, objection)) called
-    }
-
-    invariant not accepted.is_empty() or verdict.objection_to never returned none
+    invariant announces_each_refusal()
+    invariant not confirmed.is_empty() or verdict.objection_to never returned none
 
     match verdict.objection_to(update.proposal, update.group, @conditions, update.first_ended) {
       some(objection) =>
         reporter.announce(@source, update.group, :not_updated(update.proposal, objection))
-      none => accepted.push(update)
+      none => confirmed.push(update)
     }
   }
 
-  if accepted.is_empty() { return }
+  confirmed
+}
 
-  updated = Saved {
-    path: @source.file.path(),
-    bytes: splice.apply(@document, splices_for(accepted)),
-  }
+fn Checked.spliced_with(self, updates: [Update]) -> Saved {
+  Saved { path: @source.file.path(), bytes: splice.apply(@document, splices_for(updates)) }
+}
 
-  if is_saved(updated, saves) {
-    for update in accepted { reporter.announce(@source, update.group, :passed) }
-    return
-  }
-
-  // An update is only announced once it's known whether it was saved.
+// An update is only announced once it's known whether it was saved.
+fn Checked.save_and_announce(self, updated: Saved, updates: [Update], edit reporter: Reporter) {
   snapshot = file_changes.Snapshot { bytes: @document }
   snapshot.replace_if_unchanged(updated.path, updated.bytes) catch error {
-    for update in accepted {
+    for update in updates {
       reporter.announce(@source, update.group, :not_updated(update.proposal, :not_saved))
     }
 
     fail error
   }
 
-  saves.push(updated)
-  for update in accepted {
+  for update in updates {
     reporter.announce(@source, update.group, :updated(update.proposal))
   }
 }
 
 // A manual that's given twice has its new text already, and that has passed.
-fn is_saved(wanted: Saved, saves: [Saved]) -> Bool {
+fn is_saved_already(wanted: Saved, saves: [Saved]) -> Bool {
   saves.any(save => save.bytes == wanted.bytes and io.is_same_file(save.path, wanted.path))
 }
 
@@ -311,4 +283,56 @@ fn Update.splices(self) -> List<Splice> {
     block = @group[part]
     Splice { start: block.start, end: block.end(), bytes: @proposal.blocks[part].lines.join([]) }
   })
+}
+
+spec fn is_splice_for(change: Splice, block: Block, revised: Block?) -> Bool {
+  change.start == block.start
+    and change.end == blocks.end_of(block)
+    and revised is some(new)
+    and change.bytes == new.lines.join([])
+}
+
+// Whether the splice replaces the bytes between the fences of an example that was judged to need
+// it, with the lines that were judged to be right.
+spec fn is_confirmed_splice(document: [u8], change: Splice) -> Bool {
+  any verdict.objection_to(proposal, group, _) returned none {
+    any part, block in group {
+      blocks.is_fenced(document, block)
+        and block.is_closed
+        and is_splice_for(change, block, proposal.blocks.get(part))
+    }
+  }
+}
+
+// Whether each example whose update holds has a splice for every one of its blocks.
+spec fn covers_each_confirmed_block(splices: [Splice]) -> Bool {
+  every verdict.objection_to(proposal, group, _) returned objection {
+    if objection is none {
+      every part, block in group {
+        any change in splices { is_splice_for(change, block, proposal.blocks.get(part)) }
+      }
+    }
+  }
+}
+
+spec fn Checked.is_for_picked_block(self, change: Splice) -> Bool {
+  any update in @updates {
+    any block in update.group {
+      picks.is_asked_for(block, @conditions.only)
+        and change.start == block.start
+        and change.end == blocks.end_of(block)
+    }
+  }
+}
+
+spec fn Checked.changes_only_picked_blocks(self, update: Update) -> Bool {
+  every part, block in update.group {
+    picks.is_asked_for(block, @conditions.only) or update.proposal.blocks.get(part) == block
+  }
+}
+
+spec fn announces_each_refusal() -> Bool {
+  after verdict.objection_to(proposal, group, _) returned some(objection) {
+    Reporter.announce(_, _, group, :not_updated(proposal, objection)) called
+  }
 }
