@@ -1,11 +1,5 @@
 // Notices the crash of a command inside a shell, which survives it and shows its prompt again.
 
-// A shell reports exit statuses in an escape sequence, so that they're no part of any reply.
-const report_start = "\u{1b}]stay-true;"
-
-// For $PS1. With this prompt, any shell reports the status of each input's last command.
-pub fn reporting_prompt() -> Text { "{report_start}$?\u{7}$ " }
-
 const hooks: Str = embed "hooks.bash"
 
 // The command for a bash that also reports the whole of each input's last pipeline, and any status
@@ -15,60 +9,6 @@ const hooks: Str = embed "hooks.bash"
 pub fn reporting_bash() -> Text {
   variables = `${ENV+"_st_env=$ENV"} ENV=/dev/fd/3`
   "exec env {variables} bash --posix --noediting 3<<'END'\n{hooks}END"
-}
-
-pub fn reported_statuses(output: [u8]) -> List<Int> {
-  var statuses = List<Int>(), rest = output
-  while rest.cut_bytes(report_start).1 is some(after) {
-    statuses.append(after.cut(0x07).0.words().filter_map(word => word.to_int()))
-    rest = after
-  }
-
-  statuses
-}
-
-// Whether the latest report was made while a command still ran, and not at the shell's prompt.
-pub fn last_report_is_midway(output: [u8]) -> Bool {
-  var is_midway = false, rest = output
-  while rest.cut_bytes(report_start).1 is some(after) {
-    is_midway = after.cut(0x07).0.ends_with(" midway")
-    rest = after
-  }
-
-  is_midway
-}
-
-// Returns the bytes of the default shell's prompt, if it starts on this line.
-pub fn prompt_on(line: [u8]) -> [u8]? {
-  var prompt: [u8]? = none, rest = line
-  while rest.cut_bytes(report_start).1 is some(after) {
-    (report, following) = after.cut(0x07)
-    if report.ends_with(" prompt") { prompt = following }
-    rest = after
-  }
-
-  prompt
-}
-
-// Whether the default shell showed its own prompt anywhere but at the output's end. An example may
-// replace $PROMPT_COMMAND or $PS1, so the marks of both are looked for. Only the one in $PS1 has to
-// be on the last line, since the other comes before all of a prompt that takes several.
-pub fn has_stray_prompt(output: [u8], ends_at_prompt: Bool) -> Bool {
-  expected = if ends_at_prompt { 1 } else { 0 }
-  (ended, last) = output.cut_last('\n')
-  count_reports(output, " prompt") > expected
-    or count_reports(output, " own") > expected
-    or (last is not none and count_reports(ended, " own") > 0)
-}
-
-fn count_reports(output: [u8], ending: Str) -> Int {
-  var count = 0, rest = output
-  while rest.cut_bytes(report_start).1 is some(after) {
-    if after.cut(0x07).0.ends_with(ending) { count += 1 }
-    rest = after
-  }
-
-  count
 }
 
 // The status after SIGPIPE, which is how `yes | head` is meant to end.

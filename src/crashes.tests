@@ -1,9 +1,3 @@
-expect reported_statuses("a\u{1b}]stay-true;139 0\u{7}b\u{1b}]stay-true;1\u{7}$ 5") == [139, 0, 1]
-expect reported_statuses("139") == []
-expect reported_statuses("{report_start}141 midway\u{7}") == [141]
-expect last_report_is_midway("{report_start}141 midway\u{7}Sure? ")
-expect not last_report_is_midway("{report_start}141 midway\u{7}{report_start}0\u{7}$ ")
-
 expect is_crash(134) and is_crash(137) and is_crash(139)
 expect not [0, 1, 127, 128, 141, 255].any(status => is_crash(status))
 

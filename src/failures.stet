@@ -1,42 +1,15 @@
 // Notices a command that failed in the default shell, though the input went on after it.
 import ./commands { Command, commands_in, key_of }
 import ./crashes
-
-const report_start = "\u{1b}]stay-true-failure;"
-
-// What hooks.bash reports. `key` is that of the latest simple command, and `functions` has the
-// names of those that it ran in.
-pub data Failure { evidence: Evidence, statuses: List<Int>, functions: List<Text>, key: Text }
-
-pub type Evidence =
-  | trapped   // by ERR, so nothing tests the command, except perhaps `!`
-  | likely    // it failed, but bash doesn't say whether it's tested
-  | possible  // the status may be another command's, so the input has to show this one
+import ./shell_reports { Failure }
 
 pub fn is_failure(status: Int) -> Bool { status != 0 and status != crashes.broken_pipe }
 
-// A failure that a loop repeats is returned once.
+// Leaves out the shell's reports of commands that only had a broken pipe.
 pub fn reported(output: [u8]) -> List<Failure> {
-  var reports = Set<Text>(), rest = output
-  while rest.cut_bytes(report_start).1 is some(after) {
-    _ = reports.add(after.cut(0x07).0.utf8_lossy())
-    rest = after
-  }
-
-  reports.filter_map(report => read_report(report))
-}
-
-fn read_report(report: Str) -> Failure? {
-  [evidence, numbers, functions, command, ..] = report.split(';').list() else return none
-  statuses = numbers.words().filter_map(word => word.to_int())
-  if not statuses.any(status => is_failure(status)) { return none }
-
-  Failure {
-    evidence: try Evidence.from_name(evidence),
-    statuses,
-    functions: functions.words().map(name => key_of(name)),
-    key: key_of(command),
-  }
+  var found = shell_reports.failures_in(output)
+  found.retain(failure => failure.statuses.any(status => is_failure(status)))
+  found
 }
 
 // A background job's status only shows in the shell's notice, such as "[1]+  Exit 127  tool".

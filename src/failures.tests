@@ -1,5 +1,5 @@
 fn counts(report: Str, inputs: List<Text>) -> Bool {
-  any_untested(reported("text{report_start}{report}\u{7}more"), inputs)
+  any_untested(reported("text\u{1b}]stay-true-failure;{report}\u{7}more"), inputs)
 }
 
 test counts {

@@ -1,5 +1,5 @@
-# The default shell's startup file. Its traps report statuses to the terminal, where crashes.stet
-# and failures.stet read them. A trap leaves $? and $PIPESTATUS as they were. Each also passes "$_"
+# The default shell's startup file. Its traps report statuses to the terminal, in the format that
+# shell_reports.stet explains. A trap leaves $? and $PIPESTATUS as they were. Each also passes "$_"
 # as its last argument, to keep that, and closes its standard error, to hide from `set -x`.
 set +o posix
 shopt -u inherit_errexit

@@ -1,9 +1,10 @@
 // What a program did when a line was typed, and whether an example can go on from there.
 import unix
 import ./crashes
-import ./failures { Failure }
+import ./failures
 import ./screen
 import ./setup { Prompt, Setup }
+import ./shell_reports { Failure }
 
 // `statuses` are those of a shell's commands, and the program's own if it exited. They always
 // count, while `failures` only count if the input doesn't test them.
@@ -70,7 +71,7 @@ pub fn prompt_in(output: [u8], echo: Echo, setup: Setup) -> Prompt? {
   known = try setup.prompt_ending(line)
 
   // The default shell says where its prompt starts, so "(venv) $ " isn't taken for "$ ".
-  written = crashes.prompt_on(last else output) else return known
+  written = shell_reports.prompt_on(last else output) else return known
   whole = screen.render(written).last_line
   if whole.ends_with(known) { Prompt.of(whole) } else { known }
 }
@@ -88,7 +89,7 @@ pub fn read_response(output: [u8], echo: Echo, stop: Stop) -> Response {
   lines.push(last.trim_end())
   while lines.last() == "" { _ = lines.pop() }
 
-  var statuses = crashes.reported_statuses(output)
+  var statuses = shell_reports.statuses_in(output)
   if stop is :exited(status) { statuses.push(status) }
 
   // If an example has a DEBUG trap of its own, a crash is only reported as a failure.
@@ -102,8 +103,8 @@ pub fn read_response(output: [u8], echo: Echo, stop: Stop) -> Response {
     stop,
     statuses,
     failures: reported,
-    is_midway: crashes.last_report_is_midway(output),
-    has_stray_prompt: crashes.has_stray_prompt(output, ends_at_prompt: stop is :prompt(_)),
+    is_midway: shell_reports.ends_midway(output),
+    has_stray_prompt: shell_reports.has_stray_prompt(output, ends_at_prompt: stop is :prompt(_)),
   }
 }
 

@@ -5,10 +5,10 @@ import system
 import tasks
 import ./activity
 import ./commands
-import ./crashes
 import ./response { Echo, Response, Stop, Trouble }
 import ./screen
 import ./setup { Prompt, Setup }
+import ./shell_reports
 
 // What each reply may take.
 pub data Allowance { time: Duration, bytes: Int }
@@ -51,7 +51,7 @@ pub fn Terminal.start(setup: Setup, place: Place) -> Terminal {
   launch = if commands.is_one_program(setup.command) { "exec env " } else { "" }
 
   // The prompts are set here, since a shell that isn't interactive may drop inherited ones.
-  script = "export PS1='{crashes.reporting_prompt()}' PS2='> '; {launch}{setup.command}"
+  script = "export PS1='{shell_reports.reporting_prompt()}' PS2='> '; {launch}{setup.command}"
   child = match exec.start(exec.any_program("sh", ["-c", script]), options) {
     :started(started) => started
     :not_runnable => fail Trouble.not_started("the command can't be run")

@@ -1,7 +1,7 @@
-import ./failures { Failure }
 import ./fit { best_fit }
 import ./helpers { example_of }
 import ./setup { Prompt }
+import ./shell_reports { Failure }
 
 // One response of a program. A question has no status, unless a pipe broke before it.
 table Turn | statuses: List<Int> | has_failure: Bool | is_failure: Bool {
