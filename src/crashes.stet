@@ -1,16 +1,5 @@
 // Notices the crash of a command inside a shell, which survives it and shows its prompt again.
 
-const hooks: Str = embed "hooks.bash"
-
-// The command for a bash that also reports the whole of each input's last pipeline, and any status
-// that may be a signal's, even in a subshell. It starts in POSIX mode, where it reads only $ENV,
-// and the hooks put the user's back. Passing $PROMPT_COMMAND in the environment would be simpler,
-// but then bash 5.2 leaves $PIPESTATUS empty for good.
-pub fn reporting_bash() -> Text {
-  variables = `${ENV+"_st_env=$ENV"} ENV=/dev/fd/3`
-  "exec env {variables} bash --posix --noediting 3<<'END'\n{hooks}END"
-}
-
 // The status after SIGPIPE, which is how `yes | head` is meant to end.
 pub const broken_pipe = 141
 

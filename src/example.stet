@@ -4,11 +4,14 @@ import system
 import ./blocks { Block }
 import ./markup
 import ./pattern { Pattern }
-import ./setup { BadSetup, Fence, Prompt, Setup, read_fence }
+import ./programs { Program }
+import ./prompts { Prompt, Prompts }
+import ./setup { BadSetup, Fence, read_fence }
 
 pub data Example {
   blocks: List<Block>,
-  setup: Setup,
+  program: Program,
+  prompts: Prompts,
   inputs: List<Input>,
   replies: List<Reply>,  // the program's greeting, and then one for each input
   files: List<File>,
@@ -50,9 +53,10 @@ pub fn read_example(blocks: [Block]) -> Example? {
     fences.push(fence)
   }
 
-  setup = shared_setup(blocks, fences)
+  program = shared_program(blocks, fences)
+  prompts = shared_prompts(fences)
   last = fences.find_last_where(fence => fence.file is none)
-  var example = Example { blocks, setup, inputs: [], replies: [], files: [] }
+  var example = Example { blocks, program, prompts, inputs: [], replies: [], files: [] }
   for part, fence in fences {
     match fence.file {
       some(path) => example.files.push(read_file(blocks[part], path, example.replies.size))
@@ -81,32 +85,38 @@ pub fn is_marker_line(content: Str) -> Bool {
   [markup.gap_marker, markup.unordered_marker, markup.end_marker].has(content.trim())
 }
 
-fn shared_setup(blocks: [Block], fences: [Fence]) -> Setup {
+// The first block that isn't a file names the program, and a later one names the same or none.
+fn shared_program(blocks: [Block], fences: [Fence]) -> Program {
   first = fences.first_where(fence => fence.file is none)
-  var setup = copy first?.setup else Setup {}
-  if setup.command.is_empty() {
-    fail fence_mistake(blocks[0], "this session names no program")
-  }
-
+  program = first?.program else fail fence_mistake(blocks[0], "this session names no program")
   for part, fence in fences {
-    if not fence.setup.command.is_empty() and fence.setup.command != setup.command {
+    if fence.program is some(named) and named != program {
       fail fence_mistake(blocks[part], "this session already runs another program")
     }
-
-    setup.add_prompts(fence.setup)
   }
 
-  setup
+  program
+}
+
+// Any fence's prompts hold for the whole session. The first is the one that a report expects, so
+// those of the fence that names the program come before a file's.
+fn shared_prompts(fences: [Fence]) -> Prompts {
+  var prompts = copy fences.first_where(fence => fence.file is none)?.prompts else Prompts {}
+  for fence in fences { prompts.add_all(fence.prompts) }
+
+  prompts
 }
 
 // Adds a block's inputs and replies. Only the first that isn't a file has a greeting.
 fn Example.read_block(edit self, part: Int, timeout: Duration?, is_last: Bool) {
   block = @blocks[part]
-  inputs = read_inputs(block, part, @setup)
+  inputs = read_inputs(block, part, @prompts)
   first_input = inputs.first()?.at else block.lines.size
   if @replies.is_empty() {
     // Taking all of such a block for a greeting would have an update erase it.
-    if inputs.is_empty() and not @setup.prompts.is_empty() and (is_last or not @setup.may_greet()) {
+    if inputs.is_empty()
+        and not @prompts.primary.is_empty()
+        and (is_last or not @program.may_greet()) {
       fail fence_mistake(block, "no line starts with a prompt; if this isn't a session, add skip")
     }
 
@@ -129,12 +139,11 @@ fn read_file(block: Block, path: Str, replies_before: Int) -> File {
   File { path, bytes, line_number: block.line_number, replies_before }
 }
 
-fn read_inputs(block: Block, part: Int, setup: Setup) -> List<Input> {
+fn read_inputs(block: Block, part: Int, prompts: Prompts) -> List<Input> {
   var inputs = List<Input>()
   for at, line in block.lines {
     content = block.content(line)
-    prompt =
-      setup.prompt_starting(content, follows_input: inputs.last()?.at == at - 1) else continue
+    prompt = prompts.at_start_of(content, follows_input: inputs.last()?.at == at - 1) else continue
     inputs.push(Input {
       prompt,
       pattern: markup.parse(content.strip_prefix(prompt) else ""),

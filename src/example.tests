@@ -67,7 +67,7 @@ test "any fence's prompts hold for the whole session" {
     info: "console session=s",
   )
 
-  expect typed(example) == ["a", "b", "c", "d"] and example.setup.questions == ["? "]
+  expect typed(example) == ["a", "b", "c", "d"] and example.prompts.questions == ["? "]
 }
 
 test "a program's greeting may have the first block to itself" {
@@ -118,7 +118,7 @@ test "a file has its lines exactly, apart from their margins and line endings" {
   example = read_example(find_blocks(document)) else panic("it's an example")
   bytes = concat([">>> \{\{x}} \t\n\n  a\rb", [0xff], "\n\n"])
   expect example.files == [File { path: "a.py", bytes, line_number: 4, replies_before: 2 }]
-  expect typed(example) == ["a"] and example.setup.prompts == ["$ ", "?"]
+  expect typed(example) == ["a"] and example.prompts.primary == ["$ ", "?"]
 }
 
 test "a file needs a path inside the folder, but only in a session" {

@@ -2,8 +2,8 @@
 import unix
 import ./crashes
 import ./failures
+import ./prompts { Prompt, Prompts }
 import ./screen
-import ./setup { Prompt, Setup }
 import ./shell_reports { Failure }
 
 // `statuses` are those of a shell's commands, and the program's own if it exited. They always
@@ -62,13 +62,13 @@ pub fn Trouble.message(self) -> Text {
 }
 
 // Returns the prompt that the output ends with. The end of an echo doesn't count.
-pub fn prompt_in(output: [u8], echo: Echo, setup: Setup) -> Prompt? {
+pub fn prompt_in(output: [u8], echo: Echo, prompts: Prompts) -> Prompt? {
   (_, last) = output.cut_last('\n')
   if last is none and echo is :by_terminal { return none }
 
   line = screen.render(last else output).last_line
   if last is none and echo is :by_program(typed) and typed.starts_with(line) { return none }
-  known = try setup.prompt_ending(line)
+  known = try prompts.at_end_of(line)
 
   // The default shell says where its prompt starts, so "(venv) $ " isn't taken for "$ ".
   written = shell_reports.prompt_on(last else output) else return known
@@ -133,7 +133,7 @@ fn is_syntax_error(lines: [Text]) -> Bool {
 }
 
 // `next` is the prompt at which the manual shows the next input, if there is one.
-pub fn Response.trouble(self, next: Prompt?, setup: Setup) -> Trouble? {
+pub fn Response.trouble(self, next: Prompt?, prompts: Prompts) -> Trouble? {
   if @statuses.first_where(status => crashes.is_crash(status)) is some(status) {
     return :crashed(status - 128)
   }
@@ -145,10 +145,10 @@ pub fn Response.trouble(self, next: Prompt?, setup: Setup) -> Trouble? {
     :exited(status) => if next is none { none } else { :exited_early(status) }
     :prompt(shown) => match next {
       some(expected) => if shown == expected { none } else { :wrong_prompt(expected, shown) }
-      none if setup.questions.has(shown) => :unfinished_input(shown)
-      none if setup.prompts.has(shown) => none
-      none => match setup.prompts.first() {
-        some(usual) if not setup.continuations.has(shown) => :wrong_prompt(usual, shown)
+      none if prompts.questions.has(shown) => :unfinished_input(shown)
+      none if prompts.primary.has(shown) => none
+      none => match prompts.primary.first() {
+        some(usual) if not prompts.continuations.has(shown) => :wrong_prompt(usual, shown)
         else => :unfinished_input(shown)
       }
     }

@@ -1,4 +1,4 @@
-const shell = Setup { prompts: ["$ "], continuations: ["> "] }
+const shell = Prompts { primary: ["$ "], continuations: ["> "] }
 
 fn lines_of(output: Str, echo: Echo) -> List<Text> {
   read_response(output, echo, :prompt("$ ")).lines

@@ -73,7 +73,7 @@ fn Edits.lines(self, example: Example, part: Int) -> List<List<u8>> {
     for content in @added_before.get(at) else [] {
       is_misread = is_marker_line(content)
         or block.has_fence_on(block.line_for(content))
-        or example.setup.prompt_starting(content, follows_input) is not none
+        or example.prompts.at_start_of(content, follows_input) is not none
       safe = without_end_marks(content, block.html)
       lines.push(block.line_for(if is_misread { markup.empty_marker + safe } else { safe }))
       follows_input = false
@@ -83,7 +83,7 @@ fn Edits.lines(self, example: Example, part: Int) -> List<List<u8>> {
 
     // With the lines above it gone, a line such as "> text" would continue the input.
     content = block.content(block.lines[at])
-    if not inputs.has(at) and example.setup.prompt_starting(content, follows_input) is not none {
+    if not inputs.has(at) and example.prompts.at_start_of(content, follows_input) is not none {
       lines.push(block.line_for(markup.empty_marker + content))
     } else {
       lines.push(block.lines[at])

@@ -47,7 +47,7 @@ spec fn is_on_record(example: Example, transcript: Transcript) -> Bool {
 // Whether the last input's reply, if it's on record, ended anywhere but at a named question.
 spec fn leaves_no_question(example: Example, transcript: Transcript) -> Bool {
   if transcript.responses.get(example.inputs.size)?.stop is some(:prompt(shown)) {
-    not example.setup.questions.has(shown)
+    not example.prompts.questions.has(shown)
   }
 }
 
@@ -123,16 +123,16 @@ fn Session.run(edit self, place: Place, manuals: [Path]) {
   workspace = @open_workspace(place.folder, manuals)
   @write_files(workspace, 0)
 
-  program = Terminal.start(@example.setup, place)
-  @converse(program, workspace) catch failure {
-    program.close()
+  terminal = Terminal.start(@example.program, @example.prompts, place)
+  @converse(terminal, workspace) catch failure {
+    terminal.close()
     fail failure
   }
 
-  program.close()
+  terminal.close()
 }
 
-fn Session.converse(edit self, program: Terminal, workspace: Workspace?) {
+fn Session.converse(edit self, terminal: Terminal, workspace: Workspace?) {
   claim if succeeds { Workspace.write never failed }
   claim if succeeds { all_replies_ended() and Transcript.add never failed }
   claim if succeeds and old @transcript.responses.size == 0 {
@@ -143,7 +143,7 @@ fn Session.converse(edit self, program: Terminal, workspace: Workspace?) {
     leaves_no_question(@example, @transcript)
   }
 
-  @hear(program.greeting(allowance_for(@example.replies[0], @allowance)))
+  @hear(terminal.greeting(allowance_for(@example.replies[0], @allowance)))
   for at, input in @example.inputs {
     invariant @transcript.responses.size == old @transcript.responses.size + 1 + at
     invariant if old @transcript.responses.size == 0 { is_on_record(@example, @transcript) }
@@ -153,7 +153,7 @@ fn Session.converse(edit self, program: Terminal, workspace: Workspace?) {
     line = @text_to_type(input.pattern)
     @remember(["{input.prompt}{line}"])
     prove if old @transcript.responses.size == 0 { is_on_record(@example, @transcript) }
-    @hear(program.ask(line, allowance_for(@example.replies[at + 1], @allowance)))
+    @hear(terminal.ask(line, allowance_for(@example.replies[at + 1], @allowance)))
   }
 
   @write_files(workspace, @example.inputs.size + 1)

@@ -1,19 +1,15 @@
 // Reads an opening fence, which says whether its block is an example, and how to run it.
 import shlex
 import time
-import ./crashes
+import ./programs { Program, preset_for }
+import ./prompts { Prompt, Prompts }
 
-pub type Prompt = Text where not it.is_blank()
-
-pub data Setup {
-  command: Text = "",
-  prompts: List<Prompt> = [],
-  continuations: List<Prompt> = [],  // prompts that ask for the rest of an unfinished input
-  questions: List<Prompt> = [],      // those of the prompts at which an example can't end
+pub data Fence {
+  program: Program? = none,  // in a session, a fence needn't name one
+  prompts: Prompts = Prompts {},
+  timeout: Duration? = none,
+  file: Text? = none,
 }
-
-// In a session, a fence may name no program, and then its command is empty.
-pub data Fence { setup: Setup, timeout: Duration? = none, file: Text? = none }
 
 pub data BadSetup { message: Text }
 
@@ -43,28 +39,32 @@ pub fn read_fence(info: Str) -> Fence? {
   }
 
   // A file names no program, whatever its language.
-  var setup = if file is none { preset else Setup {} } else { Setup {} }, timeout: Duration? = none
+  var fence = Fence { file }
+  if file is none and preset is some(usual) {
+    fence = Fence { program: usual.program, prompts: usual.prompts }
+  }
+
   for word in words {
     (key, some(value)) = word.cut('=') else continue
     match key {
-      "run" if file is none => setup.command = value
-      "prompt" => setup.prompts.push(read_prompt(value))
+      "run" if file is none => fence.program = :command(value)
+      "prompt" => fence.prompts.primary.push(read_prompt(value))
       "ask" => {
         question = read_prompt(value)
-        setup.prompts.push(question)
-        setup.questions.push(question)
+        fence.prompts.primary.push(question)
+        fence.prompts.questions.push(question)
       }
-      "more" => setup.continuations.push(read_prompt(value))
-      "timeout" => timeout = read_timeout(value)
+      "more" => fence.prompts.continuations.push(read_prompt(value))
+      "timeout" => fence.timeout = read_timeout(value)
       else => {}
     }
   }
 
-  if has_run and file is none and setup.command.is_blank() {
+  if fence.program is some(:command(line)) and line.is_blank() {
     fail BadSetup { message: "run= needs a command" }
   }
 
-  Fence { setup, timeout, file }
+  fence
 }
 
 // Returns none for a block that's in no session, or is to be skipped.
@@ -87,58 +87,6 @@ fn session_name_despite_quote(info: Str) -> Text? {
   rest = try spaced.cut_text(" session=").1
   if rest.get(0) is some(quote) and quote is '"' | '\'' { return copy rest[1..].cut(quote).0 }
   copy rest.cut(' ').0
-}
-
-pub fn Setup.add_prompts(edit self, other: Setup) {
-  for prompt in other.prompts { @prompts.push_unique(prompt) }
-  for prompt in other.continuations { @continuations.push_unique(prompt) }
-  for prompt in other.questions { @questions.push_unique(prompt) }
-}
-
-// The default shell and Python print nothing before their first prompt.
-pub fn Setup.may_greet(self) -> Bool {
-  @command != crashes.reporting_bash() and @command != python_without_history()
-}
-
-pub fn Setup.all_prompts(self) -> List<Prompt> { @prompts + @continuations }
-
-// Returns the prompt that a line of the manual starts with, if it's an input. A continuation only
-// counts straight after another input, since replies often have lines such as "> text".
-pub fn Setup.prompt_starting(self, line: Str, follows_input: Bool) -> Prompt? {
-  prompts = if follows_input { @all_prompts() } else { copy @prompts }
-  shown = prompts.filter(prompt => line.starts_with(prompt) or line == prompt.trim_end())
-  copy shown.max_by(prompt => prompt.size)
-}
-
-// Returns the prompt that the last line on a terminal ends with.
-pub fn Setup.prompt_ending(self, line: Str) -> Prompt? {
-  shown = @all_prompts().filter(prompt => line.ends_with(prompt))
-  copy shown.max_by(prompt => prompt.size)
-}
-
-fn preset_for(language: Str) -> Setup? {
-  match language {
-    "console" | "shell-session" => Setup {
-      command: crashes.reporting_bash(),
-      prompts: ["$ "],
-      continuations: ["> "],
-    }
-    "pycon" => Setup {
-      command: python_without_history(),
-      prompts: [">>> "],
-      continuations: ["... "],
-    }
-    else => none
-  }
-}
-
-const python_hooks: Str = embed "hooks.py"
-
-// The hooks take the place of the user's $PYTHONSTARTUP, and then run it. Passing them by -i and -c
-// would show in sys.argv and sys.flags.
-fn python_without_history() -> Text {
-  variables = `${PYTHONSTARTUP+"_st_startup=$PYTHONSTARTUP"} PYTHONSTARTUP=/dev/fd/3`
-  "exec env {variables} python3 -q 3<<'END'\nexec(r'''{python_hooks}''', \{})\nEND"
 }
 
 fn read_prompt(text: Str) -> Prompt {

@@ -4,11 +4,10 @@ import net
 import system
 import tasks
 import ./activity
-import ./commands
+import ./programs { Program }
+import ./prompts { Prompt, Prompts }
 import ./response { Echo, Response, Stop, Trouble }
 import ./screen
-import ./setup { Prompt, Setup }
-import ./shell_reports
 
 // What each reply may take.
 pub data Allowance { time: Duration, bytes: Int }
@@ -27,9 +26,9 @@ const longest_wait = 25ms
 // How long a program has to be silent after a prompt, if Linux can't say that it's reading.
 const settling_time = 50ms
 
-pub type Terminal { child: exec.Child, master: net.ConnId, setup: Setup }
+pub type Terminal { child: exec.Child, master: net.ConnId, prompts: Prompts }
 
-pub fn Terminal.start(setup: Setup, place: Place) -> Terminal {
+pub fn Terminal.start(program: Program, prompts: Prompts, place: Place) -> Terminal {
   options = exec.Start {
     input: :terminal,
     output: :terminal,
@@ -47,12 +46,7 @@ pub fn Terminal.start(setup: Setup, place: Place) -> Terminal {
     ],
   }
 
-  // A program takes the shell's place where it can, so that its end is seen directly.
-  launch = if commands.is_one_program(setup.command) { "exec env " } else { "" }
-
-  // The prompts are set here, since a shell that isn't interactive may drop inherited ones.
-  script = "export PS1='{shell_reports.reporting_prompt()}' PS2='> '; {launch}{setup.command}"
-  child = match exec.start(exec.any_program("sh", ["-c", script]), options) {
+  child = match exec.start(exec.any_program("sh", ["-c", program.script()]), options) {
     :started(started) => started
     :not_runnable => fail Trouble.not_started("the command can't be run")
     :failed(:canceled) => fail Interrupted {}
@@ -60,7 +54,7 @@ pub fn Terminal.start(setup: Setup, place: Place) -> Terminal {
   }
 
   master = Exec.stream(child, :input) else panic("the input is a terminal")
-  Terminal { child, master, setup }
+  Terminal { child, master, prompts }
 }
 
 // Returns what the program prints before its first prompt.
@@ -133,7 +127,7 @@ fn Terminal.listen(
         if has_ended { return @wait_for_end(allowance.time) }
         if is_ready and prompt is some(shown) { return :prompt(shown) }
 
-        if wait == shortest_wait { prompt = response.prompt_in(output, echo, @setup) }
+        if wait == shortest_wait { prompt = response.prompt_in(output, echo, @prompts) }
         wait = min(wait * 2, longest_wait)
       }
     }

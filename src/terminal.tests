@@ -7,8 +7,8 @@ const allowance = Allowance { time: 5s, bytes: 99 }
 fn start_playing(steps: List<ScriptStep>) -> Terminal {
   Exec.terminal = TerminalModes {}
   Exec.register("sh", Script { steps })
-  setup = Setup { command: "tool", prompts: ["$ "] }
-  Terminal.start(setup, Place { folder: ".", manual_folder: "." })
+  prompts = Prompts { primary: ["$ "] }
+  Terminal.start(:command("tool"), prompts, Place { folder: ".", manual_folder: "." })
 }
 
 test "a line is typed, and its reply lasts until the next prompt" {

@@ -22,7 +22,7 @@ pub fn Transcript.new() -> Transcript { Transcript { responses: [], typed: Map()
 // Adds the next response, or fails with the reason that the example can't go on.
 pub fn Transcript.add(edit self, take response: Response, example: Example) {
   next = example.inputs.get(@responses.size)
-  if response.trouble(copy next?.prompt, example.setup) is some(trouble) { fail trouble }
+  if response.trouble(copy next?.prompt, example.prompts) is some(trouble) { fail trouble }
   if next is none and @question_in(response) is some(prompt) {
     fail Trouble.unfinished_input(prompt)
   }
@@ -161,7 +161,7 @@ fn Transcript.inputs(self, count: Int, example: Example) -> List<Text> {
   var inputs = List<Text>()
   for input in example.inputs[..count] {
     line = input.pattern.fill(@typed) else panic("the line has been typed")
-    if example.setup.continuations.has(input.prompt) and edit inputs.last() is some(unfinished) {
+    if example.prompts.continuations.has(input.prompt) and edit inputs.last() is some(unfinished) {
       unfinished.add("\n{line}")
     } else {
       inputs.push(line)

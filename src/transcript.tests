@@ -1,6 +1,6 @@
 import ./fit { best_fit }
 import ./helpers { example_of }
-import ./setup { Prompt }
+import ./prompts { Prompt }
 import ./shell_reports { Failure }
 
 // One response of a program. A question has no status, unless a pipe broke before it.
