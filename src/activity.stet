@@ -19,7 +19,7 @@ type Thread =
 // The numbers of the system calls that wait for input.
 data Calls { reads: [Int], selects: [Int], polls: [Int], epolls: [Int] }
 
-pub fn activity_of(group: Int) -> Activity {
+pub fn activity_of(process_group: Int) -> Activity {
   :ok(machine) = Process.uname(:machine) else return :unsure
   calls = calls_on(machine) else return :unsure
   if read_proc("/proc/self/syscall") is none { return :unsure }
@@ -27,7 +27,7 @@ pub fn activity_of(group: Int) -> Activity {
   var threads = List<Thread>()
   for process in numbered_entries("/proc") {
     stat = read_proc("/proc/{process}/stat") else continue
-    if stat_field(stat, group_field)?.to_int() != group { continue }
+    if stat_field(stat, process_group_field)?.to_int() != process_group { continue }
 
     for id in numbered_entries("/proc/{process}/task") {
       folder: Path = "/proc/{process}/task/{id}"
@@ -104,7 +104,7 @@ fn mount_point(descriptor_info: Str, mounts: Str) -> Str? {
 }
 
 const state_field = 0
-const group_field = 2
+const process_group_field = 2
 
 // Fields are counted from after the program's name, which may have spaces and brackets.
 fn stat_field(stat: Str, index: Int) -> Str? { (try stat.cut_last(')').1).words().get(index) }

@@ -1,5 +1,5 @@
 expect stat_field("7 (a) R (b) S 1 42 7", state_field) == "S"
-expect stat_field("7 (a) R (b) S 1 42 7", group_field) == "42"
+expect stat_field("7 (a) R (b) S 1 42 7", process_group_field) == "42"
 
 fn doing(line: Str) -> Thread { read_call(line, x86_64_calls) }
 

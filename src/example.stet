@@ -1,5 +1,5 @@
-// Reads blocks as an example: what to type, and the replies to expect. A `part` is the index of one
-// of its blocks, and lines are counted from that block's first, which is 0.
+// Reads blocks as an example: what to type, and the replies to expect. A `block_index` is a
+// position among its blocks, and lines are counted from that block's first, which is 0.
 import system
 import ./blocks { Block }
 import ./markup
@@ -20,10 +20,10 @@ pub data Example {
 // It's written once that many replies have ended, so with none, before the program starts.
 pub data File { path: Text, bytes: List<u8>, line_number: Int, replies_before: Int }
 
-pub data Input { prompt: Prompt, pattern: Pattern, part: Int, at: Int }
+pub data Input { prompt: Prompt, pattern: Pattern, block_index: Int, at: Int }
 
 // `end` is the line after its last item. Blank lines from there on just separate the inputs.
-pub data Reply { items: List<Item> = [], part: Int, end: Int, timeout: Duration? = none }
+pub data Reply { items: List<Item> = [], block_index: Int, end: Int, timeout: Duration? = none }
 
 pub type ItemKind = line | gap | unordered
 
@@ -57,10 +57,10 @@ pub fn read_example(blocks: [Block]) -> Example? {
   prompts = shared_prompts(fences)
   last = fences.find_last_where(fence => fence.file is none)
   var example = Example { blocks, program, prompts, inputs: [], replies: [], files: [] }
-  for part, fence in fences {
+  for block_index, fence in fences {
     match fence.file {
-      some(path) => example.files.push(read_file(blocks[part], path, example.replies.size))
-      none => example.read_block(part, fence.timeout, is_last: part == last)
+      some(path) => example.files.push(read_file(blocks[block_index], path, example.replies.size))
+      none => example.read_block(block_index, fence.timeout, is_last: block_index == last)
     }
   }
 
@@ -69,7 +69,7 @@ pub fn read_example(blocks: [Block]) -> Example? {
 }
 
 // The line number of the fence that starts the program.
-pub fn Example.line_number(self) -> Int { @blocks[@replies[0].part].line_number }
+pub fn Example.line_number(self) -> Int { @blocks[@replies[0].block_index].line_number }
 
 // Returns the placeholders' names, once for each use.
 pub fn Reply.names(self) -> List<Text> {
@@ -89,9 +89,9 @@ pub fn is_marker_line(content: Str) -> Bool {
 fn shared_program(blocks: [Block], fences: [Fence]) -> Program {
   first = fences.first_where(fence => fence.file is none)
   program = first?.program else fail fence_mistake(blocks[0], "this session names no program")
-  for part, fence in fences {
+  for block_index, fence in fences {
     if fence.program is some(named) and named != program {
-      fail fence_mistake(blocks[part], "this session already runs another program")
+      fail fence_mistake(blocks[block_index], "this session already runs another program")
     }
   }
 
@@ -108,9 +108,9 @@ fn shared_prompts(fences: [Fence]) -> Prompts {
 }
 
 // Adds a block's inputs and replies. Only the first that isn't a file has a greeting.
-fn Example.read_block(edit self, part: Int, timeout: Duration?, is_last: Bool) {
-  block = @blocks[part]
-  inputs = read_inputs(block, part, @prompts)
+fn Example.read_block(edit self, block_index: Int, timeout: Duration?, is_last: Bool) {
+  block = @blocks[block_index]
+  inputs = read_inputs(block, block_index, @prompts)
   first_input = inputs.first()?.at else block.lines.size
   if @replies.is_empty() {
     // Taking all of such a block for a greeting would have an update erase it.
@@ -120,7 +120,7 @@ fn Example.read_block(edit self, part: Int, timeout: Duration?, is_last: Bool) {
       fail fence_mistake(block, "no line starts with a prompt; if this isn't a session, add skip")
     }
 
-    @replies.push(read_reply(block, part, 0, first_input, timeout))
+    @replies.push(read_reply(block, block_index, 0, first_input, timeout))
   } else if inputs.is_empty()
       or block.lines[..first_input].any(line => not block.content(line).is_blank()) {
     fail fence_mistake(block, "this block has to begin with an input")
@@ -128,7 +128,7 @@ fn Example.read_block(edit self, part: Int, timeout: Duration?, is_last: Bool) {
 
   for index, input in inputs {
     limit = inputs.get(index + 1)?.at else block.lines.size
-    @replies.push(read_reply(block, part, input.at + 1, limit, timeout))
+    @replies.push(read_reply(block, block_index, input.at + 1, limit, timeout))
   }
 
   @inputs.append(inputs)
@@ -139,7 +139,7 @@ fn read_file(block: Block, path: Str, replies_before: Int) -> File {
   File { path, bytes, line_number: block.line_number, replies_before }
 }
 
-fn read_inputs(block: Block, part: Int, prompts: Prompts) -> List<Input> {
+fn read_inputs(block: Block, block_index: Int, prompts: Prompts) -> List<Input> {
   var inputs = List<Input>()
   for at, line in block.lines {
     content = block.content(line)
@@ -147,7 +147,7 @@ fn read_inputs(block: Block, part: Int, prompts: Prompts) -> List<Input> {
     inputs.push(Input {
       prompt,
       pattern: markup.parse(content.strip_prefix(prompt) else ""),
-      part,
+      block_index,
       at,
     })
   }
@@ -155,7 +155,7 @@ fn read_inputs(block: Block, part: Int, prompts: Prompts) -> List<Input> {
   inputs
 }
 
-fn read_reply(block: Block, part: Int, start: Int, limit: Int, timeout: Duration?) -> Reply {
+fn read_reply(block: Block, block_index: Int, start: Int, limit: Int, timeout: Duration?) -> Reply {
   var end = limit
   while end > start and block.content(block.lines[end - 1]).is_blank() { end -= 1 }
 
@@ -166,7 +166,7 @@ fn read_reply(block: Block, part: Int, start: Int, limit: Int, timeout: Duration
     items.push(item)
   }
 
-  Reply { items, part, end, timeout }
+  Reply { items, block_index, end, timeout }
 }
 
 fn read_item(block: Block, start: Int, limit: Int) -> Item {
@@ -206,7 +206,7 @@ fn check_names(example: Example) {
   var shown = Set.of(example.replies[0].names())
   for index, input in example.inputs {
     if why_untypable(input.pattern, shown) is some(reason) {
-      fail mistake(example.blocks[input.part], input.at, reason)
+      fail mistake(example.blocks[input.block_index], input.at, reason)
     }
 
     shown.extend(example.replies[index + 1].names())
@@ -215,14 +215,15 @@ fn check_names(example: Example) {
   for name in shown {
     if shown.has("{name}...") {
       both = "{markup.placeholder(name)} and {markup.placeholder("{name}...")}"
-      part = max(example.first_part_with(name), example.first_part_with("{name}..."))
-      fail fence_mistake(example.blocks[part], "a placeholder is spelled both as {both}")
+      block_index = max(example.first_block_with(name), example.first_block_with("{name}..."))
+      fail fence_mistake(example.blocks[block_index], "a placeholder is spelled both as {both}")
     }
   }
 }
 
-fn Example.first_part_with(self, name: Str) -> Int {
-  @replies.first_where(reply => reply.names().has(name))?.part else panic("a reply shows the name")
+fn Example.first_block_with(self, name: Str) -> Int {
+  @replies.first_where(reply => reply.names().has(name))?.block_index
+    else panic("a reply shows the name")
 }
 
 fn why_untypable(input: Pattern, shown: Set<Text>) -> Text? {

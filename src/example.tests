@@ -56,7 +56,7 @@ test "a session's replies end with their blocks, and have those blocks' time lim
   )
 
   expect typed(example) == ["a", `b {{id}}`, "c", "d"]
-  expect example.replies.map(reply => (reply.part, reply.end, reply.items.size))
+  expect example.replies.map(reply => (reply.block_index, reply.end, reply.items.size))
     == [(0, 0, 0), (0, 2, 1), (1, 3, 0), (1, 5, 1), (2, 1, 0)]
   expect example.replies.map(reply => reply.timeout else 0s) == [2s, 2s, 3s, 3s, 0s]
 }

@@ -216,9 +216,9 @@ spec fn are_all_saved(checked: [Checked]) -> Bool {
 
 // Whether each example that was found outdated is among these manuals' updates.
 spec fn are_all_in(checked: [Checked]) -> Bool {
-  every verdict.judge(group, _) returned judged {
+  every verdict.judge(blocks, _) returned judged {
     if judged is some(:outdated(proposal)) {
-      any found in checked { manual.has_proposal(found.updates, group, proposal) }
+      any found in checked { manual.has_proposal(found.updates, blocks, proposal) }
     }
   }
 }
@@ -227,8 +227,8 @@ spec fn are_all_in(checked: [Checked]) -> Bool {
 spec fn all_ended_true() -> Bool {
   manual.has_no_failure()
     and Checked.update never failed
-    and after verdict.judge(group, _) returned some(:outdated(proposal)) {
-      verdict.objection_to(proposal, group, _) returned none
+    and after verdict.judge(blocks, _) returned some(:outdated(proposal)) {
+      verdict.objection_to(proposal, blocks, _) returned none
     }
 }
 

@@ -1,11 +1,11 @@
 // Checks the examples of one manual, and later saves those that are updated.
 import file_changes
 import io
-import ./blocks { Block }
-import ./groups
+import ./blocks { Block, end_of, find_blocks, is_fenced }
 import ./picks
 import ./reporter { Reporter, Source }
-import ./session
+import ./runs
+import ./sessions
 import ./splice { Splice }
 import ./verdict { Conditions, Proposal }
 
@@ -17,31 +17,31 @@ pub type Checked {
   pub readonly updates: List<Update>,
 }
   claim every update in @updates {
-    every block in update.group { blocks.is_fenced(@document, block) and block.is_closed }
+    every block in update.blocks { is_fenced(@document, block) and block.is_closed }
   }
 
 // What an outdated example's first run proposed, and when that run ended.
-pub data Update { group: List<Block>, proposal: Proposal, first_ended: MonotonicTime }
+pub data Update { blocks: List<Block>, proposal: Proposal, first_ended: MonotonicTime }
 
 // A manual's new text.
 pub data Saved { path: Path, bytes: List<u8> }
 
 // Whether no example so far has hung, crashed, had a mistake or been refused its update.
 pub spec fn has_no_failure() -> Bool {
-  session.has_no_breakdown()
+  runs.has_no_breakdown()
     and (every verdict.judge returned judged { judged is none | some(:passed | :outdated(_)) })
     and every verdict.objection_to returned objection { objection is none }
 }
 
 // Whether this proposal for these blocks is among the updates.
-pub spec fn has_proposal(updates: [Update], group: [Block], proposal: Proposal) -> Bool {
-  any update in updates { update.group == group and update.proposal == proposal }
+pub spec fn has_proposal(updates: [Update], blocks: [Block], proposal: Proposal) -> Bool {
+  any update in updates { update.blocks == blocks and update.proposal == proposal }
 }
 
 // Whether each of these updates has met no objection, and so has passed its second run.
 pub spec fn are_confirmed(updates: [Update]) -> Bool {
   every update in updates {
-    verdict.objection_to(update.proposal, update.group, _) returned none
+    verdict.objection_to(update.proposal, update.blocks, _) returned none
   }
 }
 
@@ -63,62 +63,62 @@ pub fn check(take source: Source, take conditions: Conditions, edit reporter: Re
     every update in result.updates {
       conditions.mode is not :check
         and any verdict.judge(judged, _) returned some(:outdated(proposal)) {
-          judged == update.group and proposal == update.proposal
+          judged == update.blocks and proposal == update.proposal
         }
     }
   }
 
   // An example that has no picked block is never started, and none is if a line is refused.
-  claim before verdict.judge(group, _) {
-    picks.has_pick(group, conditions.only) and picks.picked_groups returned _
+  claim before verdict.judge(blocks, _) {
+    picks.has_pick(blocks, conditions.only) and picks.keep_picked returned _
   }
 
   // A hang or a crash is counted as a failure, as is an outdated example that isn't passed on.
   claim reporter.forgets_no_failure(old reporter)
   claim if succeeds and reporter.has_no_new_failure(old reporter) {
-    has_no_failure() and every verdict.judge(group, _) returned judged {
-      if judged is some(:outdated(proposal)) { has_proposal(result.updates, group, proposal) }
+    has_no_failure() and every verdict.judge(blocks, _) returned judged {
+      if judged is some(:outdated(proposal)) { has_proposal(result.updates, blocks, proposal) }
     }
   }
 
   // Each failure is announced, and nothing is announced as updated yet.
-  claim after verdict.judge(group, _) returned some(found) {
+  claim after verdict.judge(blocks, _) returned some(found) {
     (found is :outdated(_) and conditions.mode is not :check)
-      or Reporter.announce(_, _, group, found) called
+      or Reporter.announce(_, _, blocks, found) called
   }
 
   claim before Reporter.announce(_, _, _, said) { said is not :updated(_) }
 
   // No picked block is passed over.
   claim if succeeds {
-    any blocks.find_blocks(_) returned found {
-      any groups.gather(given) returned gathered {
+    any find_blocks(_) returned found {
+      any sessions.gather(given) returned gathered {
         given == found
           and verdict.judge.calls.size
-            == gathered.count(group => picks.has_pick(group, conditions.only))
+            == gathered.count(blocks => picks.has_pick(blocks, conditions.only))
       }
     }
   }
 
   path = source.file.path()
   document = file_changes.snapshot(path).bytes else fail io.error(path, :missing)
-  picked = picks.picked_groups(groups.gather(blocks.find_blocks(document)), conditions.only)
+  picked = picks.keep_picked(sessions.gather(find_blocks(document)), conditions.only)
 
-  prove every group in picked {
-    every block in group { blocks.is_fenced(document, block) }
+  prove every blocks in picked {
+    every block in blocks { is_fenced(document, block) }
   }
 
   var updates = List<Update>()
-  for at, group in picked {
+  for at, blocks in picked {
     invariant verdict.judge.calls.size == at
     invariant reporter.forgets_no_failure(old reporter)
 
-    match verdict.judge(group, conditions) {
+    match verdict.judge(blocks, conditions) {
       some(:outdated(proposal)) if conditions.mode is not :check => {
-        updates.push(Update { group, proposal, first_ended: Clock.monotonic() })
+        updates.push(Update { blocks, proposal, first_ended: Clock.monotonic() })
         reporter.queue_from_now_on()
       }
-      some(other) => reporter.announce(source, group, other)
+      some(other) => reporter.announce(source, blocks, other)
       none => {}
     }
   }
@@ -140,8 +140,8 @@ pub fn Checked.update(self, edit saves: List<Saved>, edit reporter: Reporter) {
   claim if @updates.is_empty() { file_changes.Snapshot.replace_if_unchanged never called }
 
   // Only the first runs' proposals are considered, under those runs' conditions.
-  claim before verdict.objection_to(proposal, group, conditions) {
-    conditions == @conditions and has_proposal(@updates, group, proposal)
+  claim before verdict.objection_to(proposal, blocks, conditions) {
+    conditions == @conditions and has_proposal(@updates, blocks, proposal)
   }
 
   claim before splice.apply(original, splices) {
@@ -181,7 +181,7 @@ pub fn Checked.update(self, edit saves: List<Saved>, edit reporter: Reporter) {
 
   updated = @spliced_with(confirmed)
   if is_saved_already(updated, saves) {
-    for update in confirmed { reporter.announce(@source, update.group, :passed) }
+    for update in confirmed { reporter.announce(@source, update.blocks, :passed) }
   } else {
     @save_and_announce(updated, confirmed, edit reporter)
     saves.push(updated)
@@ -196,13 +196,13 @@ fn Checked.confirm_updates(self, edit reporter: Reporter) -> List<Update> {
 
   var confirmed = List<Update>()
   for at, update in @updates {
-    invariant every verdict.objection_to(proposal, group, _) returned objection {
-      if objection is none { has_proposal(confirmed, group, proposal) }
+    invariant every verdict.objection_to(proposal, blocks, _) returned objection {
+      if objection is none { has_proposal(confirmed, blocks, proposal) }
     }
 
     invariant every earlier in confirmed {
-      @updates.has(earlier) and any verdict.objection_to(proposal, group, _) returned none {
-        group == earlier.group and proposal == earlier.proposal
+      @updates.has(earlier) and any verdict.objection_to(proposal, blocks, _) returned none {
+        blocks == earlier.blocks and proposal == earlier.proposal
       }
     }
 
@@ -215,9 +215,9 @@ fn Checked.confirm_updates(self, edit reporter: Reporter) -> List<Update> {
     invariant announces_each_refusal()
     invariant not confirmed.is_empty() or verdict.objection_to never returned none
 
-    match verdict.objection_to(update.proposal, update.group, @conditions, update.first_ended) {
+    match verdict.objection_to(update.proposal, update.blocks, @conditions, update.first_ended) {
       some(objection) =>
-        reporter.announce(@source, update.group, :not_updated(update.proposal, objection))
+        reporter.announce(@source, update.blocks, :not_updated(update.proposal, objection))
       none => confirmed.push(update)
     }
   }
@@ -234,14 +234,14 @@ fn Checked.save_and_announce(self, updated: Saved, updates: [Update], edit repor
   snapshot = file_changes.Snapshot { bytes: @document }
   snapshot.replace_if_unchanged(updated.path, updated.bytes) catch error {
     for update in updates {
-      reporter.announce(@source, update.group, :not_updated(update.proposal, :not_saved))
+      reporter.announce(@source, update.blocks, :not_updated(update.proposal, :not_saved))
     }
 
     fail error
   }
 
   for update in updates {
-    reporter.announce(@source, update.group, :updated(update.proposal))
+    reporter.announce(@source, update.blocks, :updated(update.proposal))
   }
 }
 
@@ -254,16 +254,16 @@ fn is_saved_already(wanted: Saved, saves: [Saved]) -> Bool {
 fn splices_for(updates: [Update]) -> List<Splice> {
   claim every change in result {
     any update in updates {
-      any part, block in update.group {
-        is_splice_for(change, block, update.proposal.blocks.get(part))
+      any block_index, block in update.blocks {
+        is_splice_for(change, block, update.proposal.blocks.get(block_index))
       }
     }
   }
 
   claim every update in updates {
-    every part, block in update.group {
+    every block_index, block in update.blocks {
       any change in result {
-        is_splice_for(change, block, update.proposal.blocks.get(part))
+        is_splice_for(change, block, update.proposal.blocks.get(block_index))
       }
     }
   }
@@ -274,20 +274,24 @@ fn splices_for(updates: [Update]) -> List<Splice> {
 }
 
 fn Update.splices(self) -> List<Splice> {
-  claim result.size == @group.size
-  claim every part, block in @group {
-    is_splice_for(result[part], block, @proposal.blocks.get(part))
+  claim result.size == @blocks.size
+  claim every block_index, block in @blocks {
+    is_splice_for(result[block_index], block, @proposal.blocks.get(block_index))
   }
 
-  List.filled_by(@group.size, part => {
-    block = @group[part]
-    Splice { start: block.start, end: block.end(), bytes: @proposal.blocks[part].lines.join([]) }
+  List.filled_by(@blocks.size, block_index => {
+    block = @blocks[block_index]
+    Splice {
+      start: block.start,
+      end: block.end(),
+      bytes: @proposal.blocks[block_index].lines.join([]),
+    }
   })
 }
 
 spec fn is_splice_for(change: Splice, block: Block, revised: Block?) -> Bool {
   change.start == block.start
-    and change.end == blocks.end_of(block)
+    and change.end == end_of(block)
     and revised is some(new)
     and change.bytes == new.lines.join([])
 }
@@ -295,21 +299,23 @@ spec fn is_splice_for(change: Splice, block: Block, revised: Block?) -> Bool {
 // Whether the splice replaces the bytes between the fences of an example that was judged to need
 // it, with the lines that were judged to be right.
 spec fn is_confirmed_splice(document: [u8], change: Splice) -> Bool {
-  any verdict.objection_to(proposal, group, _) returned none {
-    any part, block in group {
-      blocks.is_fenced(document, block)
+  any verdict.objection_to(proposal, blocks, _) returned none {
+    any block_index, block in blocks {
+      is_fenced(document, block)
         and block.is_closed
-        and is_splice_for(change, block, proposal.blocks.get(part))
+        and is_splice_for(change, block, proposal.blocks.get(block_index))
     }
   }
 }
 
 // Whether each example whose update holds has a splice for every one of its blocks.
 spec fn covers_each_confirmed_block(splices: [Splice]) -> Bool {
-  every verdict.objection_to(proposal, group, _) returned objection {
+  every verdict.objection_to(proposal, blocks, _) returned objection {
     if objection is none {
-      every part, block in group {
-        any change in splices { is_splice_for(change, block, proposal.blocks.get(part)) }
+      every block_index, block in blocks {
+        any change in splices {
+          is_splice_for(change, block, proposal.blocks.get(block_index))
+        }
       }
     }
   }
@@ -317,22 +323,22 @@ spec fn covers_each_confirmed_block(splices: [Splice]) -> Bool {
 
 spec fn Checked.is_for_picked_block(self, change: Splice) -> Bool {
   any update in @updates {
-    any block in update.group {
+    any block in update.blocks {
       picks.is_asked_for(block, @conditions.only)
         and change.start == block.start
-        and change.end == blocks.end_of(block)
+        and change.end == end_of(block)
     }
   }
 }
 
 spec fn Checked.changes_only_picked_blocks(self, update: Update) -> Bool {
-  every part, block in update.group {
-    picks.is_asked_for(block, @conditions.only) or update.proposal.blocks.get(part) == block
+  every block_index, block in update.blocks {
+    picks.is_asked_for(block, @conditions.only) or update.proposal.blocks.get(block_index) == block
   }
 }
 
 spec fn announces_each_refusal() -> Bool {
-  after verdict.objection_to(proposal, group, _) returned some(objection) {
-    Reporter.announce(_, _, group, :not_updated(proposal, objection)) called
+  after verdict.objection_to(proposal, blocks, _) returned some(objection) {
+    Reporter.announce(_, _, blocks, :not_updated(proposal, objection)) called
   }
 }

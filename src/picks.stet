@@ -12,8 +12,8 @@ pub spec fn is_asked_for(block: Block, only: [Line]) -> Bool {
   only.size == 0 or any line in only { 0 <= line - block.line_number < block.lines.size + fences }
 }
 
-pub spec fn has_pick(group: [Block], only: [Line]) -> Bool {
-  any block in group { is_asked_for(block, only) }
+pub spec fn has_pick(blocks: [Block], only: [Line]) -> Bool {
+  any block in blocks { is_asked_for(block, only) }
 }
 
 pub fn is_picked(block: Block, only: [Line]) -> Bool {
@@ -22,20 +22,21 @@ pub fn is_picked(block: Block, only: [Line]) -> Bool {
   only.is_empty() or only.any(line => block.has_line(line))
 }
 
-// Returns the groups that have a picked block, or fails at the first line that's in no example.
-pub fn picked_groups(take groups: List<List<Block>>, only: [Line]) -> List<List<Block>> {
+// Takes what `sessions.gather` returns. Keeps each session or lone block that has a pick, or fails
+// at the first line that's in no example.
+pub fn keep_picked(take gathered: List<List<Block>>, only: [Line]) -> List<List<Block>> {
   claim if succeeds {
-    result == (old groups).filter(group => has_pick(group, only))
+    result == (old gathered).filter(blocks => has_pick(blocks, only))
   }
 
-  groups.retain(group => group.any(block => is_picked(block, only)))
+  gathered.retain(blocks => blocks.any(block => is_picked(block, only)))
   for line in only {
-    if not groups.any(group => group.any(block => block.has_line(line) and is_example(block))) {
+    if not gathered.any(blocks => blocks.any(block => block.has_line(line) and is_example(block))) {
       fail NoExample { line }
     }
   }
 
-  groups
+  gathered
 }
 
 // A fence with a mistake is still an example's.

@@ -1,5 +1,5 @@
 import ./blocks { find_blocks }
-import ./groups { gather }
+import ./sessions { gather }
 
 // A stretch of a manual. Its first `example_lines` lines are an example's block.
 table Stretch | text: Str                                | example_lines: Int | is_in_session: Bool {
@@ -17,10 +17,10 @@ table Stretch | text: Str                                | example_lines: Int | 
 
 type Stretches = List<Stretch> where it.size <= 8
 
-// Returns the lines of each picked group's opening fences.
+// Returns the lines of each picked example's opening fences.
 fn fences_for(document: Str, only: [Line]) -> List<List<Int>> {
-  picked = picked_groups(gather(find_blocks(document)), only)
-  picked.map(group => group.map(block => block.line_number))
+  picked = keep_picked(gather(find_blocks(document)), only)
+  picked.map(blocks => blocks.map(block => block.line_number))
 }
 
 test "each line picks the whole example that it's in, or else is refused" (stretches: Stretches) {

@@ -60,8 +60,8 @@ fn explain(objection: Objection) -> Text {
 // Gives each block that changes a heading. If none does, the verdict still needs one.
 fn changed_blocks(file: Str, blocks: [Block], proposal: Proposal, heading: Str) -> List<Text> {
   var lines = List<Text>()
-  for part, block in blocks {
-    revised = proposal.blocks[part]
+  for block_index, block in blocks {
+    revised = proposal.blocks[block_index]
     if revised == block { continue }
 
     lines.push("{file}:{block.line_number}: {heading}")

@@ -41,7 +41,7 @@ pub fn Reporter.new() -> Reporter { Reporter {} }
 // to come. Until then, each is printed at once.
 pub fn Reporter.queue_from_now_on(edit self) { @is_queueing = true }
 
-pub fn Reporter.announce(edit self, source: Source, group: [Block], verdict: Verdict) {
+pub fn Reporter.announce(edit self, source: Source, blocks: [Block], verdict: Verdict) {
   claim @tally.failed == old @tally.failed + if verdict is :passed | :updated(_) { 0 } else { 1 }
   claim verdict is :passed or Console.print called or @queue.size > old @queue.size
 
@@ -55,8 +55,8 @@ pub fn Reporter.announce(edit self, source: Source, group: [Block], verdict: Ver
     } else {
       :failures
     },
-    line_number: group[0].line_number,
-    lines: report.describe(source.file.text(), group, verdict),
+    line_number: blocks[0].line_number,
+    lines: report.describe(source.file.text(), blocks, verdict),
   })
 }
 

@@ -15,8 +15,8 @@ pub type Revision { pub readonly values: Values, edits: Map<Int, Edits> = Map() 
 type Edits { removed: Set<Int> = Set(), added_before: Map<Int, List<Text>> = Map() }
 
 // Whether the block at this index has a reply that isn't what the manual shows.
-pub spec fn has_changes_in(example: Example, fit: Fit, part: Int) -> Bool {
-  any at, reply in example.replies { reply.part == part and fit.has_changes_in(at) }
+pub spec fn has_changes_in(example: Example, fit: Fit, block_index: Int) -> Bool {
+  any at, reply in example.replies { reply.block_index == block_index and fit.has_changes_in(at) }
 }
 
 // `outputs` has the real lines of the example's first replies, or of them all.
@@ -29,15 +29,15 @@ pub fn revise(example: Example, outputs: [List<Text>], fit: Fit) -> Revision {
   }
 
   // Only a block with a reply that differs is edited.
-  claim every part, _ in result.edits { has_changes_in(example, fit, part) }
+  claim every block_index, _ in result.edits { has_changes_in(example, fit, block_index) }
 
   var revision = Revision { values: fit.values }
   for at, lines in outputs {
-    invariant every part, _ in revision.edits { has_changes_in(example, fit, part) }
+    invariant every block_index, _ in revision.edits { has_changes_in(example, fit, block_index) }
 
     if not fit.differs(at) { continue }
 
-    edit edits = revision.edits.get_or_insert(example.replies[at].part, Edits {})
+    edit edits = revision.edits.get_or_insert(example.replies[at].block_index, Edits {})
     plan = layout.lay_out(example.replies[at], lines, fit.alignments[at].pairs)
     edits.removed.extend(plan.stale.map(expected => expected.at))
     for group in plan.emptied_groups { edits.removed.extend([group.start, group.end - 1]) }
@@ -56,18 +56,21 @@ pub fn revise(example: Example, outputs: [List<Text>], fit: Fit) -> Revision {
 // Returns the example's blocks, with the lines that they should have.
 pub fn Revision.blocks(self, example: Example) -> List<Block> {
   claim result.size == example.blocks.size
-  claim every part, block in example.blocks { @edits.has(part) or result[part] == block }
+  claim every block_index, block in example.blocks {
+    @edits.has(block_index) or result[block_index] == block
+  }
 
-  List.filled_by(example.blocks.size, part => {
-    block = example.blocks[part]
-    edits = @edits.get(part) else return copy block
-    Block { ..block, lines: edits.lines(example, part) }
+  List.filled_by(example.blocks.size, block_index => {
+    block = example.blocks[block_index]
+    edits = @edits.get(block_index) else return copy block
+    Block { ..block, lines: edits.lines(example, block_index) }
   })
 }
 
-fn Edits.lines(self, example: Example, part: Int) -> List<List<u8>> {
-  block = example.blocks[part]
-  inputs = Set.of(example.inputs.filter(input => input.part == part).map(input => input.at))
+fn Edits.lines(self, example: Example, block_index: Int) -> List<List<u8>> {
+  block = example.blocks[block_index]
+  inputs =
+    Set.of(example.inputs.filter(input => input.block_index == block_index).map(input => input.at))
   var lines = List<List<u8>>(), follows_input = false
   for at in 0..=block.lines.size {
     for content in @added_before.get(at) else [] {

@@ -187,7 +187,7 @@ test "a session gets the lines that one block would, and only in the blocks that
     == revised(example_of(sources.join("|")), replies).blocks[0].lines
 
   fit = best_fit(session.replies, [List<Text>()] + replies, Map())
-  for part, block in blocks {
-    expect fit.differs(part + 1) or block == session.blocks[part]
+  for block_index, block in blocks {
+    expect fit.differs(block_index + 1) or block == session.blocks[block_index]
   }
 }

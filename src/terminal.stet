@@ -137,7 +137,12 @@ fn Terminal.listen(
 }
 
 fn Terminal.wants_input(self, silence: Duration) -> Bool {
-  job = if Exec.foreground(@master) is :ok(group) { activity.activity_of(group) } else { :unsure }
+  job = if Exec.foreground(@master) is :ok(process_group) {
+    activity.activity_of(process_group)
+  } else {
+    :unsure
+  }
+
   match job {
     :reading => true
     :busy => false

@@ -23,7 +23,7 @@ pub fn Transcript.new() -> Transcript { Transcript { responses: [], typed: Map()
 pub fn Transcript.add(edit self, take response: Response, example: Example) {
   next = example.inputs.get(@responses.size)
   if response.trouble(copy next?.prompt, example.prompts) is some(trouble) { fail trouble }
-  if next is none and @question_in(response) is some(prompt) {
+  if next is none and @new_prompt_in(response) is some(prompt) {
     fail Trouble.unfinished_input(prompt)
   }
 
@@ -55,7 +55,7 @@ fn crash_notice_in(lines: [Text], reply: Reply) -> Text? {
 // Returns the prompt that follows an input if it's a new one: neither a shell's own, nor one that a
 // program that's still running has shown before. What a program showed is forgotten once the prompt
 // that started it comes back.
-fn Transcript.question_in(self, response: Response) -> Text? {
+fn Transcript.new_prompt_in(self, response: Response) -> Text? {
   :prompt(shown) = response.stop else return none
   if @responses.is_empty() or response.ends_command() { return none }
 
@@ -107,18 +107,18 @@ pub fn Transcript.has_new_error(self, example: Example, fit: Fit) -> Bool {
 pub spec fn Transcript.has_only_old_errors(self, example: Example, fit: Fit) -> Bool {
   every at, response in @responses {
     if fit.has_changes_in(at) {
-      not response.is_error() and every part, other in @responses {
-        if @is_same_command(at, part) {
+      not response.is_error() and every other_at, other in @responses {
+        if @is_same_command(at, other_at) {
           (every status in other.statuses { status == 0 or status == 141 })
             and (other.failures.is_empty()
-              or not failures.any_untested(other.failures, @inputs(part, example)))
+              or not failures.any_untested(other.failures, @inputs(other_at, example)))
         }
       }
     }
   }
 }
 
-// Two responses are parts of one command's if a shell's prompt comes before them, and none between.
+// Two responses belong to one command if a shell's prompt comes before them, and none between.
 spec fn Transcript.is_same_command(self, one: Int, other: Int) -> Bool {
   one == other
     or ((any at, response in @responses {
@@ -133,14 +133,16 @@ spec fn Transcript.is_same_command(self, one: Int, other: Int) -> Bool {
 
 fn Transcript.is_error(self, at: Int, example: Example) -> Bool {
   (first, last) = @command_around(at)
-  @responses[at].is_error() or any part in first..=last { @reports_failure(part, example) }
+  @responses[at].is_error() or any other in first..=last { @reports_failure(other, example) }
 }
 
 // Returns the first and the last response of the shell command that this one belongs to. It has
 // several if it asks questions, and ends with the status at the shell's own prompt.
 fn Transcript.command_around(self, at: Int) -> (Int, Int) {
-  claim every part in 0..@responses.size {
-    if at < @responses.size { (result.0 <= part <= result.1) == @is_same_command(at, part) }
+  claim every other in 0..@responses.size {
+    if at < @responses.size {
+      (result.0 <= other <= result.1) == @is_same_command(at, other)
+    }
   }
 
   prompted =

@@ -9,7 +9,7 @@ import ./pattern { includes }
 import ./picks { Line, is_picked }
 import ./response { Trouble }
 import ./revise
-import ./session { Breakdown }
+import ./runs { Breakdown }
 import ./terminal { Allowance, Interrupted, Place }
 import ./transcript { Transcript }
 
@@ -63,7 +63,7 @@ pub fn judge(blocks: [Block], conditions: Conditions) -> Verdict? {
   }
 
   // A run that hangs or crashes makes the example a failure, and the verdict says why.
-  claim if succeeds { session.has_no_breakdown() or result is some(:broken(_)) }
+  claim if succeeds { runs.has_no_breakdown() or result is some(:broken(_)) }
 
   // It's closed, and failed as it stood, and the new lines are those that its run proposed.
   claim if succeeds and result is some(:outdated(proposal)) {
@@ -89,7 +89,7 @@ pub fn objection_to(
   first_ended: MonotonicTime,
 ) -> Objection? {
   // A run that hangs or crashes is an objection.
-  claim if succeeds { session.has_no_breakdown() or result is some(:broke(_)) }
+  claim if succeeds { runs.has_no_breakdown() or result is some(:broke(_)) }
 
   // The run that passed was of the example that's read from exactly the new lines.
   claim if succeeds and result is none {
@@ -110,8 +110,8 @@ pub fn objection_to(
 
   // A block that wasn't picked keeps its lines.
   claim if succeeds and result is none {
-    every part, block in blocks {
-      picks.is_asked_for(block, conditions.only) or proposal.blocks.get(part) == block
+    every block_index, block in blocks {
+      picks.is_asked_for(block, conditions.only) or proposal.blocks.get(block_index) == block
     }
   }
 
@@ -119,8 +119,8 @@ pub fn objection_to(
   if proposal.has_error and conditions.mode is not :update_even_errors { return :error }
 
   // Writing just the picked blocks would leave half a session, which fails.
-  for part, block in blocks {
-    if proposal.blocks[part] != block and not is_picked(block, conditions.only) {
+  for block_index, block in blocks {
+    if proposal.blocks[block_index] != block and not is_picked(block, conditions.only) {
       return :not_picked
     }
   }
@@ -140,7 +140,7 @@ pub fn objection_to(
 fn run(example: Example, conditions: Conditions) -> Proposal? {
   // The answer comes from one whole run of this example.
   claim if succeeds {
-    last session.record(played, _, _, _) returned transcript
+    last runs.record(played, _, _, _) returned transcript
       and played == example
       and result == propose(example, transcript)
   }
@@ -148,10 +148,10 @@ fn run(example: Example, conditions: Conditions) -> Proposal? {
   allowance = conditions.allowance
   transcript = in_folder(conditions.folder, folder => {
     place = Place { folder, manual_folder: conditions.manual_folder }
-    session.record(example, place, conditions.manuals, allowance)
+    runs.record(example, place, conditions.manuals, allowance)
   })
 
-  session.within_time_to_align(
+  runs.within_time_to_align(
     example,
     allowance,
     () => propose(example, transcript),
@@ -179,8 +179,9 @@ fn propose(example: Example, transcript: Transcript) -> Proposal? {
 
   // A block stays as it is, unless one of its own replies differs.
   claim if result is some(proposal) {
-    every part, block in example.blocks {
-      proposal.blocks.get(part) == block or revise.has_changes_in(example, found, part)
+    every block_index, block in example.blocks {
+      proposal.blocks.get(block_index) == block
+        or revise.has_changes_in(example, found, block_index)
     }
   }
 

@@ -1,5 +1,5 @@
 #!/bin/sh
-# Checks and updates sessions of Python, whose prompt has a line editor and gives no statuses.
+# Checks and updates examples in Python, whose prompt has a line editor and gives no statuses.
 set -eu
 . "$(dirname "$0")/helpers.sh"
 ulimit -c 0

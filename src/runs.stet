@@ -1,4 +1,4 @@
-// Plays an example's inputs to its program, writes its files, and records the replies.
+// One run of an example: types its inputs to its program, writes its files and records the replies.
 import exec
 import tasks
 import ./example { Example, File, Reply }
@@ -67,12 +67,12 @@ pub fn record(example: Example, place: Place, manuals: [Path], allowance: Allowa
   // Files go to the folder that the program starts in, and are kept off all the manuals.
   claim before Workspace.open(folder, spared) { folder == place.folder and spared == manuals }
 
-  var session = Session { example, allowance, line_number: example.line_number() }
-  session.run(place, manuals) catch Trouble(trouble) {
-    fail Breakdown { line_number: session.line_number, trouble, last_lines: session.last_lines }
+  var run = Run { example, allowance, line_number: example.line_number() }
+  run.play(place, manuals) catch Trouble(trouble) {
+    fail Breakdown { line_number: run.line_number, trouble, last_lines: run.last_lines }
   }
 
-  session.transcript
+  run.transcript
 }
 
 fn allowance_for(reply: Reply, usual: Allowance) -> Allowance {
@@ -98,7 +98,7 @@ pub fn within_time_to_align<R: Copy + Owned>(
   }
 }
 
-type Session {
+type Run {
   example: read Example,
   allowance: Allowance,
   line_number: Int,  // of the latest input
@@ -106,7 +106,7 @@ type Session {
   last_lines: List<Text> = [],
 }
 
-fn Session.run(edit self, place: Place, manuals: [Path]) {
+fn Run.play(edit self, place: Place, manuals: [Path]) {
   claim if succeeds { Workspace.write never failed }
   claim if succeeds { all_replies_ended() and Transcript.add never failed }
   claim if succeeds and old @transcript.responses.size == 0 {
@@ -132,7 +132,7 @@ fn Session.run(edit self, place: Place, manuals: [Path]) {
   terminal.close()
 }
 
-fn Session.converse(edit self, terminal: Terminal, workspace: Workspace?) {
+fn Run.converse(edit self, terminal: Terminal, workspace: Workspace?) {
   claim if succeeds { Workspace.write never failed }
   claim if succeeds { all_replies_ended() and Transcript.add never failed }
   claim if succeeds and old @transcript.responses.size == 0 {
@@ -149,7 +149,7 @@ fn Session.converse(edit self, terminal: Terminal, workspace: Workspace?) {
     invariant if old @transcript.responses.size == 0 { is_on_record(@example, @transcript) }
 
     @write_files(workspace, at + 1)
-    @line_number = @example.blocks[input.part].number_of(input.at)
+    @line_number = @example.blocks[input.block_index].number_of(input.at)
     line = @text_to_type(input.pattern)
     @remember(["{input.prompt}{line}"])
     prove if old @transcript.responses.size == 0 { is_on_record(@example, @transcript) }
@@ -160,12 +160,12 @@ fn Session.converse(edit self, terminal: Terminal, workspace: Workspace?) {
 }
 
 // Returns none if the example has no files.
-fn Session.open_workspace(self, folder: Path, manuals: [Path]) -> Workspace? {
+fn Run.open_workspace(self, folder: Path, manuals: [Path]) -> Workspace? {
   first = try @example.files.first()
   Workspace.open(folder, manuals) catch _ { fail @not_written(first) }
 }
 
-fn Session.write_files(self, workspace: Workspace?, replies_so_far: Int) {
+fn Run.write_files(self, workspace: Workspace?, replies_so_far: Int) {
   claim if succeeds { Workspace.write never failed }
   claim Terminal.ask never called and Terminal.exchange never called and Transcript.add never called
 
@@ -176,7 +176,7 @@ fn Session.write_files(self, workspace: Workspace?, replies_so_far: Int) {
   }
 }
 
-fn Session.not_written(self, file: File) -> Breakdown {
+fn Run.not_written(self, file: File) -> Breakdown {
   if tasks.is_canceled() { fail Interrupted {} }
 
   Breakdown {
@@ -186,7 +186,7 @@ fn Session.not_written(self, file: File) -> Breakdown {
   }
 }
 
-fn Session.hear(edit self, take response: Response) {
+fn Run.hear(edit self, take response: Response) {
   claim if succeeds {
     Transcript.add never failed
       and @transcript.responses == old @transcript.responses + [response]
@@ -198,11 +198,11 @@ fn Session.hear(edit self, take response: Response) {
   @transcript.add(response, @example)
 }
 
-fn Session.remember(edit self, lines: [Text]) {
+fn Run.remember(edit self, lines: [Text]) {
   @last_lines = copy (@last_lines + lines.last_items(last_line_count)).last_items(last_line_count)
 }
 
-fn Session.text_to_type(edit self, input: Pattern) -> Text {
+fn Run.text_to_type(edit self, input: Pattern) -> Text {
   claim @transcript.responses == old @transcript.responses
   claim includes(@transcript.typed, old @transcript.typed)
   claim if succeeds {
