@@ -2,11 +2,11 @@
 // position among its blocks, and lines are counted from that block's first, which is 0.
 import system
 import ./blocks { Block }
+import ./fences { BadFence, Settings, read_fence }
 import ./markup
 import ./pattern { Pattern }
 import ./programs { Program }
 import ./prompts { Prompt, Prompts }
-import ./setup { BadSetup, Fence, read_fence }
 
 pub data Example {
   blocks: List<Block>,
@@ -40,27 +40,27 @@ pub fn read_example(blocks: [Block]) -> Example? {
     found.blocks == blocks and every block in blocks { block.is_closed }
   }
 
-  var fences = List<Fence>()
+  var all_settings = List<Settings>()
   for block in blocks {
-    fence =
-      try (read_fence(block.info) catch BadSetup(bad) { fail fence_mistake(block, bad.message) })
+    fence = try read_fence(block.info)
+    settings = fence.settings() catch BadFence(bad) { fail fence_mistake(block, bad.message) }
 
     // A fence among its lines opens the next block, which the example has run on into.
     if not block.is_closed or block.lines.any(line => block.has_fence_on(line)) {
       fail fence_mistake(block, "this fence is never closed")
     }
 
-    fences.push(fence)
+    all_settings.push(settings)
   }
 
-  program = shared_program(blocks, fences)
-  prompts = shared_prompts(fences)
-  last = fences.find_last_where(fence => fence.file is none)
+  program = shared_program(blocks, all_settings)
+  prompts = shared_prompts(all_settings)
+  last = all_settings.find_last_where(settings => settings.file is none)
   var example = Example { blocks, program, prompts, inputs: [], replies: [], files: [] }
-  for block_index, fence in fences {
-    match fence.file {
+  for block_index, settings in all_settings {
+    match settings.file {
       some(path) => example.files.push(read_file(blocks[block_index], path, example.replies.size))
-      none => example.read_block(block_index, fence.timeout, is_last: block_index == last)
+      none => example.read_block(block_index, settings.timeout, is_last: block_index == last)
     }
   }
 
@@ -86,11 +86,11 @@ pub fn is_marker_line(content: Str) -> Bool {
 }
 
 // The first block that isn't a file names the program, and a later one names the same or none.
-fn shared_program(blocks: [Block], fences: [Fence]) -> Program {
-  first = fences.first_where(fence => fence.file is none)
+fn shared_program(blocks: [Block], all_settings: [Settings]) -> Program {
+  first = all_settings.first_where(settings => settings.file is none)
   program = first?.program else fail fence_mistake(blocks[0], "this session names no program")
-  for block_index, fence in fences {
-    if fence.program is some(named) and named != program {
+  for block_index, settings in all_settings {
+    if settings.program is some(named) and named != program {
       fail fence_mistake(blocks[block_index], "this session already runs another program")
     }
   }
@@ -100,9 +100,10 @@ fn shared_program(blocks: [Block], fences: [Fence]) -> Program {
 
 // Any fence's prompts hold for the whole session. The first is the one that a report expects, so
 // those of the fence that names the program come before a file's.
-fn shared_prompts(fences: [Fence]) -> Prompts {
-  var prompts = copy fences.first_where(fence => fence.file is none)?.prompts else Prompts {}
-  for fence in fences { prompts.add_all(fence.prompts) }
+fn shared_prompts(all_settings: [Settings]) -> Prompts {
+  first = all_settings.first_where(settings => settings.file is none)
+  var prompts = copy first?.prompts else Prompts {}
+  for settings in all_settings { prompts.add_all(settings.prompts) }
 
   prompts
 }

@@ -1,6 +1,6 @@
 // Picks blocks by the lines that --only gives. With no lines, every block is picked.
 import ./blocks { Block }
-import ./setup { BadSetup, read_fence }
+import ./fences { read_fence }
 
 pub type Line = Int where it >= 1, "has to be a whole number from 1"
 
@@ -40,7 +40,4 @@ pub fn keep_picked(take gathered: List<List<Block>>, only: [Line]) -> List<List<
 }
 
 // A fence with a mistake is still an example's.
-fn is_example(block: Block) -> Bool {
-  fence = read_fence(block.info) catch BadSetup(_) { return true }
-  fence is not none
-}
+fn is_example(block: Block) -> Bool { read_fence(block.info) is not none }

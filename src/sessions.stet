@@ -1,6 +1,6 @@
 // Gathers the blocks of each session. Any other block stands by itself.
 import ./blocks { Block }
-import ./setup
+import ./fences { read_fence }
 
 // Each list is one example, or one block that's no example. They're in the order of their first
 // blocks.
@@ -44,8 +44,4 @@ pub fn gather(take blocks: List<Block>) -> List<List<Block>> {
   gathered
 }
 
-// A blank name is a mistake, and joins no blocks.
-fn session_of(block: Block) -> Text? {
-  name = try setup.session_name(block.info)
-  if name.is_blank() { none } else { name }
-}
+fn session_of(block: Block) -> Text? { (try read_fence(block.info)).session() }
