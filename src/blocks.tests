@@ -1,6 +1,6 @@
 // Returns the content of each closed block, with a bar between its lines.
 fn contents(document: Str) -> List<Text> {
-  closed = find_blocks(document).filter(block => block.is_closed)
+  closed = find_blocks(document).filter(block => block.has_closing_fence)
   closed.map(block => block.lines.map(line => block.content(line)).join("|"))
 }
 
@@ -163,7 +163,8 @@ test "nothing in a comment, a <pre> or indented code hides an example after it" 
 
   if each(false, true) { document = document.replace("\n", "\r\n") }
 
-  found = find_blocks(document).filter(block => block.info == "console wanted" and block.is_closed)
+  found = find_blocks(document)
+    .filter(block => block.info == "console wanted" and block.has_closing_fence)
   expect found.map(block => block.lines.map(line => block.content(line)).join("|"))
     == parts.map(_ => copy "$ a||--> </pre>")
 }

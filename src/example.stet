@@ -37,18 +37,14 @@ pub data Mistake { line_number: Int, message: Text }
 // Takes one block, or those of a session. Returns none for a block that isn't an example.
 pub fn read_example(blocks: [Block]) -> Example? {
   claim if succeeds and result is some(found) {
-    found.blocks == blocks and every block in blocks { block.is_closed }
+    found.blocks == blocks and every block in blocks { block.has_closing_fence }
   }
 
   var all_settings = List<Settings>()
   for block in blocks {
     fence = try read_fence(block.info)
     settings = fence.settings() catch BadFence(bad) { fail fence_mistake(block, bad.message) }
-
-    // A fence among its lines opens the next block, which the example has run on into.
-    if not block.is_closed or block.lines.any(line => block.has_fence_on(line)) {
-      fail fence_mistake(block, "this fence is never closed")
-    }
+    if not block.is_closed() { fail fence_mistake(block, "this fence is never closed") }
 
     all_settings.push(settings)
   }

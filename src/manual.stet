@@ -17,7 +17,7 @@ pub type Checked {
   pub readonly updates: List<Update>,
 }
   claim every update in @updates {
-    every block in update.blocks { is_fenced(@document, block) and block.is_closed }
+    every block in update.blocks { is_fenced(@document, block) and block.has_closing_fence }
   }
 
 // What an outdated example's first run proposed, and when that run ended.
@@ -302,7 +302,7 @@ spec fn is_confirmed_splice(document: [u8], change: Splice) -> Bool {
   any verdict.objection_to(proposal, blocks, _) returned none {
     any block_index, block in blocks {
       is_fenced(document, block)
-        and block.is_closed
+        and block.has_closing_fence
         and is_splice_for(change, block, proposal.blocks.get(block_index))
     }
   }

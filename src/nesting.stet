@@ -1,4 +1,5 @@
 // Follows what a Markdown document's lines are inside of, since a block ends with any of that.
+import system
 
 // HTML whose lines Markdown leaves as they are, until one has its end mark.
 pub table Html | start_mark: Str | end_mark: Str {
@@ -16,14 +17,44 @@ pub type Nesting {
   is_among_tags: Bool = false,  // from a line that starts with a tag until a blank one
 }
 
+// What a line is outside of, among all that was open before it.
+pub type Left =
+  | nothing
+  | list_item      // one or more, and nothing else
+  | verbatim_text  // indented code, a comment or a <pre>
+
+const byte_order_mark = "\u{feff}"
 const margin_bytes = ascii_set(" \t>")
 const digits = ascii_set("0123456789")
 const code_indent = "    "
 
 pub fn Nesting.new() -> Nesting { Nesting {} }
 
-// Takes a line that's in no block, or opens one.
-pub fn Nesting.read_margin(edit self, line: Str) {
+// Takes each of the document's lines in turn. What's in a block opens nothing, so a line's margin
+// only counts if no block is open at its start, and its HTML only if none is open at its end.
+pub fn Nesting.read_line(edit self, line: [u8], starts_in_block: Bool, ends_in_block: Bool) {
+  if starts_in_block and ends_in_block { return }
+
+  text = text_of(line)
+  if not starts_in_block { @read_margin(text) }
+  if not ends_in_block { @read_html(text) }
+}
+
+// Takes the next line, before `read_line` does.
+pub fn Nesting.left_by(self, line: [u8]) -> Left {
+  depth = @first_left_by(line) else return :nothing
+  if @levels[depth..].all(level => level.kind is :list_item) { :list_item } else { :verbatim_text }
+}
+
+// Takes the next line, before `read_line` does. Returns the HTML that it starts in.
+pub fn Nesting.html_around(self, line: [u8]) -> List<Html> {
+  Html.all.filter(html => {
+    @depth_of(:html(html)) is some(depth)
+      and depth < (@first_left_by(without_byte_order_mark(line)) else @levels.size)
+  })
+}
+
+fn Nesting.read_margin(edit self, line: Str) {
   if @first_left_by(line) is some(depth) { @levels.truncate(depth) }
 
   (margin, rest) = split_margin(line)
@@ -44,8 +75,7 @@ pub fn Nesting.read_margin(edit self, line: Str) {
   if is_tag and not @has(:indented_code) { @is_among_tags = true }
 }
 
-// Takes a line that leaves no block open, after `read_margin` has had it if it's in none.
-pub fn Nesting.read_html(edit self, line: Str) {
+fn Nesting.read_html(edit self, line: Str) {
   (margin, rest) = split_margin(line)
 
   // In prose or after a backquote, a start mark is only being mentioned.
@@ -64,16 +94,6 @@ pub fn Nesting.read_html(edit self, line: Str) {
       }
     }
   }
-}
-
-pub fn Nesting.open_html(self) -> List<Html> { Html.all.filter(html => @has(:html(html))) }
-
-pub fn Nesting.is_left_by(self, line: [u8]) -> Bool { @first_left_by(line) is not none }
-
-// Whether the line is outside the indented code or the HTML that's open.
-pub fn Nesting.is_verbatim_left_by(self, line: [u8]) -> Bool {
-  @first_left_by(line) is some(depth)
-    and @levels[depth..].any(level => level.kind is not :list_item)
 }
 
 pub fn Html.ends_on(self, line: [u8]) -> Bool { line.lower_ascii().contains(@end_mark) }
@@ -117,6 +137,10 @@ fn Nesting.look_for_code(edit self, indent: Str) {
     }
   }
 }
+
+pub fn text_of(line: [u8]) -> Text { system.decode_file_name(without_byte_order_mark(line)) }
+
+fn without_byte_order_mark(line: [u8]) -> [u8] { line.strip_prefix(byte_order_mark) else line }
 
 // Returns the white space and marks of quotation that a line starts with, with spaces for its tabs.
 pub fn indentation(line: [u8]) -> Text {

@@ -8,7 +8,7 @@ pub data NoExample { line: Line }
 
 // Whether the user asked for the block, by giving no line, or one from its first fence to its last.
 pub spec fn is_asked_for(block: Block, only: [Line]) -> Bool {
-  fences = if block.is_closed { 2 } else { 1 }
+  fences = if block.has_closing_fence { 2 } else { 1 }
   only.size == 0 or any line in only { 0 <= line - block.line_number < block.lines.size + fences }
 }
 

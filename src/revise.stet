@@ -77,7 +77,7 @@ fn Edits.lines(self, example: Example, block_index: Int) -> List<List<u8>> {
       is_misread = is_marker_line(content)
         or block.has_fence_on(block.line_for(content))
         or example.prompts.at_start_of(content, follows_input) is not none
-      safe = without_end_marks(content, block.html)
+      safe = without_end_marks(content, block.enclosing_html)
       lines.push(block.line_for(if is_misread { markup.empty_marker + safe } else { safe }))
       follows_input = false
     }

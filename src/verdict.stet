@@ -68,7 +68,7 @@ pub fn judge(blocks: [Block], conditions: Conditions) -> Verdict? {
   // It's closed, and failed as it stood, and the new lines are those that its run proposed.
   claim if succeeds and result is some(:outdated(proposal)) {
     run never failed
-      and (every block in blocks { block.is_closed })
+      and (every block in blocks { block.has_closing_fence })
       and any run(first, _) returned some(proposed) {
         first.blocks == blocks and proposed == proposal
       }
