@@ -3,9 +3,9 @@ import system
 import ./nesting { Html, Nesting, indentation, split_margin, text_of }
 
 pub data Block {
-  line_number: Int,            // of the opening fence, counting from 1
-  margin: Text,                // what each line starts with, in a list or a quotation
-  enclosing_html: List<Html>,  // it may be in a comment, in a <pre>, or in both
+  line_number: Int,                 // of the opening fence, counting from 1
+  margin: Text,                     // what each line starts with, in a list or a quotation
+  enclosing_html: List<Html> = [],  // it may be in a comment, in a <pre>, or in both
   fence: Text,
   info: Text,                  // what follows the opening fence
   line_ending: Text,           // that of the opening fence
@@ -40,12 +40,8 @@ pub spec fn is_fenced(document: [u8], block: Block) -> Bool {
 spec fn follows_fence(document: [u8], opened: Block) -> Bool {
   any from in 0..opened.start {
     is_line(document, from, opened.start)
-      and opened_block(
-        document[from..opened.start],
-        opened.line_number,
-        opened.start,
-        opened.enclosing_html,
-      ) == opened
+      and opened_block(document[from..opened.start], opened.line_number, opened.start)
+        == Block { ..opened, enclosing_html: [] }
   }
 }
 
@@ -118,7 +114,8 @@ pub fn find_blocks(document: [u8]) -> List<Block> {
         prove holds_lines(document, block)
         prove is_fenced(document, block)
       }
-    } else if opened_block(line, line_number, end, around.html_around(line)) is some(opened) {
+    } else if opened_block(line, line_number, end) is some(found) {
+      opened = Block { ..found, enclosing_html: around.html_around(line) }
       prove opened.start == end
         and opened.line_number == line_number
         and opened.lines.is_empty()
@@ -205,7 +202,7 @@ fn first_line(bytes: [u8]) -> [u8] {
   if bytes.find('\n') is some(at) { bytes[..at + 1] } else { bytes }
 }
 
-fn opened_block(line: [u8], line_number: Int, start: Size, html: [Html]) -> Block? {
+fn opened_block(line: [u8], line_number: Int, start: Size) -> Block? {
   text = text_of(line)
   (margin, rest) = split_margin(text)
   mark = try rest.get(0)
@@ -216,5 +213,5 @@ fn opened_block(line: [u8], line_number: Int, start: Size, html: [Html]) -> Bloc
   if size < 3 or (mark == '`' and info.has('`')) { return none }
 
   line_ending = if line.ends_with("\r\n") { "\r\n" } else { "\n" }
-  Block { line_number, margin, enclosing_html: html, fence: rest[..size], info, line_ending, start }
+  Block { line_number, margin, fence: rest[..size], info, line_ending, start }
 }

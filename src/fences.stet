@@ -28,17 +28,26 @@ pub data BadFence { message: Text }
 // Returns none for a block that isn't an example, or is to be skipped. If a quote isn't closed,
 // there's no telling whether `skip` is inside it, so the block isn't skipped.
 pub fn read_fence(info: Str) -> Fence? {
+  preset = preset_for(info.words().first() else "")
+
+  // Most blocks can be ruled out by how their fences are written, whatever their quotes mean.
+  if preset is none and not mentions_session(info) and not mentions_run(info) { return none }
+
   words = shlex.split(info)
   if words is some(split) and split.has("skip") { return none }
 
-  preset = preset_for(info.words().first() else "")
   given_name = session_name_in(info, words)
   if preset is none and given_name is none and not has_run(info, words) { return none }
   Fence { preset, given_name, words }
 }
 
-// Returns the name of the session that the block belongs to. A blank name joins no blocks.
-pub fn Fence.session(self) -> Text? {
+// Returns the name of the session that a fence's block belongs to.
+pub fn session_of(info: Str) -> Text? {
+  if mentions_session(info) { (try read_fence(info)).session() } else { none }
+}
+
+// A blank name joins no blocks.
+fn Fence.session(self) -> Text? {
   name = try @given_name
   if name.is_blank() { none } else { name }
 }
@@ -70,16 +79,20 @@ pub fn Fence.settings(self) -> Settings {
   settings
 }
 
-// Only a `run=` that's outside quotes makes a block an example. The raw words rule out `"run=a"`,
-// and the split ones rule out `title="how to run=a"`.
+fn mentions_session(info: Str) -> Bool { info.contains("session=") }
+
+fn mentions_run(info: Str) -> Bool { info.words().any(word => word.starts_with("run=")) }
+
+// Only a `run=` that's outside quotes makes a block an example. The words as they're written rule
+// out `"run=it"`, and the split ones rule out `title="how to run=it"`.
 fn has_run(info: Str, words: read List<Text>?) -> Bool {
-  info.words().any(word => word.starts_with("run="))
-    and (if words is some(split) { value_of("run=", split) is not none } else { true })
+  if words is some(split) and value_of("run=", split) is none { return false }
+  mentions_run(info)
 }
 
 // If a quote isn't closed, the name is read up to its own closing quote or the next space.
 fn session_name_in(info: Str, words: read List<Text>?) -> Text? {
-  if not info.contains("session=") { return none }
+  if not mentions_session(info) { return none }
   if words is some(split) { return value_of("session=", split) }
 
   spaced = " {info.replace("\t", " ")}"

@@ -2,8 +2,6 @@ fn settings_of(info: Str) -> Settings {
   (read_fence(info) else panic("it's an example")).settings()
 }
 
-fn session_of(info: Str) -> Text? { (try read_fence(info)).session() }
-
 expect read_fence("") is none and read_fence("python it's") is none
 expect read_fence("console skip") is none
 expect read_fence(`python title="how to use run=x"`) is none

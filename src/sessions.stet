@@ -1,6 +1,6 @@
 // Gathers the blocks of each session. Any other block stands by itself.
 import ./blocks { Block }
-import ./fences { read_fence }
+import ./fences
 
 // Each list is one example, or one block that's no example. They're in the order of their first
 // blocks.
@@ -44,4 +44,4 @@ pub fn gather(take blocks: List<Block>) -> List<List<Block>> {
   gathered
 }
 
-fn session_of(block: Block) -> Text? { (try read_fence(block.info)).session() }
+fn session_of(block: Block) -> Text? { fences.session_of(block.info) }
