@@ -21,10 +21,8 @@ m.md:1: not updated: a second run gave other replies; mark what varies with a pl
 END
 
 console date 'Mon Jan  4 10:00:00 UTC 2027' > m.md
-cp m.md before.md
-expect_exit 1 --update m.md
+expect_refusal m.md
 expect_text 'not updated: a second run gave other replies'
-cmp m.md before.md
 
 # Steady replies are still written.
 for n in $(seq 0 11); do console "echo $n" old; done > m.md

@@ -18,10 +18,8 @@ END
   console 'for f in a b; do nosuchtool $f; echo $f; done' a b
   console 'echo "version $(nosuchtool -V)"' 'version 1'
 } >> m.md
-cp m.md before.md
-expect_exit 1 --update m.md
+expect_refusal m.md
 expect_count 4 'not updated: a command failed'
-cmp m.md before.md
 
 expect_exit 0 --update --accept-errors m.md
 expect_count 4 '+ bash: nosuchtool: command not found'

@@ -36,9 +36,7 @@ $ (sh -c 'kill -TERM $$'; echo done)
 done
 ```
 END
-cp m.md before.md
-expect_exit 1 --update --accept-errors m.md
-cmp m.md before.md
+expect_refusal --accept-errors m.md
 expect_output <<'END'
 m.md:2: crashed with SIGSEGV
     | $ echo "version $(sh -c 'kill -SEGV $$')"

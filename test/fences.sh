@@ -80,10 +80,8 @@ $ echo "$greeting $name$mark $end"
 Hello Ada. Bye
 ```
 END
-cp m.md before.md
-expect_exit 0 --update m.md
+expect_unchanged 0 --update m.md
 echo '1 example: 1 passed, 0 failed' | expect_output
-cmp m.md before.md
 
 # One that's still open at their end is a mistake.
 cat > m.md <<'END'
@@ -139,8 +137,7 @@ $ test -e "$MANUAL_DIR/ran" || echo untouched
 old
 ```
 END
-sed 's/^old$/untouched/' m.md > expected.md
-expect_exit 1 --update --accept-errors m.md
+expect_edit 's/^old$/untouched/' 1 --update --accept-errors m.md
 expect_output <<'END'
 m.md:1: this fence is never closed
 m.md:14: this fence is never closed
@@ -150,7 +147,6 @@ m.md:21: updated
        + untouched
 3 examples: 0 passed, 1 updated, 2 failed
 END
-cmp m.md expected.md
 
 # A reply can still have fences, after a mark or inside a longer fence.
 printf '```sh\nmake\n```\n' > part.txt

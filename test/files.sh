@@ -32,8 +32,7 @@ $ ./hello; wc -c < notes.txt
 20
 ```
 END
-cp m.md before.md
-expect_exit 0 --update m.md
+expect_edit 's/^20$/23/' 0 --update m.md
 expect_output <<'END'
 m.md:21: updated
     23   |$ not typed
@@ -42,7 +41,6 @@ m.md:21: updated
        + 23
 1 example: 0 passed, 1 updated, 0 failed
 END
-sed 's/^20$/23/' before.md | cmp - m.md
 
 # It isn't written through a link that leaves the folder, or over the manual.
 mkdir docs
@@ -144,10 +142,8 @@ END
 rm -rf work
 mkdir work
 tutorial true f 'rm f; mkdir f' > m.md
-cp m.md before.md
-expect_exit 1 --update --folder work m.md
+expect_refusal --folder work m.md
 expect_text "m.md:7: not updated: in a second run, can't write \"f\""
-cmp m.md before.md
 
 # The README's tutorial is true.
 sed -n '/^<!--$/,/^````$/p' "$(dirname "$0")/../README.md" | sed '$d' > m.md

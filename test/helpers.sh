@@ -15,6 +15,21 @@ expect_exit() {
   [ "$code" = "$expected_code" ] || fail "$*: expected exit code $expected_code, but got $code"
 }
 
+# Takes a script for sed, and then what expect_exit takes, with a manual last. The run has to change
+# that manual just as the script would.
+expect_edit() {
+  for edited; do :; done
+  sed "$1" "$edited" > expected.md
+  shift
+  expect_exit "$@"
+  cmp "$edited" expected.md || fail "expected other text in $edited"
+}
+
+expect_unchanged() { expect_edit '' "$@"; }
+
+# Takes any options and a manual. The update has to fail, and leave the manual alone.
+expect_refusal() { expect_unchanged 1 --update "$@"; }
+
 expect_text() {
   grep -qF -- "$1" out || fail "expected '$1' in the output"
 }

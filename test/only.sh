@@ -33,13 +33,12 @@ fine
 $ echo no
 ```
 END
-cp m.md before.md
-expect_exit 0 --only 11 m.md
+expect_unchanged 0 --only 11 m.md
 expect_output <<'END'
 1 example: 1 passed, 0 failed
 END
 
-expect_exit 1 --only 15 --only 3 --only 5 m.md
+expect_unchanged 1 --only 15 --only 3 --only 5 m.md
 expect_output <<'END'
 m.md:3: outdated
      4   $ echo one
@@ -52,16 +51,17 @@ m.md:13: outdated
 2 examples: 0 passed, 2 failed
 END
 
-expect_exit 2 --only 3 --only 24 --only 1 m.md
+expect_unchanged 2 --only 3 --only 24 --only 1 m.md
 expect_output <<'END'
 stay-true: m.md:24: no example at this line
 END
 
-expect_exit 2 --only 3 m.md before.md
+console true > n.md
+expect_unchanged 2 --only 3 n.md m.md
 expect_text '--only'
 
 # One block's error is accepted, and the other's isn't.
-expect_exit 0 --update --accept-errors --only 13 m.md
+expect_edit 's/^allowed$/denied/' 0 --update --accept-errors --only 13 m.md
 expect_output <<'END'
 m.md:13: updated
     14   $ echo denied; false
@@ -69,7 +69,6 @@ m.md:13: updated
        + denied
 1 example: 0 passed, 1 updated, 0 failed
 END
-sed 's/^allowed$/denied/' before.md | cmp - m.md
 expect_exit 1 m.md
 expect_output <<'END'
 m.md:3: outdated
@@ -133,7 +132,7 @@ Sum: 3
 ```
 END
 cp m.md shop.md
-expect_exit 0 --update --only 14 m.md
+expect_edit 's/^Sum/Total/' 0 --update --only 14 m.md
 expect_output <<'END'
 m.md:13: updated
     14   $ echo "Total: $price"
@@ -141,11 +140,10 @@ m.md:13: updated
        + Total: 3
 1 example: 0 passed, 1 updated, 0 failed
 END
-sed 's/^Sum/Total/' shop.md | cmp - m.md
 
 # If a block that wasn't picked differs too, neither is written until both are picked.
-sed 's/echo set/&; seq 2/' shop.md | tee before.md > m.md
-expect_exit 1 --update --only 14 m.md
+sed 's/echo set/&; seq 2/' shop.md > m.md
+expect_refusal --only 14 m.md
 expect_output <<'END'
 m.md:3: not updated: a session is updated whole, so --only has to pick each block that differs
      4   $ price=3; echo set; seq 2
@@ -158,11 +156,9 @@ m.md:13: not updated: a session is updated whole, so --only has to pick each blo
        + Total: 3
 1 example: 0 passed, 1 failed
 END
-cmp m.md before.md
 
 # Line 13 is still the last block's, though the first one grows.
-expect_exit 0 --update --only 3 --only 13 m.md
-sed 's/^set$/&\n1\n2/; s/^Sum/Total/' before.md | cmp - m.md
+expect_edit 's/^set$/&\n1\n2/; s/^Sum/Total/' 0 --update --only 3 --only 13 m.md
 
 # A file picks its session, which runs to its end. An error that wasn't picked is never accepted.
 cat > m.md <<'END'
@@ -178,13 +174,11 @@ $ echo denied; false
 allowed
 ```
 END
-cp m.md before.md
-expect_exit 1 --only 2 m.md
+expect_unchanged 1 --only 2 m.md
 expect_count 2 ': outdated'
-expect_exit 1 --update --only 4 m.md
+expect_refusal --only 4 m.md
 expect_count 2 'not updated: a command failed'
 for line in 2 4; do
-  expect_exit 1 --update --accept-errors --only $line m.md
+  expect_refusal --accept-errors --only $line m.md
   expect_count 2 'not updated: a session is updated whole'
 done
-cmp m.md before.md

@@ -29,12 +29,9 @@ cat > manual.md <<'END'
 >>> import os; os.abort()
 ```
 END
-sed -e 's/^41$/42/' -e 's/^<thing/<object/' manual.md > expected.md
-
-expect_exit 1 --update manual.md
+expect_edit 's/^41$/42/; s/^<thing/<object/' 1 --update manual.md
 expect_text 'manual.md:12: not updated: a command failed'
 expect_text 'manual.md:17: crashed with SIGABRT'
-cmp manual.md expected.md
 
 cat > m.md <<'END'
 ```pycon timeout=60s
@@ -46,11 +43,9 @@ cat > m.md <<'END'
 hi
 ```
 END
-cp m.md before.md
-expect_exit 1 --update m.md
+expect_refusal m.md
 expect_count 2 'not updated: a command failed'
 expect_text '+ SyntaxError: invalid syntax'
-cmp m.md before.md
 
 # Prints an outdated example for each line of standard input, in which \n and \t are as in C.
 outdated_examples() {
@@ -109,8 +104,6 @@ $ python3 -q
 3
 ```
 END
-sed -e 's/Bo 7/Bo7/' -e 's/^3$/2/' manual.md > expected.md
-expect_exit 1 --update manual.md
+expect_edit 's/Bo 7/Bo7/; s/^3$/2/' 1 --update manual.md
 expect_text "manual.md:7: a prompt can't be blank"
 expect_text '3 examples: 0 passed, 2 updated, 1 failed'
-cmp manual.md expected.md

@@ -10,16 +10,9 @@ console_with() {
   console "$@" | sed 1d
 }
 
-# Takes the options. The update has to fail, and leave m.md alone.
-expect_refusal() {
-  cp m.md before.md
-  expect_exit 1 --update "$@" m.md
-  cmp m.md before.md
-}
-
 port="until read -p 'Port? ' p; [ \"\$p\" -gt 1024 ]; do echo 'Too low.'; done; echo Saved."
 console_with 'prompt="Port? " ask="Port? "' "$port" 'Port? 80' Saved. > m.md
-expect_refusal --accept-errors
+expect_refusal --accept-errors m.md
 expect_output <<END
 m.md:3: hung: the program is waiting at "Port? " for more input
     | \$ $port
@@ -35,7 +28,7 @@ Port? 80
 Too low.
 ```
 END
-expect_refusal
+expect_refusal m.md
 expect_output <<'END'
 m.md:2: hung: the program is waiting at "Port? " for more input
     | Port? 80
@@ -53,14 +46,12 @@ console_with 'ask="Port? "' \
   'read -p "Port? "; if test -e taken; then read -p "Port? "; fi; touch taken; echo new' \
   'Port? 80' old > m.md
 mkdir work
-expect_refusal --folder work
+expect_refusal --folder work m.md
 expect_text 'not updated: in a second run, hung: the program is waiting at "Port? " for more input'
 
 # In every other way a question is a prompt.
 console_with 'ask="Port? "' "$port" 'Port? 80' 'Too small.' 'Port? 8080' Saved. > m.md
-sed 's/Too small/Too low/' m.md > expected.md
-expect_exit 0 --update m.md
-cmp m.md expected.md
+expect_edit 's/Too small/Too low/' 0 --update m.md
 
 # A question that takes one key leaves the Enter for the shell, which prompts again.
 one_key="read -n1 -p 'Sure? ' k; echo \"got \$k\""
@@ -68,7 +59,7 @@ refusal="not updated: the shell prompted twice after one input;"
 refusal="$refusal a question that takes one key isn't supported"
 
 console_with 'prompt="Sure? "' "$one_key" 'Sure? y' 'got y' > m.md
-expect_refusal --accept-errors
+expect_refusal --accept-errors m.md
 expect_output <<END
 m.md:1: $refusal
      3   Sure? y
@@ -88,9 +79,7 @@ END
 
 # If a gap covers that prompt, the other replies can be updated.
 console_with 'prompt="Sure? "' "$one_key" 'Sure? y' 'got y' '{{...}}' '$ echo new' old > m.md
-sed 's/^old$/new/' m.md > expected.md
-expect_exit 0 --update m.md
-cmp m.md expected.md
+expect_edit 's/^old$/new/' 0 --update m.md
 
 # Takes a command that sets the shell up, its prompt after that, a question and an answer.
 answered() {
@@ -113,9 +102,9 @@ answered() {
   answered : '$ ' "read -n1 -p 'Sure? '" 'y!x'
   answered : '$ ' "read -n1 -p 'Sure? '" "yecho; read -p 'Sure? '" | sed '/^old$/a Sure? y'
 } > m.md
-expect_refusal
+expect_refusal m.md
 expect_count 27 "$refusal"
-expect_refusal --accept-errors
+expect_refusal --accept-errors m.md
 expect_count 27 "$refusal"
 
 # These only look like that, or are some other shell's prompts.

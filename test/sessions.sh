@@ -59,8 +59,7 @@ same
 > still 1
 > ~~~
 END
-cp m.md before.md
-expect_exit 0 --update m.md
+expect_edit 's/^version 2$/&\nready/; s/^old$/new/; s/still 1/still 2/' 0 --update m.md
 expect_output <<'END'
 m.md:1: updated
      2   $ v=2; echo "version $v"; echo ready
@@ -76,7 +75,6 @@ m.md:5: updated
        + new
 2 examples: 0 passed, 2 updated, 0 failed
 END
-sed 's/^version 2$/&\nready/; s/^old$/new/; s/still 1/still 2/' before.md | cmp - m.md
 expect_exit 0 m.md
 expect_output <<'END'
 2 examples: 2 passed, 0 failed
@@ -97,8 +95,7 @@ id {{x}}
 $ cd project
 ```
 END
-cp m.md before.md
-expect_exit 1 --update m.md
+expect_refusal m.md
 expect_output <<'END'
 m.md:6: not updated: a command failed; if the manual should show that, add --accept-errors
      7   $ echo id bbbb
@@ -109,7 +106,6 @@ m.md:10: not updated: a command failed; if the manual should show that, add --ac
        + bash: cd: project: No such file or directory
 1 example: 0 passed, 1 failed
 END
-cmp m.md before.md
 
 # A block may end at a question that the next one answers, and a hang is reported once.
 cat > m.md <<'END'
@@ -132,8 +128,7 @@ $ echo never
 typed
 ```
 END
-cp m.md before.md
-expect_exit 1 --update --accept-errors m.md
+expect_refusal --accept-errors m.md
 expect_output <<'END'
 m.md:13: hung: no prompt came in time
     | $ echo new
@@ -141,7 +136,6 @@ m.md:13: hung: no prompt came in time
     | $ sleep 30
 2 examples: 1 passed, 1 failed
 END
-cmp m.md before.md
 
 # A second run starts again from the first block, and one reply that varies holds back the rest.
 cat > m.md <<'END'
@@ -154,10 +148,8 @@ $ wc -l < "$MANUAL_DIR/runs"
 1
 ```
 END
-cp m.md before.md
-expect_exit 1 --update m.md
+expect_refusal m.md
 expect_count 1 'not updated: a second run gave other replies'
-cmp m.md before.md
 
 # A time limit is only for its own block, and a session can't end at any of its fences' questions.
 cat > m.md <<'END'
@@ -205,8 +197,7 @@ $ echo fine
 fine
 ```
 END
-cp m.md before.md
-expect_exit 1 --update m.md
+expect_refusal m.md
 expect_output <<'END'
 m.md:1: session= needs a name
 m.md:4: this session names no program
@@ -215,7 +206,6 @@ m.md:18: this block has to begin with an input
 m.md:25: file= needs a path inside the example's folder
 6 examples: 1 passed, 5 failed
 END
-cmp m.md before.md
 
 # A fence's words decide whether its block is an example, a session's or a mistake.
 cat > m.md <<'END'

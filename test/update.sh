@@ -98,10 +98,8 @@ cat > manual.md <<'END'
 code
 ```
 END
-cp manual.md before.md
-expect_exit 1 --update manual.md
+expect_refusal manual.md
 expect_text 'manual.md:3: this fence is never closed'
-cmp manual.md before.md
 
 # A fence that a tab indents closes nothing, so the example after it is still found.
 { printf '```make\nreadme:\n\t```\n```\n'; console 'echo new' old; } > manual.md
@@ -110,10 +108,8 @@ expect_text 'manual.md:5: outdated'
 
 # What a prompt gains in front, as from a virtual environment, is no part of a reply.
 console 'PS1="(venv) $PS1"' '(venv) $ echo hello' hello > manual.md
-cp manual.md before.md
-expect_exit 1 --update manual.md
+expect_refusal manual.md
 expect_text 'prompt is "(venv) $ ", not "$ "'
-cmp manual.md before.md
 
 # However the prompt is changed, it passes if the fence names it, and fails if not. Text that a
 # command leaves before it is still the reply.
@@ -147,9 +143,7 @@ $ echo b
 b
 ```
 END
-cp m.md before.md
-expect_exit 1 --update --accept-errors m.md
-cmp m.md before.md
+expect_refusal --accept-errors m.md
 expect_output <<'END'
 m.md:2: the program's prompt is "(venv) $ ", not "$ "
     | $ PS1="(venv) $PS1"

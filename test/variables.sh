@@ -4,9 +4,7 @@ set -eu
 . "$(dirname "$0")/helpers.sh"
 
 console 'echo "Deploying to ${ENV:-dev}"' 'Deploying to staging' > m.md
-cp m.md before.md
-(export ENV=staging; expect_exit 0 --update m.md)
-cmp m.md before.md
+(export ENV=staging; expect_unchanged 0 --update m.md)
 
 # The shell and its commands get $ENV as it is, and the file that it names isn't read.
 mkdir home
