@@ -102,7 +102,7 @@ expect_text 'false.md:11: hung: the program is waiting at "> "'
 expect_text 'false.md:14: the program exited with status 3'
 
 mkdir work
-printf '```console\n$ touch made\n```\n' > folder.md
+console 'touch made' > folder.md
 expect_exit 0 --folder work folder.md
 test -f work/made
 

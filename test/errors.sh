@@ -78,20 +78,16 @@ until @; do break; done
 @ || :
 END
 
-outdated_examples() {
-  while IFS= read -r input; do console "$input; echo new" old; done
-}
-
 echo nosuchtool | put_in places | put_in enclosures > inputs
-outdated_examples < inputs > manual.md
+outdated_examples console < inputs > manual.md
 expect_exit 1 --update manual.md
 expect_count 70 'not updated: a command failed'
 
-put_in tests < inputs | outdated_examples > manual.md
+put_in tests < inputs | outdated_examples console > manual.md
 expect_exit 0 --update manual.md
 expect_text '490 updated'
 
-echo 'yes | head -1' | put_in places | put_in enclosures | outdated_examples > manual.md
+echo 'yes | head -1' | put_in places | put_in enclosures | outdated_examples console > manual.md
 expect_exit 0 --update manual.md
 
 # A failure that the manual shows neither counts against the next input, nor hides one of its own.
@@ -107,7 +103,7 @@ echo nosuchtool | after_failure > manual.md
 expect_exit 1 --update manual.md
 expect_count 70 'not updated: a command failed'
 
-outdated_examples > manual.md <<'END'
+outdated_examples console > manual.md <<'END'
 while read -r x; do :; done < missing
 echo "$(cd missing || exit 1)"
 echo "$(echo "${missing?}")"
@@ -128,7 +124,7 @@ console 'f() { nosuchtool | cat; }' '$ f; echo new' old >> manual.md
 expect_exit 1 --update manual.md
 expect_count 16 'not updated: a command failed'
 
-outdated_examples > manual.md <<'END'
+outdated_examples console > manual.md <<'END'
 (! ls missing)
 echo "$(test -f missing && echo found)"
 f() { return 1; }; x=$(f) || ! f
@@ -147,22 +143,24 @@ expect_exit 1 --update manual.md
 expect_text 'not updated: a command failed'
 
 # A command's reply goes on through the questions that it asks.
-asking() { console "$@" | sed '1s/$/ prompt="Sure? "/'; }
+sure='prompt="Sure? "'
 {
-  asking "sh -c 'echo no config; printf \"Sure? \"; read x; exit 1'" 'config read' 'Sure? y'
-  asking "cd missing 2>/dev/null; read -p 'Sure? '; echo new" 'Sure? y' old
-  asking "yes | head -1; echo new; read -p 'Sure? '; false" y old 'Sure? y'
+  console_with "$sure" "sh -c 'echo no config; printf \"Sure? \"; read x; exit 1'" \
+    'config read' 'Sure? y'
+  console_with "$sure" "cd missing 2>/dev/null; read -p 'Sure? '; echo new" 'Sure? y' old
+  console_with "$sure" "yes | head -1; echo new; read -p 'Sure? '; false" y old 'Sure? y'
 } > manual.md
 expect_exit 1 --update manual.md
 expect_count 3 'not updated: a command failed'
 
 {
   console 'yes | head -1; false' y '$ echo new' old
-  console "PS1='% '; yes | head -1; false" y '% echo new' old | sed '1s/$/ prompt="% "/'
+  console_with 'prompt="% "' "PS1='% '; yes | head -1; false" y '% echo new' old
 } > manual.md
 expect_exit 0 --update manual.md
 
-asking false "\$ echo new; read -p 'Sure? '; echo new" old 'Sure? y' old '$ false' > manual.md
+console_with "$sure" false "\$ echo new; read -p 'Sure? '; echo new" \
+  old 'Sure? y' old '$ false' > manual.md
 expect_exit 0 --update manual.md
 
 # Bash gives no status for an input that it can't expand, but that has failed too.

@@ -6,9 +6,9 @@ ulimit -c 0
 mkdir temp
 export TMPDIR="$PWD/temp"
 
-# Takes the fence's settings, an input, and what the report should say.
+# Takes the fence's words, an input, and what the report should say.
 expect_failure() {
-  printf '```%s\n$ %s\n{{...}}\n```\n' "$1" "$2" > manual.md
+  block "$1" "\$ $2" '{{...}}' > manual.md
   expect_exit 1 --max-output 1 manual.md
   expect_text "$3"
 }

@@ -74,9 +74,9 @@ END
 
 # Prints a session that runs $1, then shows the file $2, and then expects $3 to print its line.
 tutorial() {
-  printf '```console session=a\n$ %s\n```\n' "$1"
-  printf '```text session=a file="%s"\nshown\n```\n' "$2"
-  printf '```console session=a\n$ %s\nshown\n```\n' "$3"
+  console_with session=a "$1"
+  block "text session=a file=\"$2\"" shown
+  console_with session=a "$3" shown
 }
 
 echo outside > outside

@@ -34,10 +34,33 @@ expect_text() {
   grep -qF -- "$1" out || fail "expected '$1' in the output"
 }
 
-# Prints a console example with this input, and with the other arguments as its reply.
-console() {
-  printf '```console\n$ '
-  printf '%s\n' "$@" '```'
+# Prints a block, with $1 after its opening fence and the other arguments as its lines.
+block() { printf '```'; printf '%s\n' "$@" '```'; }
+
+# Takes a fence's settings, an input, and the lines that follow it.
+console_with() {
+  opening="console${1:+ $1}" first_line="\$ $2"
+  shift 2
+  block "$opening" "$first_line" "$@"
+}
+
+console() { console_with '' "$@"; }
+
+# The same for Python, which may be slow to start. In the input, \n and \t are as in C.
+pycon() {
+  first_line=$(printf '>>> %b' "$1")
+  shift
+  block 'pycon timeout=60s' "$first_line" "$@"
+}
+
+# Takes `console` or `pycon`. Prints an outdated example for each line of standard input.
+outdated_examples() {
+  while IFS= read -r input; do
+    case $1 in
+      console) console "$input; echo new" old ;;
+      pycon) pycon "$input" old ;;
+    esac
+  done
 }
 
 # Compares all that the program printed with standard input.

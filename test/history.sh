@@ -30,9 +30,8 @@ expect_exit 0 m.md
 # Each example sees only its own input in the history, and then ends in its own way. An example that
 # ends at the prompt is hung up on.
 while IFS= read -r ending; do
-  printf '```pycon timeout=60s\n'
-  printf '>>> import os, sys, readline; readline.get_current_history_length()\n1\n'
-  printf '>>> %b\n```\n' "$ending"
+  pycon 'import os, sys, readline; readline.get_current_history_length()' 1 \
+    "$(printf '>>> %b' "$ending")"
 done > endings.md <<'END'
 pass
 exit()
@@ -118,19 +117,20 @@ cat > probes <<'END'
 >>> readline.write_history_file('own'); 'own' in os.listdir()
 END
 expect_usual_python() {
-  { echo '```pycon run="python3 -q" timeout=60s'; cat probes; echo '```'; } > usual.md
+  block 'pycon run="python3 -q" timeout=60s' "$(cat probes)" > usual.md
   expect_exit 0 --update --accept-errors usual.md
   grep -qx 42 usual.md || fail 'the probes were not answered'
-  sed '1s/ run="[^"]*"//' usual.md > m.md
+  block 'pycon timeout=60s' "$(sed '1d; $d' usual.md)" > m.md
   expect_exit 0 m.md
 }
 with_each_startup expect_usual_python
 
 # A Python that an example starts for itself keeps a history as usual.
-for fence in 'pycon run="python3 -q"' 'console prompt=">>> "'; do
+expect_own_history() {
   rm -f home/.python_history
-  { echo "\`\`\`$fence timeout=60s"; printf '%s\n' '$ python3 -q' '>>> own = 1' '>>> exit()' '```'; } |
-    sed '/^```pycon/{n;d}' > m.md
+  block "$@" '>>> own = 1' '>>> exit()' > m.md
   expect_exit 0 m.md
-  grep -qx 'own = 1' home/.python_history || fail "there is no history with $fence"
-done
+  grep -qx 'own = 1' home/.python_history || fail "there is no history with $1"
+}
+expect_own_history 'pycon run="python3 -q" timeout=60s'
+expect_own_history 'console prompt=">>> " timeout=60s' '$ python3 -q'

@@ -47,13 +47,8 @@ expect_refusal m.md
 expect_count 2 'not updated: a command failed'
 expect_text '+ SyntaxError: invalid syntax'
 
-# Prints an outdated example for each line of standard input, in which \n and \t are as in C.
-outdated_examples() {
-  while IFS= read -r input; do printf '```pycon timeout=60s\n>>> %b\nold\n```\n' "$input"; done
-}
-
 # Each stage of the interpreter refuses some of these, and their reports differ in shape.
-outdated_examples > manual.md <<'END'
+outdated_examples pycon > manual.md <<'END'
 "{{"\\xff"}}"
 "never closed
   x = 1
@@ -71,14 +66,14 @@ expect_exit 0 --update --accept-errors manual.md
 expect_exit 0 manual.md
 
 # These tracebacks don't start their lines.
-outdated_examples > manual.md <<'END'
+outdated_examples pycon > manual.md <<'END'
 print("half a line", end=""); 1 / 0
 raise ExceptionGroup("both", [ValueError(1), KeyError(2)])
 END
 expect_exit 1 --update manual.md
 expect_count 2 'not updated: a command failed'
 
-outdated_examples > manual.md <<'END'
+outdated_examples pycon > manual.md <<'END'
 SyntaxError
 print("SyntaxError: invalid syntax")
 print("  here\\nIndentationError: unexpected indent")

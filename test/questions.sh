@@ -3,13 +3,6 @@
 set -eu
 . "$(dirname "$0")/helpers.sh"
 
-# Takes the fence's settings, and then what `console` takes.
-console_with() {
-  printf '```console %s\n' "$1"
-  shift
-  console "$@" | sed 1d
-}
-
 port="until read -p 'Port? ' p; [ \"\$p\" -gt 1024 ]; do echo 'Too low.'; done; echo Saved."
 console_with 'prompt="Port? " ask="Port? "' "$port" 'Port? 80' Saved. > m.md
 expect_refusal --accept-errors m.md

@@ -122,8 +122,8 @@ for change in 'PS1="(v) $PS1"' "PS1='(v) \$ '" "PS1='\\[\\e[1m\\](v)\\[\\e[0m\\]
   expect_exit 1 --update --accept-errors manual.md
   expect_count 2 'prompt is "(v) $ ", not "$ "'
 
-  console "$change" '{{...}}' '(v) $ printf "(v) half"' '(v) half' |
-    sed '1s/$/ prompt="(v) $ "/' > manual.md
+  console_with 'prompt="(v) $ "' "$change" '{{...}}' '(v) $ printf "(v) half"' '(v) half' \
+    > manual.md
   expect_exit 0 manual.md
 done
 

@@ -36,8 +36,7 @@ END
 if python=$(python3 -c 'import sys; print(sys.executable)' 2>/dev/null); then
   # A wrapper, such as pyenv's, would set variables of its own.
   PATH=$(dirname "$python"):$PATH
-  printf '```pycon timeout=60s\n>>> %s\n```\n' \
-    'import os; _ = os.system("cat /proc/self/environ > pycon")' >> m.md
+  pycon 'import os; _ = os.system("cat /proc/self/environ > pycon")' >> m.md
 fi
 
 # These are all the names that bash or the checker's own source knows.
