@@ -1,5 +1,5 @@
 #!/bin/sh
-# Real hangs and crashes are failures, even where any text would do, and leave nothing behind.
+# Real hangs and crashes break a run off, even where any text would do, and leave nothing behind.
 set -eu
 . "$(dirname "$0")/helpers.sh"
 ulimit -c 0
@@ -7,24 +7,24 @@ mkdir temp
 export TMPDIR="$PWD/temp"
 
 # Takes the fence's words, an input, and what the report should say.
-expect_failure() {
+expect_breakdown() {
   block "$1" "\$ $2" '{{...}}' > manual.md
   expect_exit 1 --max-output 1 manual.md
   expect_text "$3"
 }
 
 crash='sh -c "echo partial; kill -SEGV \$\$"'
-expect_failure console "$crash" 'manual.md:2: crashed with SIGSEGV'
-expect_failure console "$crash | cat" 'crashed with SIGSEGV'
-expect_failure console "$crash | cat; echo done" 'crashed with SIGSEGV'
-expect_failure console "$crash || true" 'crashed with SIGSEGV'
-expect_failure console "wrapper() { $crash; true; }; wrapper" 'crashed'
-expect_failure console "trap : DEBUG; echo \$($crash)" 'crashed with SIGSEGV'
-expect_failure console 'sh -c "kill -ABRT \$\$"' 'crashed with SIGABRT'
-expect_failure console 'sh -c "kill -STOP \$\$"' 'crashed with SIGSTOP'
-expect_failure console 'kill -KILL $$' 'crashed with SIGKILL'
-expect_failure 'console run=sh' "$crash" 'crashed with SIGSEGV'
-expect_failure 'console run=sh' "$crash; true" 'crashed: the reply says "Segmentation fault"'
+expect_breakdown console "$crash" 'manual.md:2: crashed with SIGSEGV'
+expect_breakdown console "$crash | cat" 'crashed with SIGSEGV'
+expect_breakdown console "$crash | cat; echo done" 'crashed with SIGSEGV'
+expect_breakdown console "$crash || true" 'crashed with SIGSEGV'
+expect_breakdown console "wrapper() { $crash; true; }; wrapper" 'crashed'
+expect_breakdown console "trap : DEBUG; echo \$($crash)" 'crashed with SIGSEGV'
+expect_breakdown console 'sh -c "kill -ABRT \$\$"' 'crashed with SIGABRT'
+expect_breakdown console 'sh -c "kill -STOP \$\$"' 'crashed with SIGSTOP'
+expect_breakdown console 'kill -KILL $$' 'crashed with SIGKILL'
+expect_breakdown 'console run=sh' "$crash" 'crashed with SIGSEGV'
+expect_breakdown 'console run=sh' "$crash; true" 'crashed: the reply says "Segmentation fault"'
 
 cat > m.md <<'END'
 ```console
@@ -47,14 +47,15 @@ m.md:6: crashed with SIGTERM
 2 examples: 0 passed, 2 failed
 END
 
-expect_failure 'console timeout=1s' 'cat' 'hung: no prompt came in time'
-expect_failure 'console timeout=1s' 'printf "$ "; sleep 60' 'hung: no prompt came in time'
-expect_failure 'console timeout=1s' 'while echo tick; do sleep 0.01; done' 'hung: no prompt'
-expect_failure 'console timeout=1s' 'exec sleep 60 <&- >&- 2>&-' 'hung: no prompt came in time'
-expect_failure 'console prompt="Sure? "' 'read -p "Sure? "; echo done' 'hung: the program is waiting'
-expect_failure console 'printf "Amount in $ "; read x; echo done' 'hung: the program is waiting'
-expect_failure console 'yes' 'hung: the output went past --max-output'
-expect_failure 'console run=no-such-program' 'ls' 'exited with status 127'
+expect_breakdown 'console timeout=1s' 'cat' 'hung: no prompt came in time'
+expect_breakdown 'console timeout=1s' 'printf "$ "; sleep 60' 'hung: no prompt came in time'
+expect_breakdown 'console timeout=1s' 'while echo tick; do sleep 0.01; done' 'hung: no prompt'
+expect_breakdown 'console timeout=1s' 'exec sleep 60 <&- >&- 2>&-' 'hung: no prompt came in time'
+expect_breakdown 'console prompt="Sure? "' 'read -p "Sure? "; echo done' \
+  'hung: the program is waiting'
+expect_breakdown console 'printf "Amount in $ "; read x; echo done' 'hung: the program is waiting'
+expect_breakdown console 'yes' 'hung: the output went past --max-output'
+expect_breakdown 'console run=no-such-program' 'ls' 'exited with status 127'
 
 # None of these is a crash, and watching for crashes doesn't disturb the shell.
 cat > fine.md <<'END'
