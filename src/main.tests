@@ -11,17 +11,24 @@ with scenarios
 
 const original = "Intro\n```console\n$ greet\nhello\n```\nThe end"
 
-// A run of the example's program, which does `reply` after its input.
-fn replying(reply: List<ScriptStep>) -> Script {
-  start: List<ScriptStep> = [:stdout("$ "), :read_until("greet\r"), :stdout("greet\r\n")]
-  Script { steps: start + reply + [:sleep(1h)] }
+// A run of an example's program, which does one of these after each input.
+fn replying(replies: [List<ScriptStep>]) -> Script {
+  var steps: List<ScriptStep> = [:stdout("$ ")]
+  for reply in replies {
+    steps.extend([:read_until("greet\r"), :stdout("greet\r\n")])
+    steps.extend(reply)
+  }
+
+  Script { steps: steps + [:sleep(1h)] }
 }
+
+fn printing(output: Str) -> List<ScriptStep> { [:stdout(output)] }
 
 // Runs a test's commands beside manual.md.
 fn with_program(reply: List<ScriptStep>, scene: fn()) {
   scenarios.run(main, autostart: false, files: [("manual.md", original)], () => {
     Exec.terminal = TerminalModes {}
-    Exec.register("sh", replying(reply))
+    Exec.register("sh", replying([reply]))
     scene()
   })
 }
@@ -91,7 +98,7 @@ test "a hang or a crash in either run never becomes the new text" {
   good: List<ScriptStep> = [:stdout("hi\r\n$ ")]
   (first, second) = each((bad, good), (good, bad))
   with_program(second, () => {
-    Exec.register_once("sh", replying(first))
+    Exec.register_once("sh", replying([first]))
     expect run_command("--update --accept-errors manual.md").exit_code == 1
     expect read_file("manual.md") == original
   })
@@ -113,7 +120,7 @@ test "the text that a placeholder showed is typed, and has to come back" {
 
 test "a reply that varies isn't written" {
   with_program([:stdout("hi 2\r\n$ ")], () => {
-    Exec.register_once("sh", replying([:stdout("hi 1\r\n$ ")]))
+    Exec.register_once("sh", replying([printing("hi 1\r\n$ ")]))
     expect run_command("--update manual.md").stdout.contains("not updated: a second run gave")
     expect read_file("manual.md") == original
   })
@@ -135,7 +142,7 @@ test "the shell's own prompt in either run's reply is refused, even if errors ar
   good: List<ScriptStep> = [:stdout("hi\r\n$ ")]
   (first, second) = each((stray, good), (good, stray))
   with_program(second, () => {
-    Exec.register_once("sh", replying(first))
+    Exec.register_once("sh", replying([first]))
     updated = run_command("--update {each("", "--accept-errors ")}manual.md")
     expect updated.exit_code == 1
       and updated.stdout.contains("not updated: the shell prompted twice")
@@ -205,7 +212,9 @@ table Request        | flags: Str {
   update_even_errors | "--update --accept-errors "
 }
 
-type Parts = List<(Prose, Layout, Fate)> where it.size <= 4
+// A stretch of a manual, with one block.
+data Passage { prose: Prose, layout: Layout, fate: Fate }
+type Passages = List<Passage> where it.size <= 4
 
 fn Layout.example(self, reply: List<Text>, info: Str = "console") -> Text {
   var text = "{@opening}```{info}{@ending}"
@@ -231,17 +240,33 @@ fn Fate.runs_twice(self, request: Request) -> Bool {
   @new_reply(request) is not none or (request is not :check and self is :varies | :crashes_later)
 }
 
+// An example's fate, and how long its first run takes.
+data Plan { fate: Fate, time: Duration = 0s }
+
+// Queues each example's first run, and then the second runs, which is the order that main starts
+// them in. Returns the positions of the examples that run twice.
+fn queue_runs(plans: [Plan], request: Request) -> List<Int> {
+  var run_twice = List<Int>()
+  for at, plan in plans {
+    Exec.register_once("sh", replying([[:sleep(plan.time), :stdout(plan.fate.first)]]))
+    if plan.fate.runs_twice(request) { run_twice.push(at) }
+  }
+
+  for at in run_twice {
+    Exec.register_once("sh", replying([printing(plans[at].fate.second)]))
+  }
+
+  run_twice
+}
+
 test "in a manual of several examples, just the right ones change, and the rest are reported" (
-  parts: Parts,
+  passages: Passages,
   request: Request,
 ) {
   with_program([], () => {
-    var before = "", after = "", failed_lines = List<Int>(), second_runs = List<Script>()
-    for (prose, layout, fate) in parts {
+    var before = "", after = "", failed_lines = List<Int>()
+    for Passage { prose, layout, fate } in passages {
       new_reply = fate.new_reply(request)
-      Exec.register_once("sh", replying([:stdout(fate.first)]))
-      if fate.runs_twice(request) { second_runs.push(replying([:stdout(fate.second)])) }
-
       before.add(prose.text)
       if fate is not :passes and new_reply is none {
         failed_lines.push(before.count("\n") + if fate is :hangs | :crashes { 2 } else { 1 })
@@ -251,8 +276,7 @@ test "in a manual of several examples, just the right ones change, and the rest 
       after.add(prose.text + layout.example(new_reply else ["hello"]))
     }
 
-    for script in second_runs { Exec.register_once("sh", script) }
-
+    _ = queue_runs(passages.map(passage => Plan { fate: passage.fate }), request)
     write_file("manual.md", before)
     ran = run_command("{request.flags}--timeout 1s manual.md")
     expect read_file("manual.md") == after
@@ -264,28 +288,18 @@ test "in a manual of several examples, just the right ones change, and the rest 
 
 test "a failure in one manual isn't forgotten when the next one passes" {
   with_program([:stdout("hello\r\n$ ")], () => {
-    Exec.register_once("sh", replying([:stdout(each(Misbehavior.all).output)]))
+    Exec.register_once("sh", replying([printing(each(Misbehavior.all).output)]))
     expect run_command("manual.md manual.md").exit_code == 1
   })
 }
 
-// A run of a session's program, which prints these after its inputs.
-fn replying_in_turn(outputs: [Str]) -> Script {
-  var steps: List<ScriptStep> = [:stdout("$ ")]
-  for output in outputs {
-    steps.extend([:read_until("greet\r"), :stdout("greet\r\n{output}")])
-  }
-
-  Script { steps: steps + [:sleep(1h)] }
-}
-
 test "a session is updated whole or not at all, whatever happens to an example inside it" (
-  first: (Prose, Layout, Fate),
-  later: Parts,
+  first: Passage,
+  later: Passages,
   request: Request,
 ) {
-  parts = [first] + later
-  fates = parts.map(part => part.2)
+  passages = [first] + later
+  fates = passages.map(passage => passage.fate)
   passes = fates.all(fate => fate is :passes)
   ends_true = fates.all(fate => fate is :passes or fate.new_reply(request) is not none)
   runs_twice = not passes
@@ -293,7 +307,7 @@ test "a session is updated whole or not at all, whatever happens to an example i
     and not fates.any(fate => fate is :hangs | :crashes or (fate is :errs and request is :update))
 
   var before = "", after = ""
-  for at, (prose, layout, fate) in parts {
+  for at, Passage { prose, layout, fate } in passages {
     new_reply = if ends_true { fate.new_reply(request) } else { none }
     before.add(prose.text + layout.example(["hello"], "console session=a"))
     after.add(prose.text + layout.example(new_reply else ["hello"], "console session=a"))
@@ -304,11 +318,11 @@ test "a session is updated whole or not at all, whatever happens to an example i
   }
 
   with_program([:stdout("inside\r\n$ ")], () => {
-    Exec.register_once("sh", replying_in_turn(fates.map(fate => fate.first)))
-    Exec.register_once("sh", replying([:stdout("inside\r\n$ ")]))
+    Exec.register_once("sh", replying(fates.map(fate => printing(fate.first))))
+    Exec.register_once("sh", replying([printing("inside\r\n$ ")]))
     if runs_twice {
       outputs = fates.map(fate => if fate is :passes { fate.first } else { fate.second })
-      Exec.register_once("sh", replying_in_turn(outputs))
+      Exec.register_once("sh", replying(outputs.map(output => printing(output))))
     }
 
     write_file("manual.md", before)
@@ -323,19 +337,19 @@ test "a session is updated whole or not at all, whatever happens to an example i
 
 // Which of an example's four lines --only gives, if any.
 type Offset = Int where 0 <= it <= 3
-type Picks = List<(Prose, Layout, Fate, Offset?)> where it.size <= 4
+data Choice { passage: Passage, pick: Offset? }
+type Choices = List<Choice> where it.size <= 4
 
 test "only the picked examples are started, reported, counted and changed" (
-  parts: Picks,
+  choices: Choices,
   request: Request,
 ) {
-  count = parts.count(part => part.3 is not none)
+  count = choices.count(choice => choice.pick is not none)
   if count == 0 { return }
 
   with_program([], () => {
-    var before = "", after = "", only = "", runs = 0, failed = 0, unpicked = List<Int>()
-    var second_runs = List<Script>()
-    for (prose, layout, fate, pick) in parts {
+    var before = "", after = "", only = "", failed = 0, unpicked = List<Int>(), plans = List<Plan>()
+    for Choice { passage: Passage { prose, layout, fate }, pick } in choices {
       before.add(prose.text)
       fence = before.count("\n") + 1
       before.add(layout.example(["hello"]))
@@ -349,21 +363,14 @@ test "only the picked examples are started, reported, counted and changed" (
 
       only = "--only {fence + offset} {only}"
       if fate is not :passes and new_reply is none { failed += 1 }
-
-      Exec.register_once("sh", replying([:stdout(fate.first)]))
-      runs += 1
-      if fate.runs_twice(request) {
-        second_runs.push(replying([:stdout(fate.second)]))
-        runs += 1
-      }
+      plans.push(Plan { fate })
     }
 
-    for script in second_runs { Exec.register_once("sh", script) }
-
+    run_twice = queue_runs(plans, request)
     write_file("manual.md", before)
     ran = run_command("{request.flags}{only}--timeout 1s manual.md")
     expect read_file("manual.md") == after
-    expect Exec.calls.size == runs
+    expect Exec.calls.size == count + run_twice.size
     expect ran.exit_code == if failed == 0 { 0 } else { 1 }
     expect ran.stdout.contains("{count} example") and ran.stdout.ends_with(" {failed} failed\n")
     expect not unpicked.any(line => ran.stdout.contains("manual.md:{line}: "))
@@ -389,22 +396,23 @@ test "--only takes whole numbers from 1, and one manual" {
   })
 }
 
-// Whether each block of a session differs, and whether it's picked.
-type Steps = List<(Layout, Bool, Bool)> where it.size <= 4
+// One block of a session.
+data Step { layout: Layout, differs: Bool, is_picked: Bool }
+type Steps = List<Step> where it.size <= 4
 
 test "a session is only updated if each of its blocks that differs is picked" (steps: Steps) {
-  if not steps.any(((_, _, is_picked)) => is_picked) { return }
+  if not steps.any(step => step.is_picked) { return }
 
-  is_refused = steps.any(((_, differs, is_picked)) => differs and not is_picked)
+  is_refused = steps.any(step => step.differs and not step.is_picked)
   var before = "", after = "", only = ""
-  for (layout, differs, is_picked) in steps {
+  for Step { layout, differs, is_picked } in steps {
     if is_picked { only.add("--only {before.count("\n") + 1} ") }
     before.add(layout.example([if differs { "hello" } else { "hi" }], "console session=a"))
     after.add(layout.example(["hi"], "console session=a"))
   }
 
   with_program([], () => {
-    Exec.register("sh", replying_in_turn(steps.map(_ => "hi\r\n$ ")))
+    Exec.register("sh", replying(steps.map(_ => printing("hi\r\n$ "))))
     write_file("manual.md", before)
     ran = run_command("--update {each("", "--accept-errors ")}{only}manual.md")
     expect read_file("manual.md") == if is_refused { before } else { after }
@@ -464,9 +472,10 @@ fn timed_runs(arguments: Str) -> (List<Duration>, List<Duration>, Duration) {
   }
 }
 
-// How many tenths of a second an example takes, its fate, and whether it's in the second manual.
+// How many tenths of a second an example takes.
 type Tenths = Int where 0 <= it <= 12
-type Timings = List<(Tenths, Fate, Bool)> where it.size <= 4
+data Timing { tenths: Tenths, fate: Fate, is_in_second_manual: Bool }
+type Timings = List<Timing> where it.size <= 4
 
 test "a second run starts a second after its first, and all the waiting takes no more than that" (
   timings: Timings,
@@ -474,25 +483,20 @@ test "a second run starts a second after its first, and all the waiting takes no
 ) {
   sim.set_max_delay(0ms)  // Otherwise the disk's calls would count as waiting.
   with_program([], () => {
-    var second_runs = List<(Int, Script)>(), count = 0
+    var plans = List<Plan>()
     for name, is_second in Map.of_pairs([("a.md", false), ("b.md", true)]) {
-      examples = timings.filter(timing => timing.2 == is_second)
+      examples = timings.filter(timing => timing.is_in_second_manual == is_second)
       write_file(name, Layout.plain.example(["hello"]).repeat(examples.size))
-      for (tenths, fate, _) in examples {
-        Exec.register_once("sh", replying([:sleep(100ms * tenths), :stdout(fate.first)]))
-        if fate.runs_twice(request) { second_runs.push((count, replying([:stdout(fate.second)]))) }
-        count += 1
-      }
+      plans.append(examples.map(timing => Plan { fate: timing.fate, time: 100ms * timing.tenths }))
     }
 
-    for (_, script) in second_runs { Exec.register_once("sh", script) }
-
+    run_twice = queue_runs(plans, request)
     (starts, stops, ended) = timed_runs("{request.flags}--timeout 2s a.md b.md")
-    expect starts.size == count + second_runs.size
-    for at, (first, _) in second_runs { expect starts[count + at] - stops[first] >= 1s - tick }
+    expect starts.size == plans.size + run_twice.size
+    for at, first in run_twice { expect starts[plans.size + at] - stops[first] >= 1s - tick }
 
     var idle = ended
     for at, start in starts { idle -= stops[at] - start }
-    expect idle <= (if second_runs.is_empty() { 0s } else { 1s }) + tick * (starts.size + 2)
+    expect idle <= (if run_twice.is_empty() { 0s } else { 1s }) + tick * (starts.size + 2)
   })
 }
