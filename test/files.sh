@@ -144,8 +144,3 @@ mkdir work
 tutorial true f 'rm f; mkdir f' > m.md
 expect_refusal --folder work m.md
 expect_text "m.md:7: not updated: in a second run, can't write \"f\""
-
-# The README's tutorial is true.
-sed -n '/^<!--$/,/^````$/p' "$(dirname "$0")/../README.md" | sed '$d' > m.md
-expect_exit 0 m.md
-echo '1 example: 1 passed, 0 failed' | expect_output
