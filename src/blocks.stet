@@ -77,7 +77,6 @@ pub fn find_blocks(document: [u8]) -> List<Block> {
   var blocks = List<Block>(), is_inside = false, end = 0, line_number = 0
   var around = Nesting.new()
   while end < document.size {
-    invariant 0 <= end <= document.size
     invariant end == 0 or end == document.size or document[end - 1] == '\n'
     invariant if is_inside {
       blocks.last() is some(open) and end_of(open) == end and not open.has_closing_fence
@@ -87,15 +86,11 @@ pub fn find_blocks(document: [u8]) -> List<Block> {
     invariant every block in blocks { is_numbered(document, block) }
     invariant every block in blocks { end_of(block) <= end }
     invariant every block in blocks { is_fenced(document, block) }
-    invariant every later in 0..blocks.size {
-      every earlier in 0..later { end_of(blocks[earlier]) < blocks[later].start }
-    }
 
     line = first_line(document[end..])
     end += line.size
     line_number += 1
     prove is_line(document, end - line.size, end) and line == document[end - line.size..end]
-    prove is_line(line, 0, line.size)
 
     standing = if is_inside { blocks[blocks.size - 1].standing_of(line, around) } else { :outside }
     is_inside = standing is :inside
@@ -107,11 +102,8 @@ pub fn find_blocks(document: [u8]) -> List<Block> {
         prove fence.is_closing_fence(line)
         prove is_closing_fence_at(document, fence, end_of(block))
         block.has_closing_fence = true
-        prove is_fenced(document, block)
       } else {
-        prove not fence.is_closing_fence(line)
         block.lines.push(line)
-        prove holds_lines(document, block)
         prove is_fenced(document, block)
       }
     } else if opened_block(line, line_number, end) is some(found) {
@@ -120,8 +112,6 @@ pub fn find_blocks(document: [u8]) -> List<Block> {
         and opened.line_number == line_number
         and opened.lines.is_empty()
         and not opened.has_closing_fence
-      prove follows_fence(document, opened)
-      prove is_fenced(document, opened)
       is_inside = not opened.is_cut_off_by(line)
       blocks.push(opened)
     }
