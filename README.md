@@ -9,7 +9,8 @@ again, and can write that change for you.
 An update can also be wrong in the ways that [Limits](#limits) lists, so read what it changed.
 
 ## Checking and updating a manual
-The program is for Linux, and needs `sh` and `bash`. Build it and put it on your path:
+The program is for Linux. It needs `sh`, and `bash`, which is the *default shell* for examples.
+Build it and put it on your path:
 
     stet release -o out/stay-true
     export PATH="$PWD/out:$PATH"
@@ -64,17 +65,17 @@ that pass. It reports an example as failed, and leaves it alone, in these cases:
 
 - **The example hangs or crashes.** That includes the crash of a command inside the shell.
 - **The second run gives other replies,** as it does for a timestamp. Mark what varies, as below.
-- **A reply has changed and its command failed,** unless you add `--accept-errors`. A shell command
-  counts as failed wherever it stands in the input, unless the input tests it by `if`, `while`,
-  `until`, `!`, `&&` or `||`. In Python, an exception counts, and so does a syntax error.
-- **A reply has changed and has the shell's own prompt in it,** even with `--accept-errors`.
+- **A reply has changed and its command failed,** unless you add `--accept-errors`. In the default
+  shell, a failed command counts wherever it stands in the input, unless the input tests it by `if`,
+  `while`, `until`, `!`, `&&` or `||`. In Python, an exception or a syntax error counts.
+- **A reply has changed and has the default shell's prompt in it,** even with `--accept-errors`.
 - **The manual was edited while its examples ran.** Then nothing in it is saved.
 
 ## Writing examples
-A fenced block is an example if its language is `console` or `shell-session`, which start bash (the
-*default shell*), or `pycon`, which starts Python. So is any block whose fence has `run=` or
-`session=`. A line that starts with a prompt is an *input*, which is typed. The lines up to the next
-input are its *reply*.
+A fenced block is an example if its language is `console` or `shell-session`, which start the default
+shell, or `pycon`, which starts Python. So is any block whose fence has `run=` or `session=`. A line
+that starts with a prompt is an *input*, which is typed. The lines up to the next input are its
+*reply*.
 
 Each example gets a new process. `$MANUAL_DIR` is the manual's folder, and your other variables are
 passed on, apart from those that NOTES.md lists. The Python that `pycon` starts runs your
